@@ -1,5 +1,5 @@
 // Gives an id to everything that an app defines, and checks the names that refer to those things.
-import ./app { ClassId, FieldId, GlobalId, MethodId, RoutineId }
+import ./app { App, ClassId, FieldId, GlobalId, MethodId, RoutineId }
 import ./source { Mistake }
 import ./syntax { Name, Program, Signature }
 
@@ -92,6 +92,11 @@ fn require_arguments(name: Name, needed: Size, given: Size) {
       message: "`{name.text}` takes {needed.with_noun("argument", "arguments")}, but is given {given}",
     }
   }
+}
+
+// Returns an app that has these names, and no code yet.
+pub fn Names.empty_app(self) -> App {
+  App { global_names: @globals.keys(), field_names: @fields.keys(), method_names: @methods.keys() }
 }
 
 pub fn Names.global(self, name: Str) -> GlobalId? { GlobalId(try @globals.position(name)) }

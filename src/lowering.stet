@@ -1,0 +1,299 @@
+// Turns a parsed program into the form that the analysis reads.
+import ./app { Access, Allocation, AllocationId, App, Call, CallId, CallKind, Class, MethodId }
+import ./app { Routine, RoutineId, Step, Use, Variable, VariableId }
+import ./names { Names }
+import ./source { Mistake, Position }
+import ./syntax { Branch, Expression, Function, Name, Operand, Program, Statement }
+
+// Fails with a Mistake if a name is unknown, is defined twice or is called wrongly. That includes
+// names in code that never runs.
+pub fn lower(program: Program) -> App {
+  known = Names(program)
+  var app = known.empty_app()
+  app.declarations = program.declarations
+
+  for function in program.functions {
+    id = add_routine(edit app, known, function, class: none)
+    if function.is_entry {
+      if function.signature.parameters.first() is some(parameter) {
+        fail Mistake { at: parameter.at, message: "an entry point takes no parameters" }
+      }
+
+      app.entry_points.push(id)
+    }
+  }
+
+  for class in program.classes {
+    var methods = Map<MethodId, RoutineId>()
+    for method in class.methods {
+      id = known.method(method.signature.name, method.signature.parameters.size)
+      methods[id] = add_routine(edit app, known, method, class: class.name.text)
+    }
+
+    app.classes.push(Class { name: class.name.text, methods })
+  }
+
+  app
+}
+
+fn add_routine(edit app: App, known: Names, function: Function, class: Str?) -> RoutineId {
+  name = function.signature.name
+  routine = Routine {
+    name: if class is some(owner) { "{owner}.{name.text}" } else { name.text },
+    at: name.at,
+    this: add_variable(edit app),
+    parameters: [],
+    returned: add_variable(edit app),
+  }
+
+  var builder = Builder {
+    app: replace(edit app, App {}),
+    known,
+    routine,
+    is_method: class is not none,
+  }
+
+  for parameter in function.signature.parameters {
+    variable = builder.variable()
+    builder.define(parameter, variable)
+    builder.routine.parameters.push(variable)
+  }
+
+  builder.block(function.body)
+
+  app = take builder.app
+  app.routines.push(take builder.routine)
+  RoutineId(app.routines.size - 1)
+}
+
+fn add_variable(edit app: App) -> VariableId {
+  app.variables.push(Variable {})
+  VariableId(app.variables.size - 1)
+}
+
+// Builds one routine.
+type Builder {
+  app: App,
+  known: read Names,
+  routine: Routine,
+  is_method: Bool,
+  locals: Map<Text, VariableId> = Map(),  // the current value of each local that's in scope
+  is_live: Bool = true,                   // false after a `return`, where nothing is recorded
+}
+
+fn Builder.block(edit self, statements: [Statement]) {
+  for statement in statements { @statement(statement) }
+  for statement in statements {
+    if statement is :define(name, _) { @locals.swap_remove(name.text) }
+  }
+}
+
+fn Builder.statement(edit self, statement: Statement) {
+  match statement {
+    :define(name, value) => @define(name, @expression(value))
+    :assign(name, value) => @assign(name, @expression(value))
+    :assign_field(object, field, value) => {
+      holder = @expression(object)
+      @add_access(holder, :store(@known.field(field), @expression(value)))
+    }
+    :evaluate(expression) => _ = @expression(expression)
+    :return_value(value) => {
+      @add_step(:assign(@routine.returned, @expression(value)))
+      @is_live = false
+    }
+    :use_feature(feature, at) => if @is_live { @routine.uses.push(Use { feature, at }) }
+    :register(callback, interface, at) => @register(@expression(callback), interface, at)
+    :choose(branches, otherwise) => @choose(branches, otherwise)
+    :repeat(branch) => @repeat(branch)
+  }
+}
+
+fn Builder.define(edit self, name: Name, value: VariableId) {
+  if @locals.has(name.text) or @known.global(name.text) is not none {
+    fail names.already_defined(name)
+  }
+
+  @locals[name.text] = value
+}
+
+fn Builder.assign(edit self, name: Name, value: VariableId) {
+  if @locals.has(name.text) {
+    @locals[name.text] = value
+  } else {
+    global = @known.global(name.text) else fail names.unknown("variable", name)
+    @add_step(:write_global(global, value))
+  }
+}
+
+// The platform may call any method of the interface, and never passes it one of the app's objects.
+fn Builder.register(edit self, callback: VariableId, interface: Name, at: Position) {
+  for method in @known.interface(interface) {
+    call = @add_call(:callback, at, [])
+    @add_access(callback, :invoke(call, @known.method(method.name, method.parameters.size)))
+  }
+}
+
+// Any one branch may run. Afterward, a local holds what it held at the end of any branch that
+// didn't return.
+fn Builder.choose(edit self, branches: [Branch], otherwise: [Statement]) {
+  var assigned = Set<Text>()
+  for branch in branches { add_assigned_names(edit assigned, branch.body) }
+  add_assigned_names(edit assigned, otherwise)
+
+  merges = @merges(assigned)
+  var can_continue = false
+  for branch in branches {
+    _ = @expression(branch.condition)
+    if @alternative(branch.body, merges) { can_continue = true }
+  }
+
+  if @alternative(otherwise, merges) { can_continue = true }
+  @is_live = can_continue
+  for merge in merges { @locals[merge.name] = merge.after }
+}
+
+// The body may run any number of times. At each test of the condition, a local holds what it held
+// before the loop or at the end of the body.
+fn Builder.repeat(edit self, branch: Branch) {
+  var assigned = Set<Text>()
+  add_assigned_names(edit assigned, branch.body)
+
+  merges = @merges(assigned)
+  for merge in merges {
+    @add_step(:assign(merge.after, merge.before))
+    @locals[merge.name] = merge.after
+  }
+
+  _ = @expression(branch.condition)
+  _ = @alternative(branch.body, merges)
+  for merge in merges { @locals[merge.name] = merge.after }
+}
+
+// A local that an `if` or a `while` assigns to, with its variables before and after the paths meet.
+data Merge { name: Text, before: VariableId, after: VariableId }
+
+fn Builder.merges(edit self, assigned: Set<Text>) -> List<Merge> {
+  var merges = List<Merge>()
+  for name in assigned {
+    before = @locals.get(name) else continue  // It's a global, or a local of an inner block.
+    merges.push(Merge { name, before, after: @variable() })
+  }
+
+  merges
+}
+
+// Lowers a block that might not run, and then puts the locals back as they were before the `if` or
+// the `while`. Returns whether its end can be reached.
+fn Builder.alternative(edit self, body: [Statement], merges: [Merge]) -> Bool {
+  was_live = @is_live
+  @block(body)
+  for merge in merges {
+    @add_step(:assign(merge.after, @locals[merge.name]))
+    @locals[merge.name] = merge.before
+  }
+
+  replace(edit @is_live, was_live)
+}
+
+fn add_assigned_names(edit assigned: Set<Text>, statements: [Statement]) {
+  for statement in statements {
+    match statement {
+      :assign(name, _) => assigned.add(name.text)
+      :repeat(branch) => add_assigned_names(edit assigned, branch.body)
+      :choose(branches, otherwise) => {
+        for branch in branches { add_assigned_names(edit assigned, branch.body) }
+        add_assigned_names(edit assigned, otherwise)
+      }
+      :define(_, _) | :assign_field(_, _, _) | :evaluate(_) | :return_value(_) => {}
+      :use_feature(_, _) | :register(_, _, _) => {}
+    }
+  }
+}
+
+// Returns the variable that holds the expression's value.
+fn Builder.expression(edit self, expression: Expression) -> VariableId {
+  var value = @operand(expression.start)
+  for member in expression.members {
+    value = match member {
+      :field(field) => {
+        loaded = @variable()
+        @add_access(value, :load(loaded, @known.field(field)))
+        loaded
+      }
+      :call(name, arguments) => {
+        method = @known.method(name, arguments.size)
+        call = @direct_call(name.at, arguments)
+        @add_access(value, :invoke(call, method))
+        @app.calls[call].returned
+      }
+    }
+  }
+
+  value
+}
+
+fn Builder.operand(edit self, operand: Operand) -> VariableId {
+  match operand {
+    :literal => @variable()
+    :this(at) => {
+      if not @is_method { fail Mistake { at, message: "only a method has a `this`" } }
+      @routine.this
+    }
+    :variable(name) => @read(name)
+    :call(name, arguments) => {
+      function = @known.function(name, arguments.size)
+      call = @direct_call(name.at, arguments)
+      @add_step(:call(call, function))
+      @app.calls[call].returned
+    }
+    :new(class, arguments) => @construct(class, arguments)
+  }
+}
+
+fn Builder.read(edit self, name: Name) -> VariableId {
+  if @locals.get(name.text) is some(local) { return local }
+
+  global = @known.global(name.text) else fail names.unknown("variable", name)
+  value = @variable()
+  @add_step(:read_global(value, global))
+  value
+}
+
+fn Builder.construct(edit self, class: Name, arguments: [Expression]) -> VariableId {
+  @app.allocations.push(Allocation { class: @known.class(class, arguments.size), at: class.at })
+  object = @variable()
+  @add_step(:allocate(object, AllocationId(@app.allocations.size - 1)))
+
+  if @known.find_method(names.constructor) is some(constructor) {
+    @add_access(object, :invoke(@direct_call(class.at, arguments), constructor))
+  }
+
+  object
+}
+
+fn Builder.direct_call(edit self, at: Position, arguments: [Expression]) -> CallId {
+  var values = List<VariableId>()
+  for argument in arguments { values.push(@expression(argument)) }
+  @add_call(:direct, at, values)
+}
+
+fn Builder.add_call(
+  edit self,
+  kind: CallKind,
+  at: Position,
+  take arguments: List<VariableId>,
+) -> CallId {
+  returned = @variable()
+  @app.calls.push(Call { kind, at, arguments, returned })
+  CallId(@app.calls.size - 1)
+}
+
+fn Builder.variable(edit self) -> VariableId { add_variable(edit @app) }
+
+fn Builder.add_step(edit self, step: Step) {
+  if @is_live { @routine.steps.push(step) }
+}
+
+fn Builder.add_access(edit self, variable: VariableId, access: Access) {
+  if @is_live { @app.variables[variable].accesses.push(access) }
+}
