@@ -1,0 +1,61 @@
+// What the analysis can know about an app.
+//
+// A run can make any number of calls and objects, so the analysis groups them. Each is known by its
+// place in the source and by its owner, which keeps two uses of one helper or container apart.
+import ./app { AllocationId, CallId, FieldId, GlobalId, RoutineId, VariableId }
+
+// What a routine is working for. For a function that's the call, and for a method it's the `new`
+// that made the receiver.
+pub type Owner = entry | call(CallId) | allocation(AllocationId)
+
+// All the objects that one `new` makes for one owner.
+pub data Object { allocation: AllocationId, owner: Owner }
+
+// All the runs of a routine in one context.
+pub data Frame { routine: RoutineId, context: Context }
+
+pub type Context =
+  | entry
+  | function(call: CallId, callers_owner: Owner)
+  | method(call: CallId, receiver: Object)
+
+pub fn Frame.owner(self) -> Owner {
+  match @context {
+    :entry => :entry
+    :function(call, _) => :call(call)
+    :method(_, receiver) => :allocation(receiver.allocation)
+  }
+}
+
+// A place that can hold objects.
+pub type Slot = local(Frame, VariableId) | field(Object, FieldId) | global(GlobalId)
+
+// A call, and one of its targets.
+pub data Edge { caller: Frame, call: CallId, callee: Frame }
+
+// Each of these may happen in some run.
+pub type Fact =
+  | runs(Frame)
+  | calls(Edge)
+  | holds(Slot, Object)
+  | flows(from: Slot, into: Slot)  // whatever is in one slot is copied into the other
+
+// A set of facts.
+pub type Facts {
+  pub readonly frames: Set<Frame> = Set(),
+  pub readonly edges: Set<Edge> = Set(),
+  pub readonly objects: Map<Slot, Set<Object>> = Map(),
+  pub readonly successors: Map<Slot, Set<Slot>> = Map(),
+}
+
+pub fn Facts.new() -> Facts { Facts {} }
+
+// Returns whether the fact is new.
+pub fn Facts.add(edit self, fact: Fact) -> Bool {
+  match fact {
+    :runs(frame) => @frames.add(frame)
+    :calls(edge) => @edges.add(edge)
+    :holds(slot, object) => @objects.get_or_insert(slot, Set()).add(object)
+    :flows(from, into) => @successors.get_or_insert(from, Set()).add(into)
+  }
+}
