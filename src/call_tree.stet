@@ -21,7 +21,9 @@ pub type CallTree { nodes: List<Node> }
 
 pub fn CallTree.new(app: App, facts: Facts) -> CallTree {
   // Sorting makes the choice between equally short paths follow the source.
-  edges_from = facts.edges.keys().sorted_by(edge => (edge.call, edge.callee.routine)).group_by(edge => edge.caller)
+  edges_from = facts.edges.keys()
+    .sorted_by(edge => (edge.call, edge.callee.routine))
+    .group_by(edge => edge.caller)
 
   var nodes = app.entry_points.map(routine => Node.entry(Frame { routine, context: :entry }))
   var called = Set<Frame>(), parent: Size = 0

@@ -11,11 +11,9 @@ pub type Finding =
   | declared_and_reached
   | absent
 
-pub fn Finding.is_mismatch(self) -> Bool {
-  match self {
-    :undeclared(_, _) | :unreached(_) => true
-    :declared_and_reached | :absent => false
-  }
+// Whether the declaration matches the code.
+pub fn is_match(findings: [(Feature, Finding)]) -> Bool {
+  findings.all(((_, finding)) => finding is :declared_and_reached | :absent)
 }
 
 // Returns a finding for every feature.

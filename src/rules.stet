@@ -12,8 +12,9 @@ pub fn consequences(app: App, cause: Fact) -> List<Fact> {
   match cause {
     :runs(frame) => app.routines[frame.routine].steps.map(step => step_effect(frame, step))
     :calls(edge) => call_effects(app, edge)
-    :holds(:local(frame, variable), object) =>
-      app.variables[variable].accesses.filter_map(access => access_effect(app, frame, object, access))
+    :holds(:local(frame, variable), object) => app.variables[variable].accesses.filter_map(
+      access => access_effect(app, frame, object, access)
+    )
     :holds(_, _) | :flows(_, _) => []
   }
 }
@@ -40,7 +41,11 @@ fn access_effect(app: App, frame: Frame, object: Object, access: Access) -> Fact
     :invoke(call, method) => {
       class = app.allocations[object.allocation].class
       routine = try app.classes[class].methods.get(method)
-      :calls(Edge { caller: frame, call, callee: Frame { routine, context: :method(call, object) } })
+      :calls(Edge {
+        caller: frame,
+        call,
+        callee: Frame { routine, context: :method(call, object) },
+      })
     }
   }
 }
@@ -59,7 +64,9 @@ fn call_effects(app: App, edge: Edge) -> List<Fact> {
 
   // A method is found by its name alone. It ignores extra arguments, and missing ones are null.
   for i in 0..min(call.arguments.size, routine.parameters.size) {
-    effects.push(:flows(:local(edge.caller, call.arguments[i]), :local(edge.callee, routine.parameters[i])))
+    effects.push(
+      :flows(:local(edge.caller, call.arguments[i]), :local(edge.callee, routine.parameters[i]))
+    )
   }
 
   effects
@@ -68,8 +75,10 @@ fn call_effects(app: App, edge: Edge) -> List<Fact> {
 // What follows from a fact together with a known one: an object moves along a flow.
 pub fn transfers(known: Facts, cause: Fact) -> List<Fact> {
   match cause {
-    :holds(from, object) => (known.successors.get(from) else return []).map(into => :holds(into, object))
-    :flows(from, into) => (known.objects.get(from) else return []).map(object => :holds(into, object))
+    :holds(from, object) =>
+      (known.successors.get(from) else return []).map(into => :holds(into, object))
+    :flows(from, into) =>
+      (known.objects.get(from) else return []).map(object => :holds(into, object))
     :runs(_) | :calls(_) => []
   }
 }

@@ -7,6 +7,4 @@ pub data Position { file: Size, line: Int, column: Int }
 
 pub data Mistake { at: Position, message: Text }
 
-pub fn Position.describe(self, files: [File]) -> Text {
-  "{files[@file].name}:{@line}:{@column}"
-}
+pub fn Position.describe(self, files: [File]) -> Text { "{files[@file].name}:{@line}:{@column}" }

@@ -1,0 +1,54 @@
+// Words the findings for a reviewer.
+import ./app { App }
+import ./call_tree { CallPath }
+import ./facts { Edge, Object }
+import ./feature { Feature }
+import ./review { Finding }
+import ./source { File }
+
+pub fn findings(app: App, files: [File], findings: [(Feature, Finding)]) -> Text {
+  var out = ""
+  for (feature, finding) in findings {
+    match finding {
+      :undeclared(path, used_at) => {
+        out.add("undeclared: {feature.name}\n")
+        add_path(edit out, app, files, path)
+        out.add("  {used_at.describe(files)}: uses {feature.name}\n")
+      }
+      :unreached(declared_at) => {
+        out.add("unreached: {feature.name}\n")
+        out.add(
+          "  {declared_at.describe(files)}: declared here, but no entry point leads to a use\n"
+        )
+      }
+      :declared_and_reached => out.add("ok: {feature.name} is declared and reached\n")
+      :absent => {}
+    }
+  }
+
+  verdict = if review.is_match(findings) { "matches" } else { "doesn't match" }
+  out + "The declaration {verdict} the code.\n"
+}
+
+fn add_path(edit out: Text, app: App, files: [File], path: CallPath) {
+  entry = app.routines[path.entry.routine]
+  out.add("  {entry.at.describe(files)}: entry point {entry.name}\n")
+  for edge in path.edges { out.add("  {describe_edge(app, files, edge)}\n") }
+}
+
+fn describe_edge(app: App, files: [File], edge: Edge) -> Text {
+  call = app.calls[edge.call]
+  verb = match call.kind {
+    :direct => "calls"
+    :callback => "registers"
+  }
+
+  line = "{call.at.describe(files)}: {verb} {app.routines[edge.callee.routine].name}"
+  :method(_, receiver) = edge.callee.context else return line
+  "{line} on {describe_object(app, files, receiver)}"
+}
+
+fn describe_object(app: App, files: [File], object: Object) -> Text {
+  allocation = app.allocations[object.allocation]
+  "the {app.classes[allocation.class].name} from {allocation.at.describe(files)}"
+}
