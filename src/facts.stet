@@ -4,9 +4,12 @@
 // place in the source and by its owner, which keeps two uses of one helper or container apart.
 import ./app { AllocationId, CallId, FieldId, GlobalId, RoutineId, VariableId }
 
-// What a routine is working for. For a function that's the call, and for a method it's the `new`
-// that made the receiver.
-pub type Owner = entry | call(CallId) | allocation(AllocationId)
+pub type Site = entry | call(CallId) | allocation(AllocationId)
+
+// What a routine is working for. For a function, `site` is the call, and for a method it's the
+// `new` that made the receiver. `outer` is the `site` of the routine in which that happened.
+// Anything further out is forgotten, so that the number of owners is finite.
+pub data Owner { site: Site, outer: Site }
 
 // All the objects that one `new` makes for one owner.
 pub data Object { allocation: AllocationId, owner: Owner }
@@ -21,9 +24,12 @@ pub type Context =
 
 pub fn Frame.owner(self) -> Owner {
   match @context {
-    :entry => :entry
-    :function(call, _) => :call(call)
-    :method(_, receiver) => :allocation(receiver.allocation)
+    :entry => Owner { site: :entry, outer: :entry }
+    :function(call, callers_owner) => Owner { site: :call(call), outer: callers_owner.site }
+    :method(_, receiver) => Owner {
+      site: :allocation(receiver.allocation),
+      outer: receiver.owner.site,
+    }
   }
 }
 

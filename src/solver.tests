@@ -69,6 +69,26 @@ test "a method isn't a target unless its receiver arrives" {
   expect tasks_run("var x = new List(); x.add(a); new List().add(b); x.run_all();") == "A"
 }
 
+test "two widgets don't share the listeners in their lists" {
+  widget = `
+    class Widget {
+      field listeners;
+      fn init() { this.listeners = new List(); }
+      fn listen(task) { this.listeners.add(task); }
+      fn run() { this.listeners.run_all(); }
+    }
+    `
+  body =
+    "var shown = new Widget(); shown.listen(a); new Widget().listen(b); register shown as Task;"
+  expect tasks_run(body, more: widget) == "A"
+}
+
+test "helpers are kept apart three calls deep, and beyond that nothing is lost" {
+  deeper = "fn pass_3(x) \{ return pass_twice(x); } fn pass_4(x) \{ return pass_3(x); }"
+  expect tasks_run("pass_3(a).run(); pass_3(b);", more: deeper) == "A"
+  expect tasks_run("pass_4(a).run(); pass_4(b);", more: deeper) == "AB"
+}
+
 test "a local holds only what can reach that point" {
   expect tasks_run("var x = a; x = b; x.run();") == "B"
   expect tasks_run("var x = a; x.run(); x = b;") == "A"
