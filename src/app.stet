@@ -38,7 +38,11 @@ pub data Routine {
   returned: VariableId,
   steps: List<Step> = [],
   uses: List<Use> = [],
+  bindings: List<Binding> = [],
 }
+
+// A value that's given to a parameter or a local.
+pub data Binding { name: Text, variable: VariableId }
 
 // Something that happens whenever a routine runs.
 pub type Step =

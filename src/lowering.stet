@@ -1,6 +1,6 @@
 // Turns a parsed program into the form that the analysis reads.
-import ./app { Access, Allocation, AllocationId, App, Call, CallId, CallKind, Class, MethodId }
-import ./app { Routine, RoutineId, Step, Use, Variable, VariableId }
+import ./app { Access, Allocation, AllocationId, App, Binding, Call, CallId, CallKind, Class }
+import ./app { MethodId, Routine, RoutineId, Step, Use, Variable, VariableId }
 import ./names { Names }
 import ./source { Mistake, Position }
 import ./syntax { Branch, Expression, Function, Name, Operand, Program, Statement }
@@ -113,15 +113,22 @@ fn Builder.define(edit self, name: Name, value: VariableId) {
     fail names.already_defined(name)
   }
 
-  @locals[name.text] = value
+  @bind(name, value)
 }
 
 fn Builder.assign(edit self, name: Name, value: VariableId) {
   if @locals.has(name.text) {
-    @locals[name.text] = value
+    @bind(name, value)
   } else {
     global = @known.global(name.text) else fail names.unknown("variable", name)
     @add_step(:write_global(global, value))
+  }
+}
+
+fn Builder.bind(edit self, name: Name, variable: VariableId) {
+  @locals[name.text] = variable
+  if @is_live {
+    @routine.bindings.push(Binding { name: name.text, variable })
   }
 }
 

@@ -1,10 +1,11 @@
-// reach FILE...
+// reach [--details] FILE...
 //
 // Reads an app, and reports where the device features that it reaches differ from its declaration.
 import cli
 import io
 import printf
 import system
+import ./details
 import ./lowering
 import ./parser
 import ./report
@@ -15,7 +16,8 @@ import ./source { File }
 // Compares the device features that an app can reach with those that it declares. Exits with 0 if
 // they match, with 1 if they don't, and with 2 if there's no verdict.
 data Options {
-  files: Files,  // the app's source files
+  files: Files,   // the app's source files
+  details: Bool,  // first list what each variable may hold, and the targets of each call
 }
 
 type Files = List<cli.File> where it.size > 0
@@ -36,10 +38,11 @@ fn main() -> u8 {
   // Such an app would reach nothing, and pass, when the likely cause is a file that was left out.
   if app.entry_points.is_empty() { return give_up("the app has no `entry fn`") }
 
-  findings = review.review(app, solver.solve(app))
-  io.write_stdout(report.findings(app, files, findings)) catch e {
-    return give_up("the report is incomplete: {e}")
-  }
+  facts = solver.solve(app)
+  findings = review.review(app, facts)
+  var output = if options.details { details.describe(app, files, facts) } else { "" }
+  output.add(report.findings(app, files, findings))
+  io.write_stdout(output) catch e { return give_up("the report is incomplete: {e}") }
 
   if review.is_match(findings) { exit_match } else { exit_mismatch }
 }

@@ -33,6 +33,46 @@ test "the example has an undeclared feature and an unreached one" with scenarios
   })
 }
 
+test "--details lists what's held and called in the code that's reached" with scenarios {
+  app = `
+    global last, unset;
+    class A { fn run() {} }
+    class B { fn run() {} }
+    fn perform(task) { task.run(); last = task; }
+    fn dead() { perform(new B()); }
+    entry fn main() {
+      var x = new A();
+      perform(x);
+      perform(x);
+      x = new B();
+      x.run();
+      var text = "no object";
+    }
+    `
+  report = """
+    globals
+      last may hold the A from app:7:15
+    perform at app:4:4
+      task may hold the A from app:7:15
+      app:4:25: calls A.run on the A from app:7:15
+    main at app:6:10
+      x may hold the A from app:7:15
+      x may hold the B from app:10:11
+      app:8:3: calls perform
+      app:9:3: calls perform
+      app:11:5: calls B.run on the B from app:10:11
+    A.run at app:2:14
+    B.run at app:3:14
+
+    The declaration matches the code.
+
+    """
+  with_tool(() => {
+    write_file("app", app)
+    expect run_command("--details app") == CommandResult { stdout: report }
+  })
+}
+
 test "an app may be spread over files, and either kind of mismatch fails it" with scenarios {
   with_tool(() => {
     write_file("code", "entry fn main() \{ use camera; }")

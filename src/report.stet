@@ -1,7 +1,7 @@
 // Words the findings for a reviewer.
-import ./app { App }
+import ./app { AllocationId, App }
 import ./call_tree { CallPath }
-import ./facts { Edge, Object }
+import ./facts { Edge }
 import ./feature { Feature }
 import ./review { Finding }
 import ./source { File }
@@ -36,7 +36,7 @@ fn add_path(edit out: Text, app: App, files: [File], path: CallPath) {
   for edge in path.edges { out.add("  {describe_edge(app, files, edge)}\n") }
 }
 
-fn describe_edge(app: App, files: [File], edge: Edge) -> Text {
+pub fn describe_edge(app: App, files: [File], edge: Edge) -> Text {
   call = app.calls[edge.call]
   verb = match call.kind {
     :direct => "calls"
@@ -45,10 +45,10 @@ fn describe_edge(app: App, files: [File], edge: Edge) -> Text {
 
   line = "{call.at.describe(files)}: {verb} {app.routines[edge.callee.routine].name}"
   :method(_, receiver) = edge.callee.context else return line
-  "{line} on {describe_object(app, files, receiver)}"
+  "{line} on {describe_allocation(app, files, receiver.allocation)}"
 }
 
-fn describe_object(app: App, files: [File], object: Object) -> Text {
-  allocation = app.allocations[object.allocation]
+pub fn describe_allocation(app: App, files: [File], id: AllocationId) -> Text {
+  allocation = app.allocations[id]
   "the {app.classes[allocation.class].name} from {allocation.at.describe(files)}"
 }
