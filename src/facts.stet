@@ -54,10 +54,32 @@ pub type Facts {
   pub readonly successors: Map<Slot, Set<Slot>> = Map(),
 }
 
-pub fn Facts.new() -> Facts { Facts {} }
+pub spec fn Facts.has(self, fact: Fact) -> Bool {
+  match fact {
+    :runs(frame) => @frames.has(frame)
+    :calls(edge) => @edges.has(edge)
+    :holds(slot, object) => @objects.get(slot) is some(objects) and objects.has(object)
+    :flows(from, into) => @successors.get(from) is some(successors) and successors.has(into)
+  }
+}
+
+pub spec fn Facts.has_all(self, other: Facts) -> Bool {
+  every fact: Fact {
+    if other.has(fact) { @has(fact) }
+  }
+}
+
+pub fn Facts.new() -> Facts {
+  claim every fact: Fact { not result.has(fact) }
+
+  Facts {}
+}
 
 // Returns whether the fact is new.
 pub fn Facts.add(edit self, fact: Fact) -> Bool {
+  claim result == not (old self).has(fact)
+  claim every other: Fact { @has(other) == (other == fact or (old self).has(other)) }
+
   match fact {
     :runs(frame) => @frames.add(frame)
     :calls(edge) => @edges.add(edge)

@@ -1,14 +1,19 @@
 // The rules of the analysis: which facts follow from which.
 import ./app { Access, App, Step }
 import ./facts { Edge, Fact, Facts, Frame, Object, Slot }
+import ./rulebook
 
 // The facts that need no reason: each entry point runs.
 pub fn initial_facts(app: App) -> List<Fact> {
+  claim every fact: Fact { result.has(fact) == rulebook.is_initial(app, fact) }
+
   app.entry_points.map(routine => :runs(Frame { routine, context: :entry }))
 }
 
 // What follows from one fact and the app's code.
 pub fn consequences(app: App, cause: Fact) -> List<Fact> {
+  claim every effect: Fact { result.has(effect) == rulebook.follows(app, cause, effect) }
+
   match cause {
     :runs(frame) => app.routines[frame.routine].steps.map(step => step_effect(frame, step))
     :calls(edge) => call_effects(app, edge)
@@ -20,6 +25,10 @@ pub fn consequences(app: App, cause: Fact) -> List<Fact> {
 }
 
 fn step_effect(frame: Frame, step: Step) -> Fact {
+  claim every effect: Fact {
+    (result == effect) == rulebook.step_gives(frame, step, effect)
+  }
+
   match step {
     :allocate(into, allocation) =>
       :holds(:local(frame, into), Object { allocation, owner: frame.owner() })
@@ -35,6 +44,10 @@ fn step_effect(frame: Frame, step: Step) -> Fact {
 
 // A call does nothing to an object whose class lacks the method.
 fn access_effect(app: App, frame: Frame, object: Object, access: Access) -> Fact? {
+  claim every effect: Fact {
+    (result == effect) == rulebook.access_gives(app, frame, object, access, effect)
+  }
+
   match access {
     :load(into, field) => :flows(:field(object, field), :local(frame, into))
     :store(field, from) => :flows(:local(frame, from), :field(object, field))
@@ -51,6 +64,8 @@ fn access_effect(app: App, frame: Frame, object: Object, access: Access) -> Fact
 }
 
 fn call_effects(app: App, edge: Edge) -> List<Fact> {
+  claim every effect: Fact { result.has(effect) == rulebook.call_gives(app, edge, effect) }
+
   call = app.calls[edge.call]
   routine = app.routines[edge.callee.routine]
   var effects: List<Fact> = [
@@ -74,6 +89,10 @@ fn call_effects(app: App, edge: Edge) -> List<Fact> {
 
 // What follows from a fact together with a known one: an object moves along a flow.
 pub fn transfers(known: Facts, cause: Fact) -> List<Fact> {
+  claim every effect: Fact {
+    result.has(effect) == rulebook.is_transfer(known, cause, effect)
+  }
+
   match cause {
     :holds(from, object) =>
       (known.successors.get(from) else return []).map(into => :holds(into, object))

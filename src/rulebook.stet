@@ -1,0 +1,102 @@
+// The rules of the analysis, as the proofs state them. The code in rules.stet is proved to agree.
+import ./app { Access, App, MethodId, RoutineId, Step }
+import ./facts { Edge, Fact, Facts, Frame, Object, Slot }
+
+// Whether these facts leave out nothing that the rules give.
+pub spec fn is_complete(app: App, facts: Facts) -> Bool {
+  (every fact: Fact {
+    if is_initial(app, fact) { facts.has(fact) }
+  })
+    and (every cause: Fact {
+      every effect: Fact {
+        if facts.has(cause) and follows(app, cause, effect) { facts.has(effect) }
+      }
+    })
+    and (every from: Slot {
+      every into: Slot {
+        every object: Object {
+          if facts.has(:holds(from, object)) and facts.has(:flows(from, into)) {
+            facts.has(:holds(into, object))
+          }
+        }
+      }
+    })
+}
+
+pub spec fn is_initial(app: App, fact: Fact) -> Bool {
+  fact is :runs(frame) and frame.context is :entry and app.entry_points.has(frame.routine)
+}
+
+// Whether one fact and the app's code give another.
+pub spec fn follows(app: App, cause: Fact, effect: Fact) -> Bool {
+  match cause {
+    :runs(frame) => app.routines.get(Int(frame.routine)) is some(routine)
+      and any step in routine.steps { step_gives(frame, step, effect) }
+    :holds(:local(frame, id), object) => app.variables.get(Int(id)) is some(variable)
+      and any access in variable.accesses { access_gives(app, frame, object, access, effect) }
+    :calls(edge) => call_gives(app, edge, effect)
+    :holds(_, _) | :flows(_, _) => false
+  }
+}
+
+pub spec fn step_gives(frame: Frame, step: Step, effect: Fact) -> Bool {
+  match step {
+    :allocate(into, allocation) =>
+      effect == :holds(:local(frame, into), Object { allocation, owner: frame.owner() })
+    :assign(into, from) => effect == :flows(:local(frame, from), :local(frame, into))
+    :read_global(into, global) => effect == :flows(:global(global), :local(frame, into))
+    :write_global(global, from) => effect == :flows(:local(frame, from), :global(global))
+    :call(call, routine) => effect is :calls(edge)
+      and edge.caller == frame
+      and edge.call == call
+      and edge.callee == Frame { routine, context: :function(call, frame.owner()) }
+  }
+}
+
+pub spec fn access_gives(
+  app: App,
+  frame: Frame,
+  object: Object,
+  access: Access,
+  effect: Fact,
+) -> Bool {
+  match access {
+    :load(into, field) => effect == :flows(:field(object, field), :local(frame, into))
+    :store(field, from) => effect == :flows(:local(frame, from), :field(object, field))
+    :invoke(call, method) => effect is :calls(edge)
+      and edge.caller == frame
+      and edge.call == call
+      and edge.callee.context == :method(call, object)
+      and method_of(app, object, method) == edge.callee.routine
+  }
+}
+
+pub spec fn method_of(app: App, object: Object, method: MethodId) -> RoutineId? {
+  allocation = try app.allocations.get(Int(object.allocation))
+  class = try app.classes.get(Int(allocation.class))
+  class.methods.get(method)
+}
+
+// A target runs. It's given the receiver and the arguments, and its result goes back to the caller.
+pub spec fn call_gives(app: App, edge: Edge, effect: Fact) -> Bool {
+  call = app.calls.get(Int(edge.call)) else return false
+  target = app.routines.get(Int(edge.callee.routine)) else return false
+  effect == :runs(edge.callee)
+    or effect == :flows(:local(edge.callee, target.returned), :local(edge.caller, call.returned))
+    or (edge.callee.context is :method(_, receiver)
+      and effect == :holds(:local(edge.callee, target.this), receiver))
+    or any i in 0..min(call.arguments.size, target.parameters.size) {
+      effect
+        == :flows(:local(edge.caller, call.arguments[i]), :local(edge.callee, target.parameters[i]))
+    }
+}
+
+// Whether a fact and a known one together move an object along a flow.
+pub spec fn is_transfer(known: Facts, cause: Fact, effect: Fact) -> Bool {
+  :holds(into, object) = effect else return false
+  match cause {
+    :holds(from, held) => held == object and known.has(:flows(from, into))
+    :flows(from, to) => to == into and known.has(:holds(from, object))
+    :runs(_) | :calls(_) => false
+  }
+}
