@@ -1,6 +1,6 @@
 // Words the findings for a reviewer.
 import ./app { AllocationId, App }
-import ./call_tree { CallPath }
+import ./call_path { CallPath }
 import ./facts { Edge }
 import ./feature { Feature }
 import ./review { Finding }
