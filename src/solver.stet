@@ -1,7 +1,10 @@
 // Applies the rules until they give nothing new.
+part solver_proof
+
 import ./app { App }
-import ./facts { Fact, Facts, Object, Slot }
-import ./rulebook { follows, is_complete, is_initial }
+import ./facts { Fact, Facts, Frame, Object, Slot }
+import ./guarantees { has_receivers, is_closed_under_calls, runs_only_from_entry_points }
+import ./rulebook { follows, is_complete, is_initial, is_transfer }
 import ./rules
 
 pub fn solve(app: App) -> Facts {
@@ -13,8 +16,12 @@ pub fn solve(app: App) -> Facts {
     if is_complete(app, other) { other.has_all(result) }
   }
 
+  claim runs_only_from_entry_points(app, result)
+  claim has_receivers(app, result)
+
   var known = Facts(), pending = List<Fact>()
   learn(edit known, edit pending, rules.initial_facts(app))
+  proof start_is_justified(app, known)
   while not pending.is_empty() {
     invariant every fact in pending { known.has(fact) }
     invariant every fact: Fact {
@@ -27,11 +34,18 @@ pub fn solve(app: App) -> Facts {
       if is_complete(app, other) { other.has_all(known) }
     }
 
+    invariant has_receivers(app, known)
+    invariant is_grounded(app, known)
+
     cause = pending.remove(pending.size - 1)
-    learn(edit known, edit pending, rules.consequences(app, cause))
+    spec before = known
     learn(edit known, edit pending, rules.transfers(known, cause))
+    learn(edit known, edit pending, rules.consequences(app, cause))
+    proof step_keeps_receivers(app, before, known, cause)
+    proof step_stays_grounded(app, before, known, cause)
   }
 
+  proof grounded_frames_are_live(app, known)
   known
 }
 
@@ -57,31 +71,5 @@ fn learn(edit known: Facts, edit pending: List<Fact>, effects: [Fact]) {
     }
 
     if known.add(effect) { pending.push(effect) }
-  }
-}
-
-// What follows from a known fact is known too, unless that fact is still pending.
-spec fn has_consequences(app: App, known: Facts, pending: [Fact]) -> Bool {
-  every cause: Fact {
-    every effect: Fact {
-      if known.has(cause) and follows(app, cause, effect) {
-        pending.has(cause) or known.has(effect)
-      }
-    }
-  }
-}
-
-// Each object has moved along each flow from its slot, unless one of the two is still pending.
-spec fn has_transfers(known: Facts, pending: [Fact]) -> Bool {
-  every from: Slot {
-    every into: Slot {
-      every object: Object {
-        if known.has(:holds(from, object)) and known.has(:flows(from, into)) {
-          pending.has(:holds(from, object))
-            or pending.has(:flows(from, into))
-            or known.has(:holds(into, object))
-        }
-      }
-    }
   }
 }

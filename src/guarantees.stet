@@ -1,0 +1,151 @@
+// What a reviewer relies on, stated without the rules' own words. If a rule were wrong in both
+// rulebook.stet and rules.stet, these are what would catch it.
+import ./app { Access, App, CallId, FieldId, MethodId, RoutineId, VariableId }
+import ./facts { Edge, Facts, Frame, Object }
+import ./rulebook { is_complete, method_of }
+
+// Whether entry points lead to every frame that runs: any set that has them, and all that its
+// frames call, has every one.
+pub spec fn runs_only_from_entry_points(app: App, facts: Facts) -> Bool {
+  every live: Set<Frame> {
+    if is_closed_under_calls(app, facts, live) {
+      every frame in facts.frames { live.has(frame) }
+    }
+  }
+}
+
+pub spec fn is_closed_under_calls(app: App, facts: Facts, live: Set<Frame>) -> Bool {
+  (every routine in app.entry_points { live.has(Frame { routine, context: :entry }) })
+    and every edge in facts.edges {
+      if live.has(edge.caller) { live.has(edge.callee) }
+    }
+}
+
+// Whether each method that's a target has a receiver in the variable that the call is made on.
+pub spec fn has_receivers(app: App, facts: Facts) -> Bool {
+  every edge in facts.edges { has_receiver(app, facts, edge) }
+}
+
+pub spec fn has_receiver(app: App, facts: Facts, edge: Edge) -> Bool {
+  :method(_, receiver) = edge.callee.context else return true
+  any variable: VariableId {
+    facts.has(:holds(:local(edge.caller, variable), receiver))
+      and dispatches(app, variable, edge.call, receiver, edge.callee.routine)
+  }
+}
+
+// Whether this call is made on this variable, and names this method of the receiver's class.
+pub spec fn dispatches(
+  app: App,
+  variable: VariableId,
+  call: CallId,
+  receiver: Object,
+  target: RoutineId,
+) -> Bool {
+  app.variables.get(Int(variable)) is some(found) and any access in found.accesses {
+    access is :invoke(invoked, method)
+      and invoked == call
+      and method_of(app, receiver, method) == target
+  }
+}
+
+// A variable in one frame.
+pub data Local { frame: Frame, variable: VariableId }
+
+spec fn holds(facts: Facts, local: Local, object: Object) -> Bool {
+  facts.has(:holds(:local(local.frame, local.variable), object))
+}
+
+spec fn does(app: App, local: Local, access: Access) -> Bool {
+  app.variables.get(Int(local.variable)) is some(variable) and variable.accesses.has(access)
+}
+
+// After `writer.field = value`, any `loaded = reader.field` on the same object sees the callback.
+pub proof fn a_field_hides_nothing(
+  app: App,
+  facts: Facts,
+  callback: Object,
+  box: Object,
+  field: FieldId,
+  writer: Local,
+  value: VariableId,
+  reader: Local,
+  loaded: VariableId,
+) {
+  require is_complete(app, facts)
+  require holds(facts, writer, box), does(app, writer, :store(field, value))
+  require holds(facts, Local { ..writer, variable: value }, callback)
+  require holds(facts, reader, box), does(app, reader, :load(loaded, field))
+  claim holds(facts, Local { ..reader, variable: loaded }, callback)
+
+  prove rulebook.follows(
+    app,
+    :holds(:local(writer.frame, writer.variable), box),
+    :flows(:local(writer.frame, value), :field(box, field)),
+  )
+  prove rulebook.follows(
+    app,
+    :holds(:local(reader.frame, reader.variable), box),
+    :flows(:field(box, field), :local(reader.frame, loaded)),
+  )
+  prove facts.has(:holds(:field(box, field), callback))
+}
+
+// A helper receives the callback that it's passed, and its caller receives one that it returns.
+pub proof fn a_helper_hides_nothing(app: App, facts: Facts, callback: Object, edge: Edge) {
+  require is_complete(app, facts), facts.edges.has(edge)
+  require Int(edge.call) < app.calls.size, Int(edge.callee.routine) < app.routines.size
+
+  spec call = app.calls[edge.call]
+  spec helper = app.routines[edge.callee.routine]
+  claim every i in 0..min(call.arguments.size, helper.parameters.size) {
+    if holds(facts, Local { frame: edge.caller, variable: call.arguments[i] }, callback) {
+      holds(facts, Local { frame: edge.callee, variable: helper.parameters[i] }, callback)
+    }
+  } by {
+    prove rulebook.follows(
+      app,
+      :calls(edge),
+      :flows(:local(edge.caller, call.arguments[i]), :local(edge.callee, helper.parameters[i])),
+    )
+    prove facts.has(:calls(edge))
+  }
+
+  claim if holds(facts, Local { frame: edge.callee, variable: helper.returned }, callback) {
+    holds(facts, Local { frame: edge.caller, variable: call.returned }, callback)
+  }
+
+  prove facts.has(:calls(edge))
+  prove rulebook.follows(
+    app,
+    :calls(edge),
+    :flows(:local(edge.callee, helper.returned), :local(edge.caller, call.returned)),
+  )
+}
+
+// Wherever a callback arrives, calling or registering it runs its method.
+pub proof fn a_callback_that_arrives_is_run(
+  app: App,
+  facts: Facts,
+  callback: Object,
+  local: Local,
+  call: CallId,
+  method: MethodId,
+  routine: RoutineId,
+) {
+  require is_complete(app, facts), holds(facts, local, callback)
+  require does(app, local, :invoke(call, method)), method_of(app, callback, method) == routine
+  require Int(call) < app.calls.size, Int(routine) < app.routines.size
+  claim facts.frames.has(Frame { routine, context: :method(call, callback) })
+
+  spec edge = Edge {
+    caller: local.frame,
+    call,
+    callee: Frame { routine, context: :method(call, callback) },
+  }
+
+  prove rulebook.follows(app, :holds(:local(local.frame, local.variable), callback), :calls(edge))
+  prove facts.has(:calls(edge))
+  prove rulebook.follows(app, :calls(edge), :runs(edge.callee))
+  prove facts.has(:runs(edge.callee))
+}
