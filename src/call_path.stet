@@ -1,6 +1,7 @@
 // Finds a shortest call path from an entry point.
 import ./app { App }
 import ./facts { Edge, Facts, Frame }
+import ./guarantees { is_closed_under_calls, runs_only_from_entry_points }
 import ./rulebook
 
 pub data CallPath { entry: Frame, edges: List<Edge> }
@@ -35,30 +36,57 @@ spec fn is_tree(app: App, facts: Facts, nodes: [Node]) -> Bool {
   }
 }
 
+// Whether the search has seen the entry points and all that its first nodes call, and has a node
+// for each frame that it has seen.
+spec fn is_explored(app: App, facts: Facts, nodes: [Node], seen: Set<Frame>, count: Int) -> Bool {
+  (every routine in app.entry_points { seen.has(Frame { routine, context: :entry }) })
+    and (every frame in seen {
+      any node in nodes { node.frame() == frame }
+    })
+    and every i, node in nodes {
+      every edge in facts.edges {
+        if i < count and edge.caller == node.frame() { seen.has(edge.callee) }
+      }
+    }
+}
+
 // Returns a shortest path to a frame that passes the test, or none if no path leads to one.
 pub fn shortest(app: App, facts: Facts, is_goal: pure fn(Frame) -> Bool) -> CallPath? {
   claim if result is some(path) { is_call_path(app, facts, path) and is_goal(path.end()) }
+  claim if result is none and runs_only_from_entry_points(app, facts) {
+    every frame in facts.frames { not is_goal(frame) }
+  }
 
   edges_from = edges_by_caller(facts.edges)
   var nodes = app.entry_points.map(routine => Node.entry(Frame { routine, context: :entry }))
-  var called = Set<Frame>(), next: Size = 0
+  var seen = Set.of(nodes.map(node => node.frame())), next: Size = 0
   while next < nodes.size {
-    invariant is_tree(app, facts, nodes)
+    invariant is_tree(app, facts, nodes) and next <= nodes.size
+    invariant is_explored(app, facts, nodes, seen, next)
+    invariant every i in 0..next { not is_goal(nodes[i].frame()) }
 
     frame = nodes[next].frame()
     if is_goal(frame) { return path_to(app, facts, nodes, next) }
 
     if edges_from.get(frame) is some(edges) {
-      for edge in edges {
+      for done, edge in edges {
         invariant is_tree(app, facts, nodes) and next < nodes.size and nodes[next].frame() == frame
+        invariant is_explored(app, facts, nodes, seen, next)
+        invariant every i in 0..next { not is_goal(nodes[i].frame()) }
+        invariant every i in 0..done { seen.has(edges[i].callee) }
 
-        if called.add(edge.callee) { nodes.push(:called(edge, next)) }
+        if seen.add(edge.callee) { nodes.push(:called(edge, next)) }
       }
+    }
+
+    prove every edge in facts.edges {
+      if edge.caller == frame { seen.has(edge.callee) }
     }
 
     next += 1
   }
 
+  prove is_closed_under_calls(app, facts, seen)
   none
 }
 

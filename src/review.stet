@@ -3,6 +3,7 @@ import ./app { App, Use }
 import ./call_path { CallPath, is_call_path }
 import ./facts { Facts, Frame }
 import ./feature { Feature }
+import ./guarantees { runs_only_from_entry_points }
 import ./source { Position }
 import ./syntax { Declaration }
 
@@ -48,6 +49,7 @@ spec fn is_right(app: App, facts: Facts, feature: Feature, finding: Finding) -> 
 
 // Returns a finding for every feature.
 pub fn review(app: App, facts: Facts) -> List<(Feature, Finding)> {
+  proved require runs_only_from_entry_points(app, facts)
   claim result.map(((feature, _)) => feature) == Feature.all
   claim every (feature, finding) in result { is_right(app, facts, feature, finding) }
 
@@ -59,6 +61,7 @@ pub fn review(app: App, facts: Facts) -> List<(Feature, Finding)> {
 }
 
 fn judge(app: App, facts: Facts, feature: Feature) -> Finding {
+  proved require runs_only_from_entry_points(app, facts)
   claim is_right(app, facts, feature, result)
 
   is_used = facts.frames.any(frame => first_use(app, frame, feature) is not none)
@@ -68,8 +71,9 @@ fn judge(app: App, facts: Facts, feature: Feature) -> Finding {
 
   if not is_used { return :absent }
 
-  path = call_path.shortest(app, facts, frame => first_use(app, frame, feature) is not none)
-    else panic("a frame only runs if an entry point leads to it")
+  found = call_path.shortest(app, facts, frame => first_use(app, frame, feature) is not none)
+  prove found is not none  // So every undeclared feature gets its path.
+  path = found else panic("a frame only runs if an entry point leads to it")
   use = first_use(app, path.end(), feature) else panic("the path ends at a use")
   :undeclared(path, use.at)
 }
