@@ -61,7 +61,7 @@ pub fn shortest(app: App, facts: Facts, is_goal: pure fn(Frame) -> Bool) -> Call
   var nodes = app.entry_points.map(routine => Node.entry(Frame { routine, context: :entry }))
   var seen = Set.of(nodes.map(node => node.frame())), next: Size = 0
   while next < nodes.size {
-    invariant is_tree(app, facts, nodes) and next <= nodes.size
+    invariant is_tree(app, facts, nodes)  // This is why the path is a real one.
     invariant is_explored(app, facts, nodes, seen, next)
     invariant every i in 0..next { not is_goal(nodes[i].frame()) }
 
@@ -70,17 +70,11 @@ pub fn shortest(app: App, facts: Facts, is_goal: pure fn(Frame) -> Bool) -> Call
 
     if edges_from.get(frame) is some(edges) {
       for done, edge in edges {
-        invariant is_tree(app, facts, nodes) and next < nodes.size and nodes[next].frame() == frame
         invariant is_explored(app, facts, nodes, seen, next)
-        invariant every i in 0..next { not is_goal(nodes[i].frame()) }
         invariant every i in 0..done { seen.has(edges[i].callee) }
 
         if seen.add(edge.callee) { nodes.push(:called(edge, next)) }
       }
-    }
-
-    prove every edge in facts.edges {
-      if edge.caller == frame { seen.has(edge.callee) }
     }
 
     next += 1
@@ -107,7 +101,6 @@ fn path_to(app: App, facts: Facts, nodes: [Node], goal: Size) -> CallPath {
 
   var at = goal, backward = List<Edge>()
   loop {
-    invariant at < nodes.size
     invariant nodes[at].frame() == (backward.last()?.caller else nodes[goal].frame())
     invariant every i, edge in backward {
       facts.edges.has(edge)

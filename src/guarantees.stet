@@ -78,16 +78,6 @@ pub proof fn a_field_hides_nothing(
   require holds(facts, reader, box), does(app, reader, :load(loaded, field))
   claim holds(facts, Local { ..reader, variable: loaded }, callback)
 
-  prove rulebook.follows(
-    app,
-    :holds(:local(writer.frame, writer.variable), box),
-    :flows(:local(writer.frame, value), :field(box, field)),
-  )
-  prove rulebook.follows(
-    app,
-    :holds(:local(reader.frame, reader.variable), box),
-    :flows(:field(box, field), :local(reader.frame, loaded)),
-  )
   prove facts.has(:holds(:field(box, field), callback))
 }
 
@@ -108,19 +98,11 @@ pub proof fn a_helper_hides_nothing(app: App, facts: Facts, callback: Object, ed
       :calls(edge),
       :flows(:local(edge.caller, call.arguments[i]), :local(edge.callee, helper.parameters[i])),
     )
-    prove facts.has(:calls(edge))
   }
 
   claim if holds(facts, Local { frame: edge.callee, variable: helper.returned }, callback) {
     holds(facts, Local { frame: edge.caller, variable: call.returned }, callback)
   }
-
-  prove facts.has(:calls(edge))
-  prove rulebook.follows(
-    app,
-    :calls(edge),
-    :flows(:local(edge.callee, helper.returned), :local(edge.caller, call.returned)),
-  )
 }
 
 // Wherever a callback arrives, calling or registering it runs its method.
@@ -144,8 +126,5 @@ pub proof fn a_callback_that_arrives_is_run(
     callee: Frame { routine, context: :method(call, callback) },
   }
 
-  prove rulebook.follows(app, :holds(:local(local.frame, local.variable), callback), :calls(edge))
-  prove facts.has(:calls(edge))
   prove rulebook.follows(app, :calls(edge), :runs(edge.callee))
-  prove facts.has(:runs(edge.callee))
 }

@@ -16,6 +16,7 @@ pub fn solve(app: App) -> Facts {
     if is_complete(app, other) { other.has_all(result) }
   }
 
+  // Dead code doesn't run, and a method isn't a target without a receiver.
   claim runs_only_from_entry_points(app, result)
   claim has_receivers(app, result)
 
@@ -34,8 +35,9 @@ pub fn solve(app: App) -> Facts {
       if is_complete(app, other) { other.has_all(known) }
     }
 
-    invariant has_receivers(app, known)
+    // These two give the last two claims.
     invariant is_grounded(app, known)
+    invariant has_receivers(app, known)
 
     cause = pending.remove(pending.size - 1)
     spec before = known
@@ -60,16 +62,7 @@ fn learn(edit known: Facts, edit pending: List<Fact>, effects: [Fact]) {
       == ((old pending).has(fact) or (effects.has(fact) and not (old known).has(fact)))
   }
 
-  for at, effect in effects {
-    invariant every fact: Fact {
-      known.has(fact) == ((old known).has(fact) or effects[..at].has(fact))
-    }
-
-    invariant every fact: Fact {
-      pending.has(fact)
-        == ((old pending).has(fact) or (effects[..at].has(fact) and not (old known).has(fact)))
-    }
-
+  for effect in effects {
     if known.add(effect) { pending.push(effect) }
   }
 }

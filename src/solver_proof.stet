@@ -70,12 +70,6 @@ proof fn step_keeps_receivers(app: App, before: Facts, after: Facts, cause: Fact
 
   prove every edge in after.edges { guarantees.has_receiver(app, after, edge) } by {
     prove after.has(:calls(edge))
-    prove after.has(cause)
-    prove if before.has(:calls(edge)) { guarantees.has_receiver(app, after, edge) } by {
-      prove guarantees.has_receiver(app, before, edge)
-    }
-
-    prove if not before.has(:calls(edge)) { follows(app, cause, :calls(edge)) }
   }
 }
 
@@ -91,20 +85,6 @@ proof fn step_stays_grounded(app: App, before: Facts, after: Facts, cause: Fact)
     }
   } by {
     prove every edge in before.edges { after.edges.has(edge) } by { prove after.has(:calls(edge)) }
-    prove is_closed_under_calls(app, before, live)
-    prove every fact: Fact {
-      if before.has(fact) { is_within(live, fact) }
-    }
-
-    prove is_within(live, cause)
-    prove if cause is :calls(edge) { live.has(edge.callee) }
-    prove every fact: Fact {
-      if follows(app, cause, fact) { is_within(live, fact) }
-    }
-
-    prove every fact: Fact {
-      if is_transfer(before, cause, fact) { is_within(live, fact) }
-    }
   }
 }
 
