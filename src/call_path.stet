@@ -6,7 +6,11 @@ import ./rulebook
 
 pub data CallPath { entry: Frame, edges: List<Edge> }
 
-pub fn CallPath.end(self) -> Frame { @edges.last()?.callee else @entry }
+pub fn CallPath.end(self) -> Frame {
+  claim result == if @edges.is_empty() { @entry } else { @edges[@edges.size - 1].callee }
+
+  @edges.last()?.callee else @entry
+}
 
 // Whether a path starts at an entry point, and goes on only by calls that the analysis found.
 pub spec fn is_call_path(app: App, facts: Facts, path: CallPath) -> Bool {
