@@ -13,3 +13,17 @@
 4. A feature is listed as undeclared exactly when it's reached and not declared, and as unreached exactly when it's declared and not reached.
 5. Every undeclared feature comes with a call path that starts at an entry point, follows calls that the analysis found, and ends at a use of that feature.
 6. An app that can't be read in full gets an error, and never a verdict.
+
+## Other rules
+- It's an error to name a variable, function, class or interface that the app doesn't define, or a field or method that no class or interface has, even in code that never runs. An app can't call a library that wasn't supplied.
+- An app with no entry point is an error, and an entry point takes no parameters.
+- A function or a `new` needs exactly its number of arguments. A method call needs a number that some method of that name takes. A target with another number is still called: it ignores extra arguments, and missing ones are null.
+- A registered object's methods count as called even if its class doesn't say that it `implements` the interface, and a store to a field counts even if the object's class doesn't list that field.
+- `else if new null register return this use var while` can name only a field or a method.
+- A feature may be declared more than once. The report points to the first declaration.
+- A feature that's neither declared nor reached isn't mentioned.
+- Of several shortest paths, the one shown starts at the first entry point and takes the earliest calls.
+- `--details` leaves out code that isn't reached, variables that hold no object and calls that have no target.
+- Files are UTF-8, with LF or CR LF line ends. A lone CR is an error, even in a comment, since it could make a comment look like code.
+- Blocks may nest 500 deep, and so may expressions. Deeper nesting is an error.
+- Control characters in a file's name are replaced in the report, so that a name can't forge a line.
