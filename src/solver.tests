@@ -106,3 +106,38 @@ test "a method is called whatever its number of parameters" {
   expect tasks_run("new Swapper().set(a);") == ""
   expect tasks_run("var box = new Box(); box.set(a, b); box.get().run();") == "A"
 }
+
+type Helper = function | method_of_shared_object | method_of_new_object | constructor
+
+// A helper of this kind, which takes x and gives back `result`.
+fn Helper.define(self, name: Str, result: Str) -> Text {
+  class = "class {name} \{ fn go(x) \{ return {result}; } }"
+  match self {
+    :function => "fn {name}(x) \{ return {result}; }"
+    :method_of_shared_object =>
+      "{class} global the_{name}; entry fn make_{name}() \{ the_{name} = new {name}(); }"
+    :method_of_new_object => class
+    :constructor => "class {name} \{ fn init(x) \{ this.item = {result}; } }"
+  }
+}
+
+fn Helper.call(self, name: Str, argument: Str) -> Text {
+  match self {
+    :function => "{name}({argument})"
+    :method_of_shared_object => "the_{name}.go({argument})"
+    :method_of_new_object => "new {name}().go({argument})"
+    :constructor => "new {name}({argument}).item"
+  }
+}
+
+test "three nested helpers of any kinds keep their uses apart, and the objects that they make" {
+  (outer, middle, inner) = (each(Helper.all), each(Helper.all), each(Helper.all))
+  more = [
+    outer.define("Outer", middle.call("Middle", "x")),
+    middle.define("Middle", inner.call("Inner", "x")),
+    inner.define("Inner", each("x", "new Node(x, null).item")),
+  ]
+
+  body = "{outer.call("Outer", "a")}.run(); {outer.call("Outer", "b")};"
+  expect tasks_run(body, more: more.join("\n")) == "A"
+}

@@ -1,8 +1,10 @@
 // Compares the analysis of generated apps with what those apps can really do.
-import ./app { App }
-import ./facts { Edge }
+import ./app { AllocationId, App, VariableId }
+import ./facts { Edge, Facts }
 import ./interpreter { ObservedCall }
+import ./layered_apps
 import ./lowering
+import ./model
 import ./parser
 import ./random_apps
 import ./review
@@ -32,4 +34,24 @@ test "every call and feature of a real run is found" (seed: u64) {
   for (feature, finding) in review.review(app, facts) {
     if observed.features.has(feature) { expect finding is :undeclared(_, _) }
   }
+}
+
+fn holdings(facts: Facts) -> Set<(VariableId, AllocationId)> {
+  var found = Set<(VariableId, AllocationId)>()
+  for slot, objects in facts.objects {
+    :local(_, variable) = slot else continue
+    for object in objects { found.add((variable, object.allocation)) }
+  }
+
+  found
+}
+
+test "uses and objects that differ in their three nearest calls aren't mixed up" (seed: u64) {
+  app = lowering.lower(parser.parse([File { name: "app", text: layered_apps.write(seed) }]))
+  expect holdings(solver.solve(app)).difference(model.holdings(app, :nearest_calls)).keys() == []
+}
+
+test "uses and objects that have different owners aren't mixed up" (seed: u64) {
+  app = lowering.lower(parser.parse([File { name: "app", text: layered_apps.write(seed) }]))
+  expect holdings(solver.solve(app)).difference(model.holdings(app, :owners)).keys() == []
 }
