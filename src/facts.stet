@@ -1,8 +1,12 @@
 // What the analysis can know about an app.
 //
 // A run can make any number of calls and objects, so the analysis groups them. Each is known by its
-// place in the source and by its owner, which keeps two uses of one helper or container apart.
+// place in the source, its trail and its owner, which keep two uses of one helper or container
+// apart.
 import ./app { AllocationId, CallId, FieldId, GlobalId, RoutineId, VariableId }
+
+// The three nearest calls that led somewhere. Close to an entry point there are fewer.
+pub data Trail { nearest: CallId? = none, second: CallId? = none, third: CallId? = none }
 
 pub type Site = entry | call(CallId) | allocation(AllocationId)
 
@@ -11,11 +15,11 @@ pub type Site = entry | call(CallId) | allocation(AllocationId)
 // Anything further out is forgotten, so that the number of owners is finite.
 pub data Owner { site: Site, outer: Site }
 
-// All the objects that one `new` makes for one owner.
-pub data Object { allocation: AllocationId, owner: Owner }
+// All the objects that one `new` makes for one owner, at the end of one trail.
+pub data Object { allocation: AllocationId, owner: Owner, trail: Trail }
 
-// All the runs of a routine in one context.
-pub data Frame { routine: RoutineId, context: Context }
+// All the runs of a routine in one context, at the end of one trail.
+pub data Frame { routine: RoutineId, context: Context, trail: Trail = Trail {} }
 
 pub type Context =
   | entry
@@ -33,6 +37,23 @@ pub fn Frame.owner(self) -> Owner {
   }
 }
 
+// Recursive routines that start a new trail, since too many can lead to them.
+pub type Forgetful = Set<RoutineId>
+
+// The frame that one of this frame's calls enters.
+pub fn Frame.callee(
+  self,
+  call: CallId,
+  routine: RoutineId,
+  context: Context,
+  forgetful: Forgetful,
+) -> Frame {
+  if forgetful.has(routine) { return Frame { routine, context } }
+
+  trail = Trail { nearest: call, second: @trail.nearest, third: @trail.second }
+  Frame { routine, context, trail }
+}
+
 // A place that can hold objects.
 pub type Slot = local(Frame, VariableId) | field(Object, FieldId) | global(GlobalId)
 
@@ -48,6 +69,7 @@ pub type Fact =
 
 // A set of facts.
 pub type Facts {
+  pub readonly forgetful: Forgetful,  // the routines whose frames have no trail here
   pub readonly frames: Set<Frame> = Set(),
   pub readonly edges: Set<Edge> = Set(),
   pub readonly objects: Map<Slot, Set<Object>> = Map(),
@@ -69,10 +91,10 @@ pub spec fn Facts.has_all(self, other: Facts) -> Bool {
   }
 }
 
-pub fn Facts.new() -> Facts {
+pub fn Facts.new(take forgetful: Forgetful) -> Facts {
   claim every fact: Fact { not result.has(fact) }
 
-  Facts {}
+  Facts { forgetful }
 }
 
 // Returns whether the fact is new.

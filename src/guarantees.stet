@@ -95,6 +95,7 @@ pub proof fn a_helper_hides_nothing(app: App, facts: Facts, callback: Object, ed
   } by {
     prove rulebook.follows(
       app,
+      facts.forgetful,
       :calls(edge),
       :flows(:local(edge.caller, call.arguments[i]), :local(edge.callee, helper.parameters[i])),
     )
@@ -118,13 +119,15 @@ pub proof fn a_callback_that_arrives_is_run(
   require is_complete(app, facts), holds(facts, local, callback)
   require does(app, local, :invoke(call, method)), method_of(app, callback, method) == routine
   require Int(call) < app.calls.size, Int(routine) < app.routines.size
-  claim facts.frames.has(Frame { routine, context: :method(call, callback) })
+  claim facts.frames.has(
+    local.frame.callee(call, routine, :method(call, callback), facts.forgetful)
+  )
 
   spec edge = Edge {
     caller: local.frame,
     call,
-    callee: Frame { routine, context: :method(call, callback) },
+    callee: local.frame.callee(call, routine, :method(call, callback), facts.forgetful),
   }
 
-  prove rulebook.follows(app, :calls(edge), :runs(edge.callee))
+  prove rulebook.follows(app, facts.forgetful, :calls(edge), :runs(edge.callee))
 }

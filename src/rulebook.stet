@@ -1,6 +1,6 @@
 // The rules of the analysis, as the proofs state them. The code in rules.stet is proved to agree.
 import ./app { Access, App, MethodId, RoutineId, Step }
-import ./facts { Edge, Fact, Facts, Frame, Object, Slot }
+import ./facts { Edge, Fact, Facts, Forgetful, Frame, Object, Slot }
 
 // Whether these facts leave out nothing that the rules give.
 pub spec fn is_complete(app: App, facts: Facts) -> Bool {
@@ -9,7 +9,7 @@ pub spec fn is_complete(app: App, facts: Facts) -> Bool {
   })
     and (every cause: Fact {
       every effect: Fact {
-        if facts.has(cause) and follows(app, cause, effect) { facts.has(effect) }
+        if facts.has(cause) and follows(app, facts.forgetful, cause, effect) { facts.has(effect) }
       }
     })
     and (every from: Slot {
@@ -24,37 +24,45 @@ pub spec fn is_complete(app: App, facts: Facts) -> Bool {
 }
 
 pub spec fn is_initial(app: App, fact: Fact) -> Bool {
-  fact is :runs(frame) and frame.context is :entry and app.entry_points.has(frame.routine)
+  fact is :runs(frame)
+    and frame == Frame { routine: frame.routine, context: :entry }
+    and app.entry_points.has(frame.routine)
 }
 
 // Whether one fact and the app's code give another.
-pub spec fn follows(app: App, cause: Fact, effect: Fact) -> Bool {
+pub spec fn follows(app: App, forgetful: Forgetful, cause: Fact, effect: Fact) -> Bool {
   match cause {
     :runs(frame) => app.routines.get(Int(frame.routine)) is some(routine)
-      and any step in routine.steps { step_gives(frame, step, effect) }
+      and any step in routine.steps { step_gives(forgetful, frame, step, effect) }
     :holds(:local(frame, id), object) => app.variables.get(Int(id)) is some(variable)
-      and any access in variable.accesses { access_gives(app, frame, object, access, effect) }
+      and any access in variable.accesses {
+        access_gives(app, forgetful, frame, object, access, effect)
+      }
     :calls(edge) => call_gives(app, edge, effect)
     :holds(_, _) | :flows(_, _) => false
   }
 }
 
-pub spec fn step_gives(frame: Frame, step: Step, effect: Fact) -> Bool {
+pub spec fn step_gives(forgetful: Forgetful, frame: Frame, step: Step, effect: Fact) -> Bool {
   match step {
-    :allocate(into, allocation) =>
-      effect == :holds(:local(frame, into), Object { allocation, owner: frame.owner() })
+    :allocate(into, allocation) => effect == :holds(:local(frame, into), Object {
+      allocation,
+      owner: frame.owner(),
+      trail: frame.trail,
+    })
     :assign(into, from) => effect == :flows(:local(frame, from), :local(frame, into))
     :read_global(into, global) => effect == :flows(:global(global), :local(frame, into))
     :write_global(global, from) => effect == :flows(:local(frame, from), :global(global))
     :call(call, routine) => effect is :calls(edge)
       and edge.caller == frame
       and edge.call == call
-      and edge.callee == Frame { routine, context: :function(call, frame.owner()) }
+      and edge.callee == frame.callee(call, routine, :function(call, frame.owner()), forgetful)
   }
 }
 
 pub spec fn access_gives(
   app: App,
+  forgetful: Forgetful,
   frame: Frame,
   object: Object,
   access: Access,
@@ -66,7 +74,7 @@ pub spec fn access_gives(
     :invoke(call, method) => effect is :calls(edge)
       and edge.caller == frame
       and edge.call == call
-      and edge.callee.context == :method(call, object)
+      and edge.callee == frame.callee(call, edge.callee.routine, :method(call, object), forgetful)
       and method_of(app, object, method) == edge.callee.routine
   }
 }

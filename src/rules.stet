@@ -1,6 +1,6 @@
 // The rules of the analysis: which facts follow from which.
 import ./app { Access, App, Step }
-import ./facts { Edge, Fact, Facts, Frame, Object, Slot }
+import ./facts { Edge, Fact, Facts, Forgetful, Frame, Object, Slot }
 import ./rulebook
 
 // The facts that need no reason: each entry point runs.
@@ -11,41 +11,50 @@ pub fn initial_facts(app: App) -> List<Fact> {
 }
 
 // What follows from one fact and the app's code.
-pub fn consequences(app: App, cause: Fact) -> List<Fact> {
-  claim every effect: Fact { result.has(effect) == rulebook.follows(app, cause, effect) }
+pub fn consequences(app: App, forgetful: Forgetful, cause: Fact) -> List<Fact> {
+  claim every effect: Fact {
+    result.has(effect) == rulebook.follows(app, forgetful, cause, effect)
+  }
 
   match cause {
-    :runs(frame) => app.routines[frame.routine].steps.map(step => step_effect(frame, step))
+    :runs(frame) =>
+      app.routines[frame.routine].steps.map(step => step_effect(forgetful, frame, step))
     :calls(edge) => call_effects(app, edge)
     :holds(:local(frame, variable), object) => app.variables[variable].accesses.filter_map(
-      access => access_effect(app, frame, object, access)
+      access => access_effect(app, forgetful, frame, object, access)
     )
     :holds(_, _) | :flows(_, _) => []
   }
 }
 
-fn step_effect(frame: Frame, step: Step) -> Fact {
+fn step_effect(forgetful: Forgetful, frame: Frame, step: Step) -> Fact {
   claim every effect: Fact {
-    (result == effect) == rulebook.step_gives(frame, step, effect)
+    (result == effect) == rulebook.step_gives(forgetful, frame, step, effect)
   }
 
   match step {
     :allocate(into, allocation) =>
-      :holds(:local(frame, into), Object { allocation, owner: frame.owner() })
+      :holds(:local(frame, into), Object { allocation, owner: frame.owner(), trail: frame.trail })
     :assign(into, from) => :flows(:local(frame, from), :local(frame, into))
     :read_global(into, global) => :flows(:global(global), :local(frame, into))
     :write_global(global, from) => :flows(:local(frame, from), :global(global))
     :call(call, routine) => {
-      callee = Frame { routine, context: :function(call, frame.owner()) }
+      callee = frame.callee(call, routine, :function(call, frame.owner()), forgetful)
       :calls(Edge { caller: frame, call, callee })
     }
   }
 }
 
 // A call does nothing to an object whose class lacks the method.
-fn access_effect(app: App, frame: Frame, object: Object, access: Access) -> Fact? {
+fn access_effect(
+  app: App,
+  forgetful: Forgetful,
+  frame: Frame,
+  object: Object,
+  access: Access,
+) -> Fact? {
   claim every effect: Fact {
-    (result == effect) == rulebook.access_gives(app, frame, object, access, effect)
+    (result == effect) == rulebook.access_gives(app, forgetful, frame, object, access, effect)
   }
 
   match access {
@@ -54,11 +63,8 @@ fn access_effect(app: App, frame: Frame, object: Object, access: Access) -> Fact
     :invoke(call, method) => {
       class = app.allocations[object.allocation].class
       routine = try app.classes[class].methods.get(method)
-      :calls(Edge {
-        caller: frame,
-        call,
-        callee: Frame { routine, context: :method(call, object) },
-      })
+      callee = frame.callee(call, routine, :method(call, object), forgetful)
+      :calls(Edge { caller: frame, call, callee })
     }
   }
 }

@@ -141,3 +141,25 @@ test "three nested helpers of any kinds keep their uses apart, and the objects t
   body = "{outer.call("Outer", "a")}.run(); {outer.call("Outer", "b")};"
   expect tasks_run(body, more: more.join("\n")) == "A"
 }
+
+test "recursion that forgets its trails leaves other code and its own owners apart" {
+  tangle = `
+    class Tangle {
+      fn spin(x, y) { this.spin(x, y); this.spin(x, y); this.spin(x, y); this.spin(x, y); this.run(x, y); }
+      fn run(x, y) { this.twice(x).run(); this.twice(y); }
+      fn twice(x) { return pass_twice(x); }
+    }
+    entry fn main() {
+      new Tangle().spin(new A(), new B());
+      new Tangle().spin(null, null);
+      last(new Node(new A(), null)).run();
+      last(new Node(new B(), null));
+    }
+    `
+  app = lowering.lower(parser.parse([File { name: "app", text: "{library} {tangle}" }]))
+  facts = solve(app, spare_steps: 0)
+  expect facts.forgetful.map(id => copy app.routines[id].name).has("Tangle.spin")
+
+  reached = facts.frames.map(frame => app.routines[frame.routine].name)
+  expect reached.has("A.run") and not reached.has("B.run")
+}

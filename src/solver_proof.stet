@@ -5,7 +5,7 @@ part of solver
 spec fn has_consequences(app: App, known: Facts, pending: [Fact]) -> Bool {
   every cause: Fact {
     every effect: Fact {
-      if known.has(cause) and follows(app, cause, effect) {
+      if known.has(cause) and follows(app, known.forgetful, cause, effect) {
         pending.has(cause) or known.has(effect)
       }
     }
@@ -51,7 +51,9 @@ spec fn is_grounded(app: App, known: Facts) -> Bool {
 spec fn is_step(app: App, before: Facts, after: Facts, cause: Fact) -> Bool {
   before.has(cause) and every fact: Fact {
     after.has(fact)
-      == (before.has(fact) or follows(app, cause, fact) or is_transfer(before, cause, fact))
+      == (before.has(fact)
+        or follows(app, before.forgetful, cause, fact)
+        or is_transfer(before, cause, fact))
   }
 }
 

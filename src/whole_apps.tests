@@ -7,6 +7,7 @@ import ./lowering
 import ./model
 import ./parser
 import ./random_apps
+import ./recursion
 import ./review
 import ./solver
 import ./source { File }
@@ -26,7 +27,7 @@ fn as_observed(app: App, edge: Edge) -> ObservedCall {
 test "every call and feature of a real run is found" (seed: u64) {
   program = parser.parse([File { name: "app", text: random_apps.write(seed) }])
   app = lowering.lower(program)
-  facts = solver.solve(app)
+  facts = solver.solve(app, spare_steps: each(0, 10_000))
   observed = interpreter.run(program, seed)
 
   found = Set.of(facts.edges.map(edge => as_observed(app, edge)))
@@ -54,4 +55,10 @@ test "uses and objects that differ in their three nearest calls aren't mixed up"
 test "uses and objects that have different owners aren't mixed up" (seed: u64) {
   app = lowering.lower(parser.parse([File { name: "app", text: layered_apps.write(seed) }]))
   expect holdings(solver.solve(app)).difference(model.holdings(app, :owners)).keys() == []
+}
+
+test "an app with no recursion forgets no trail, however many steps it takes" (seed: u64) {
+  app = lowering.lower(parser.parse([File { name: "app", text: layered_apps.write(seed) }]))
+  facts = solver.solve(app, spare_steps: 0)
+  expect facts.forgetful.is_empty() and recursion.find(app, facts.edges).is_empty()
 }

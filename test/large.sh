@@ -4,9 +4,10 @@ set -eu
 
 # Expects the app in the file `app` to use the camera without declaring it, and the report to have
 # this many lines. Three of those are the heading, the use and the verdict, and the rest is the path.
+# Each app needs a few seconds at most, so one that takes a minute has blown up.
 expect_camera() {
   code=0
-  "$PROGRAM" app > out || code=$?
+  timeout 60 "$PROGRAM" app > out || code=$?
   lines=$(wc -l < out)
   if [ "$code" != 1 ] || [ "$(head -n 1 out)" != 'undeclared: camera' ] || [ "$lines" -ne "$2" ]; then
     echo "$1: got exit code $code and $lines lines, starting with: $(head -n 5 out)"
@@ -21,20 +22,44 @@ awk 'BEGIN {
 }' > app
 expect_camera 'a callback passed through 200,001 helpers' 200006
 
-awk 'BEGIN {
-  print "interface Task { fn run(); }"
-  print "class Node { field item, next; fn init(item, next) { this.item = item; this.next = next; } }"
-  print "class List { field head; fn add(item) { this.head = new Node(item, this.head); }"
-  print "  fn run() { var node = this.head; while node { node.item.run(); node = node.next; } } }"
-  print "class Button { field tasks; fn init() { this.tasks = new List(); }"
-  print "  fn listen(task) { this.tasks.add(task); } fn run() { this.tasks.run(); } }"
-  print "class Snap { fn run() { use camera; } } class Track { fn run() { use location; } }"
+cat > widgets <<'END'
+interface Task { fn run(); }
+class Node { field item, next; fn init(item, next) { this.item = item; this.next = next; } }
+class List { field head; fn add(item) { this.head = new Node(item, this.head); }
+  fn run() { var node = this.head; while node { node.item.run(); node = node.next; } } }
+class Button { field tasks; fn init() { this.tasks = new List(); }
+  fn listen(task) { this.tasks.add(task); } fn run() { this.tasks.run(); } }
+class Snap { fn run() { use camera; } } class Track { fn run() { use location; } }
+END
+
+awk '{ print } END {
   for (i = 0; i < 20000; i++) print "class T" i " { fn run() {} }"
   print "entry fn main() { new Button().listen(new Track());"
   for (i = 0; i < 20000; i++) print "var b" i " = new Button(); b" i ".listen(new T" i "()); register b" i " as Task;"
   print "b9.listen(new Snap()); }"
-}' > app
+}' widgets > app
 expect_camera '20,000 buttons, and one that is never shown' 7
+
+awk '{ print } END {
+  print "fn button(task) { var b = new Button(); b.listen(task); return b; }"
+  for (i = 0; i < 6000; i++) print "class T" i " { fn run() {} }"
+  print "entry fn main() { button(new Track()); register button(new Snap()) as Task;"
+  for (i = 0; i < 6000; i++) print "register button(new T" i "()) as Task;"
+  print "}"
+}' widgets > app
+expect_camera '6,000 buttons from a factory, and one that is never shown' 7
+
+awk 'BEGIN {
+  print "class Leaf { fn fold() { use camera; return this; } }"
+  for (i = 0; i < 12; i++) {
+    print "class N" i " { field l, r; fn init(l, r) { this.l = l; this.r = r; }"
+    print "  fn fold() { return new N" (i + 1) % 12 "(this.l.fold(), this.r.fold().fold()); } }"
+  }
+  print "entry fn main() { var tree = new Leaf(); while tree {"
+  for (i = 0; i < 12; i++) print "if tree { tree = new N" i "(tree, tree); }"
+  print "tree = tree.fold(); } }"
+}' > app
+expect_camera 'a tree of 12 classes that rebuilds itself recursively' 5
 
 awk 'BEGIN {
   print "global listeners, events; class Event { fn open() {} } class Photo { fn open() { use camera; } }"
