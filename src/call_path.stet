@@ -96,7 +96,7 @@ fn edges_by_caller(edges: Set<Edge>) -> Map<Frame, List<Edge>> {
 
   claim every edge in edges { result.get(edge.caller) is some(group) and group.has(edge) }
 
-  edges.keys().sorted_by(edge => (edge.call, edge.callee.routine)).group_by(edge => edge.caller)
+  edges.keys().sorted_by(edge => edge.source_order()).group_by(edge => edge.caller)
 }
 
 fn path_to(app: App, facts: Facts, nodes: [Node], goal: Size) -> CallPath {

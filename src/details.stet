@@ -52,6 +52,6 @@ fn describe_holdings(app: App, files: [File], holdings: Holdings) -> Text {
 }
 
 fn describe_calls(app: App, files: [File], edges: [Edge]) -> Text {
-  in_order = edges.sorted_by(edge => (edge.call, edge.callee.routine))
+  in_order = edges.sorted_by(edge => edge.source_order())
   Set.of(in_order.map(edge => "  {report.describe_edge(app, files, edge)}\n")).keys().join("")
 }

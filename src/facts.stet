@@ -60,6 +60,12 @@ pub type Slot = local(Frame, VariableId) | field(Object, FieldId) | global(Globa
 // A call, and one of its targets.
 pub data Edge { caller: Frame, call: CallId, callee: Frame }
 
+// Sorts edges as the source has them: by call, then by target, and then by the receiver's `new`.
+pub fn Edge.source_order(self) -> (CallId, RoutineId, Int) {
+  made_by = if @callee.context is :method(_, receiver) { Int(receiver.allocation) } else { 0 }
+  (@call, @callee.routine, made_by)
+}
+
 // Each of these may happen in some run.
 pub type Fact =
   | runs(Frame)

@@ -309,3 +309,33 @@ test "a task that recursive code stores is still found" with scenarios {
     """
   expect_report(code, 1, report)
 }
+
+test "the receivers of one call are listed in the order of the source" with scenarios {
+  app = `
+    class A { fn run() { use camera; } }
+    global g;
+    entry fn main() { g = new A(); g = new A(); g = new A(); g.run(); }
+    `
+  report = """
+    globals
+      g may hold the A from app:3:27
+      g may hold the A from app:3:40
+      g may hold the A from app:3:53
+    main at app:3:10
+      app:3:60: calls A.run on the A from app:3:27
+      app:3:60: calls A.run on the A from app:3:40
+      app:3:60: calls A.run on the A from app:3:53
+    A.run at app:1:14
+
+    undeclared: camera
+      app:3:10: entry point main
+      app:3:60: calls A.run on the A from app:3:27
+      app:1:22: uses camera
+    The declaration doesn't match the code.
+
+    """
+  with_tool(() => {
+    write_file("app", app)
+    expect run_command("--details app") == CommandResult { exit_code: 1, stdout: report }
+  })
+}
