@@ -35,7 +35,9 @@ pub fn describe(app: App, files: [File], facts: Facts) -> Text {
 }
 
 fn note(edit holdings: Holdings, name: Str, facts: Facts, slot: Slot) {
-  objects = facts.objects.get(slot) else return
+  objects = facts.objects_in(slot)
+  if objects.is_empty() { return }
+
   edit allocations = holdings.get_or_insert(name, Set())
   for object in objects { allocations.add(object.allocation) }
 }

@@ -4,6 +4,7 @@
 // place in the source, its trail and its owner, which keep two uses of one helper or container
 // apart.
 import ./app { AllocationId, CallId, FieldId, GlobalId, RoutineId, VariableId }
+import ./id_set { IdSet }
 
 // The three nearest calls that led somewhere. Close to an entry point there are fewer.
 pub data Trail { nearest: CallId? = none, second: CallId? = none, third: CallId? = none }
@@ -73,21 +74,31 @@ pub type Fact =
   | holds(Slot, Object)
   | flows(from: Slot, into: Slot)  // whatever is in one slot is copied into the other
 
-// A set of facts.
+// What's known about one slot.
+pub data Cell { held: IdSet = IdSet(), successors: Set<Size> = Set() }
+
+// A set of facts. An object's position in `objects` is its id, and so is a slot's in `slots`.
 pub type Facts {
   pub readonly forgetful: Forgetful,  // the routines whose frames have no trail here
   pub readonly frames: Set<Frame> = Set(),
   pub readonly edges: Set<Edge> = Set(),
-  pub readonly objects: Map<Slot, Set<Object>> = Map(),
-  pub readonly successors: Map<Slot, Set<Slot>> = Map(),
+  pub readonly objects: Set<Object> = Set(),
+  pub readonly slots: Set<Slot> = Set(),
+  pub readonly cells: List<Cell> = [],  // by the slot's id
 }
 
 pub spec fn Facts.has(self, fact: Fact) -> Bool {
   match fact {
     :runs(frame) => @frames.has(frame)
     :calls(edge) => @edges.has(edge)
-    :holds(slot, object) => @objects.get(slot) is some(objects) and objects.has(object)
-    :flows(from, into) => @successors.get(from) is some(successors) and successors.has(into)
+    :holds(slot, object) => @slots.position(slot) is some(at)
+      and @objects.position(object) is some(id)
+      and @cells.get(at) is some(cell)
+      and cell.held.has(id)
+    :flows(from, into) => @slots.position(from) is some(at)
+      and @slots.position(into) is some(id)
+      and @cells.get(at) is some(cell)
+      and cell.successors.has(id)
   }
 }
 
@@ -111,7 +122,50 @@ pub fn Facts.add(edit self, fact: Fact) -> Bool {
   match fact {
     :runs(frame) => @frames.add(frame)
     :calls(edge) => @edges.add(edge)
-    :holds(slot, object) => @objects.get_or_insert(slot, Set()).add(object)
-    :flows(from, into) => @successors.get_or_insert(from, Set()).add(into)
+    :holds(slot, object) => {
+      (at, id) = (@number_slot(slot), @number_object(object))
+      @cells[at].held.add(id)
+    }
+    :flows(from, into) => {
+      (at, id) = (@number_slot(from), @number_slot(into))
+      @cells[at].successors.add(id)
+    }
   }
+}
+
+fn Facts.number_slot(edit self, slot: Slot) -> Size {
+  if @slots.position(slot) is some(id) { return id }
+
+  @slots.add(slot)
+  @cells.push(Cell {})
+  @slots.size - 1
+}
+
+fn Facts.number_object(edit self, object: Object) -> Size {
+  if @objects.position(object) is some(id) { return id }
+
+  @objects.add(object)
+  @objects.size - 1
+}
+
+// Adds the facts that a slot holds these objects.
+pub fn Facts.add_held(edit self, slot: Size, ids: IdSet) { @cells[slot].held.add_all(ids) }
+
+pub fn Facts.slot_id(self, slot: Slot) -> Size {
+  @slots.position(slot) else panic("each slot in a known fact has an id")
+}
+
+pub fn Facts.object_id(self, object: Object) -> Size {
+  @objects.position(object) else panic("each object in a known fact has an id")
+}
+
+// Those of these objects that a slot doesn't hold.
+pub fn Facts.not_in(self, slot: Size, ids: IdSet) -> IdSet { ids.difference(@cells[slot].held) }
+
+pub fn Facts.objects_with(self, ids: IdSet) -> List<Object> {
+  ids.list().map(id => @objects.key_at(id))
+}
+
+pub fn Facts.objects_in(self, slot: Slot) -> List<Object> {
+  @objects_with(@cells[@slots.position(slot) else return []].held)
 }

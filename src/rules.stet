@@ -1,6 +1,6 @@
 // The rules of the analysis: which facts follow from which.
 import ./app { Access, App, Step }
-import ./facts { Edge, Fact, Facts, Forgetful, Frame, Object, Slot }
+import ./facts { Edge, Fact, Forgetful, Frame, Object, Slot }
 import ./rulebook
 
 // The facts that need no reason: each entry point runs.
@@ -93,17 +93,7 @@ fn call_effects(app: App, edge: Edge) -> List<Fact> {
   effects
 }
 
-// What follows from a fact together with a known one: an object moves along a flow.
-pub fn transfers(known: Facts, cause: Fact) -> List<Fact> {
-  claim every effect: Fact {
-    result.has(effect) == rulebook.is_transfer(known, cause, effect)
-  }
-
-  match cause {
-    :holds(from, object) =>
-      (known.successors.get(from) else return []).map(into => :holds(into, object))
-    :flows(from, into) =>
-      (known.objects.get(from) else return []).map(object => :holds(into, object))
-    :runs(_) | :calls(_) => []
-  }
+// Whether anything is done to the objects in a slot. If not, holding one has no consequences.
+pub fn is_accessed(app: App, slot: Slot) -> Bool {
+  slot is :local(_, variable) and not app.variables[variable].accesses.is_empty()
 }

@@ -39,9 +39,9 @@ test "every call and feature of a real run is found" (seed: u64) {
 
 fn holdings(facts: Facts) -> Set<(VariableId, AllocationId)> {
   var found = Set<(VariableId, AllocationId)>()
-  for slot, objects in facts.objects {
+  for slot in facts.slots {
     :local(_, variable) = slot else continue
-    for object in objects { found.add((variable, object.allocation)) }
+    for object in facts.objects_in(slot) { found.add((variable, object.allocation)) }
   }
 
   found

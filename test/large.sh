@@ -49,6 +49,14 @@ awk '{ print } END {
 }' widgets > app
 expect_camera '6,000 buttons from a factory, and one that is never shown' 7
 
+awk '{ print } END {
+  for (i = 0; i < 10000; i++) print "class T" i " { fn run() {} }"
+  print "entry fn main() { new List().add(new Track()); var all = new List(); all.add(new Snap());"
+  for (i = 0; i < 10000; i++) print "all.add(new T" i "());"
+  print "all.run(); }"
+}' widgets > app
+expect_camera 'one list that is added to in 10,000 places' 6
+
 awk 'BEGIN {
   print "class Leaf { fn fold() { use camera; return this; } }"
   for (i = 0; i < 12; i++) {
