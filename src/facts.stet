@@ -86,6 +86,13 @@ pub type Facts {
   pub readonly slots: Set<Slot> = Set(),
   pub readonly cells: List<Cell> = [],  // by the slot's id
 }
+  claim @cells.size == @slots.size
+  claim every cell in @cells {
+    every id: Size {
+      (if cell.held.has(id) { id < @objects.size })
+        and (if cell.successors.has(id) { id < @slots.size })
+    }
+  }
 
 pub spec fn Facts.has(self, fact: Fact) -> Bool {
   match fact {
@@ -93,8 +100,7 @@ pub spec fn Facts.has(self, fact: Fact) -> Bool {
     :calls(edge) => @edges.has(edge)
     :holds(slot, object) => @slots.position(slot) is some(at)
       and @objects.position(object) is some(id)
-      and @cells.get(at) is some(cell)
-      and cell.held.has(id)
+      and @has_held(at, id)
     :flows(from, into) => @slots.position(from) is some(at)
       and @slots.position(into) is some(id)
       and @cells.get(at) is some(cell)
@@ -102,10 +108,39 @@ pub spec fn Facts.has(self, fact: Fact) -> Bool {
   }
 }
 
+pub spec fn Facts.has_held(self, slot: Size, object: Size) -> Bool {
+  @cells.get(slot) is some(cell) and cell.held.has(object)
+}
+
+// Whether a fact says that this slot holds one of these objects.
+pub spec fn Facts.is_among(self, fact: Fact, slot: Size, ids: IdSet) -> Bool {
+  fact is :holds(holder, object)
+    and @slots.position(holder) == slot
+    and @objects.position(object) is some(id)
+    and ids.has(id)
+}
+
 pub spec fn Facts.has_all(self, other: Facts) -> Bool {
   every fact: Fact {
     if other.has(fact) { @has(fact) }
   }
+}
+
+// Whether every id means what it did earlier, and the same routines are forgetful.
+pub spec fn Facts.continues(self, earlier: Facts) -> Bool {
+  identical(@forgetful, earlier.forgetful)
+    and @slots.size >= earlier.slots.size
+    and (every slot: Slot {
+      if earlier.slots.position(slot) is some(id) { @slots.position(slot) == id }
+    })
+    and (every object: Object {
+      if earlier.objects.position(object) is some(id) { @objects.position(object) == id }
+    })
+    and every slot: Size {
+      every id: Size {
+        if earlier.has_held(slot, id) { @has_held(slot, id) }
+      }
+    }
 }
 
 pub fn Facts.new(take forgetful: Forgetful) -> Facts {
@@ -118,6 +153,7 @@ pub fn Facts.new(take forgetful: Forgetful) -> Facts {
 pub fn Facts.add(edit self, fact: Fact) -> Bool {
   claim result == not (old self).has(fact)
   claim every other: Fact { @has(other) == (other == fact or (old self).has(other)) }
+  claim @continues(old self)
 
   match fact {
     :runs(frame) => @frames.add(frame)
@@ -134,6 +170,9 @@ pub fn Facts.add(edit self, fact: Fact) -> Bool {
 }
 
 fn Facts.number_slot(edit self, slot: Slot) -> Size {
+  claim @slots.position(slot) == result and @continues(old self)
+  claim every fact: Fact { @has(fact) == (old self).has(fact) }
+
   if @slots.position(slot) is some(id) { return id }
 
   @slots.add(slot)
@@ -142,6 +181,9 @@ fn Facts.number_slot(edit self, slot: Slot) -> Size {
 }
 
 fn Facts.number_object(edit self, object: Object) -> Size {
+  claim @objects.position(object) == result and @continues(old self)
+  claim every fact: Fact { @has(fact) == (old self).has(fact) }
+
   if @objects.position(object) is some(id) { return id }
 
   @objects.add(object)
@@ -149,7 +191,23 @@ fn Facts.number_object(edit self, object: Object) -> Size {
 }
 
 // Adds the facts that a slot holds these objects.
-pub fn Facts.add_held(edit self, slot: Size, ids: IdSet) { @cells[slot].held.add_all(ids) }
+pub fn Facts.add_held(edit self, slot: Size, ids: IdSet) {
+  proved require every id: Size {
+    if ids.has(id) { id < @objects.size }
+  }
+
+  claim every fact: Fact {
+    @has(fact) == ((old self).has(fact) or (old self).is_among(fact, slot, ids))
+  }
+
+  claim every id: Size {
+    if ids.has(id) { @has_held(slot, id) }
+  }
+
+  claim identical(self, Facts { ..old self, cells: @cells }) and @continues(old self)
+
+  @cells[slot].held.add_all(ids)
+}
 
 pub fn Facts.slot_id(self, slot: Slot) -> Size {
   @slots.position(slot) else panic("each slot in a known fact has an id")
@@ -163,6 +221,10 @@ pub fn Facts.object_id(self, object: Object) -> Size {
 pub fn Facts.not_in(self, slot: Size, ids: IdSet) -> IdSet { ids.difference(@cells[slot].held) }
 
 pub fn Facts.objects_with(self, ids: IdSet) -> List<Object> {
+  claim every object: Object {
+    result.has(object) == (@objects.position(object) is some(id) and ids.has(id))
+  }
+
   ids.list().map(id => @objects.key_at(id))
 }
 

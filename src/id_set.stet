@@ -42,7 +42,13 @@ pub fn IdSet.add(edit self, id: Size) -> ignorable Bool {
 pub fn IdSet.add_all(edit self, other: IdSet) {
   claim every id: Size { @has(id) == (other.has(id) or (old self).has(id)) }
 
-  for index, word in other.words { @words[index] = @word(index) | word }
+  for index, word in other.words {
+    invariant every i: Size {
+      @word(i) == if _rest.has(i) { (old self).word(i) } else { (old self).word(i) | other.word(i) }
+    }
+
+    @words[index] = @word(index) | word
+  }
 }
 
 pub fn IdSet.difference(self, other: IdSet) -> IdSet {
@@ -50,6 +56,10 @@ pub fn IdSet.difference(self, other: IdSet) -> IdSet {
 
   var rest = IdSet {}
   for index, word in @words {
+    invariant every i: Size {
+      rest.word(i) == if _rest.has(i) { 0 } else { @word(i) & ~other.word(i) }
+    }
+
     bits = word & ~other.word(index)
     if bits != 0 { rest.words[index] = bits }
   }
@@ -62,7 +72,14 @@ pub fn IdSet.list(self) -> List<Size> {
 
   var ids = List<Size>()
   for index, word in @words {
+    invariant every id: Size { ids.has(id) == (@has(id) and not _rest.has(id / 64)) }
+
+    spec before = ids
     for bit in 0..64 {
+      invariant every id: Size {
+        ids.has(id) == (before.has(id) or (@has(id) and id / 64 == index and id % 64 < bit))
+      }
+
       if ((word >> bit) & 1) == 1 { ids.push(index * 64 + bit) }
     }
   }

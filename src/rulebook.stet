@@ -98,13 +98,3 @@ pub spec fn call_gives(app: App, edge: Edge, effect: Fact) -> Bool {
         == :flows(:local(edge.caller, call.arguments[i]), :local(edge.callee, target.parameters[i]))
     }
 }
-
-// Whether a fact and a known one together move an object along a flow.
-pub spec fn is_transfer(known: Facts, cause: Fact, effect: Fact) -> Bool {
-  :holds(into, object) = effect else return false
-  match cause {
-    :holds(from, held) => held == object and known.has(:flows(from, into))
-    :flows(from, to) => to == into and known.has(:holds(from, object))
-    :runs(_) | :calls(_) => false
-  }
-}

@@ -95,5 +95,13 @@ fn call_effects(app: App, edge: Edge) -> List<Fact> {
 
 // Whether anything is done to the objects in a slot. If not, holding one has no consequences.
 pub fn is_accessed(app: App, slot: Slot) -> Bool {
+  claim result or every forgetful: Forgetful {
+    every object: Object {
+      every effect: Fact {
+        not rulebook.follows(app, forgetful, :holds(slot, object), effect)
+      }
+    }
+  }
+
   slot is :local(_, variable) and not app.variables[variable].accesses.is_empty()
 }

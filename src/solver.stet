@@ -6,7 +6,7 @@ import ./facts { Fact, Facts, Forgetful, Frame, Object, Slot }
 import ./guarantees { has_receivers, is_closed_under_calls, runs_only_from_entry_points }
 import ./id_set { IdSet }
 import ./recursion
-import ./rulebook { follows, is_complete, is_initial, is_transfer }
+import ./rulebook { follows, is_complete, is_initial }
 import ./rules
 
 // An app with no widely shared code takes fewer steps than this for each variable.
@@ -33,8 +33,28 @@ pub fn solve(app: App, spare_steps: Size = 100_000) -> Facts {
 
   var solver = Solver(app, Set())
   var steps = 0, next_look = spare_steps + steps_per_variable * app.variables.size
+  proof start_is_justified(app, solver.known)
   while not solver.is_done() {
-    solver.step(app)
+    invariant solver.is_consistent() and solver.misses_nothing(app)
+    invariant every fact: Fact {
+      if is_initial(app, fact) { solver.known.has(fact) }
+    }
+
+    invariant every other: Facts {
+      if identical(other.forgetful, solver.known.forgetful) and is_complete(app, other) {
+        other.has_all(solver.known)
+      }
+    }
+
+    // These two give the last two claims.
+    invariant is_grounded(app, solver.known)
+    invariant has_receivers(app, solver.known)
+
+    spec before = solver.known
+    if solver.pending.is_empty() { solver.send(app) } else { solver.conclude(app) }
+    proof step_keeps_receivers(app, before, solver.known)
+    proof step_stays_grounded(app, before, solver.known)
+
     steps += 1
     if steps < next_look { continue }
 
@@ -42,9 +62,11 @@ pub fn solve(app: App, spare_steps: Size = 100_000) -> Facts {
     recursive = recursion.find(app, solver.known.edges)
     if not solver.known.forgetful.has_all(recursive) {
       solver = Solver(app, recursive.union(solver.known.forgetful))
+      proof start_is_justified(app, solver.known)
     }
   }
 
+  proof grounded_frames_are_live(app, solver.known)
   take solver.known
 }
 
@@ -58,6 +80,9 @@ type Solver {
 }
 
 fn Solver.new(app: App, take forgetful: Forgetful) -> Solver {
+  claim result.is_consistent() and result.misses_nothing(app)
+  claim every fact: Fact { result.known.has(fact) == is_initial(app, fact) }
+
   var solver = Solver { known: Facts(forgetful) }
   solver.learn(app, rules.initial_facts(app))
   solver
@@ -65,11 +90,11 @@ fn Solver.new(app: App, take forgetful: Forgetful) -> Solver {
 
 fn Solver.is_done(self) -> Bool { @pending.is_empty() and @unsent.is_empty() }
 
-fn Solver.step(edit self, app: App) {
-  if @pending.is_empty() { @send(app) } else { @conclude(app) }
-}
-
 fn Solver.conclude(edit self, app: App) {
+  proved require @is_consistent(), @misses_nothing(app)
+  claim @is_consistent() and @misses_nothing(app)
+  claim is_step(app, old @known, @known)
+
   cause = @pending.remove(@pending.size - 1)
   if cause is :flows(from, into) {
     target = @known.slot_id(into)
@@ -81,6 +106,10 @@ fn Solver.conclude(edit self, app: App) {
 
 // The slots take turns, so that objects gather in each before it's sent again.
 fn Solver.send(edit self, app: App) {
+  proved require @is_consistent(), @misses_nothing(app)
+  claim @is_consistent() and @misses_nothing(app)
+  claim is_step(app, old @known, @known)
+
   @turn = (if @turn > 0 { @turn } else { @unsent.size }) - 1
   source = @unsent.key_at(@turn)
   ids = @unsent.swap_remove(source) else panic("the slot was just found there")
@@ -89,13 +118,49 @@ fn Solver.send(edit self, app: App) {
     @pending.append(@known.objects_with(ids).map(object => :holds(slot, object)))
   }
 
-  for target in @known.cells[source].successors.keys() {
+  @spread(app, ids, @known.cells[source].successors.keys())
+}
+
+fn Solver.spread(edit self, app: App, ids: IdSet, targets: [Size]) {
+  proved require @is_consistent(),
+    every id: Size {
+      if ids.has(id) { id < @known.objects.size }
+    }
+
+  claim @is_consistent() and @keeps_up_with(app, old self)
+  claim every fact: Fact {
+    @known.has(fact)
+      == ((old @known).has(fact)
+        or any target in targets { (old @known).is_among(fact, target, ids) })
+  }
+
+  for done, target in targets {
+    invariant @is_consistent() and @keeps_up_with(app, old self)
+    invariant identical(@known.objects, old @known.objects)
+      and identical(@known.slots, old @known.slots)
+    invariant every fact: Fact {
+      @known.has(fact)
+        == ((old @known).has(fact)
+          or any i in 0..done { (old @known).is_among(fact, targets[i], ids) })
+    }
+
     @receive(app, target, @known.not_in(target, ids))
   }
 }
 
 // Adds objects that are new to a slot, and queues them.
 fn Solver.receive(edit self, app: App, target: Size, ids: IdSet) {
+  proved require @is_consistent(),
+    every id: Size {
+      if ids.has(id) { id < @known.objects.size }
+    }
+
+  claim @is_consistent() and @keeps_up_with(app, old self)
+  claim identical(@known.objects, old @known.objects) and identical(@known.slots, old @known.slots)
+  claim every fact: Fact {
+    @known.has(fact) == ((old @known).has(fact) or (old @known).is_among(fact, target, ids))
+  }
+
   if ids.is_empty() { return }
 
   @known.add_held(target, ids)
@@ -104,18 +169,66 @@ fn Solver.receive(edit self, app: App, target: Size, ids: IdSet) {
 
 // Adds the facts, and queues those that are new.
 fn Solver.learn(edit self, app: App, effects: [Fact]) {
-  for effect in effects {
-    if not @known.add(effect) { continue }
-    if effect is :holds(slot, object) {
-      @queue(app, @known.slot_id(slot), IdSet.of(@known.object_id(object)))
-    } else {
-      @pending.push(effect)
+  proved require @is_consistent()
+  claim @is_consistent() and @keeps_up_with(app, old self)
+  claim every fact: Fact {
+    @known.has(fact) == ((old @known).has(fact) or effects.has(fact))
+  }
+
+  for done, effect in effects {
+    invariant @is_consistent() and @keeps_up_with(app, old self)
+    invariant every fact: Fact {
+      @known.has(fact) == ((old @known).has(fact) or effects[..done].has(fact))
     }
+
+    @learn_one(app, effect)
+  }
+}
+
+fn Solver.learn_one(edit self, app: App, effect: Fact) {
+  proved require @is_consistent()
+  claim @is_consistent() and @keeps_up_with(app, old self)
+  claim every fact: Fact {
+    @known.has(fact) == ((old @known).has(fact) or fact == effect)
+  }
+
+  if not @known.add(effect) { return }
+  if effect is :holds(slot, object) {
+    @queue(app, @known.slot_id(slot), IdSet.of(@known.object_id(object)))
+  } else {
+    @pending.push(effect)
   }
 }
 
 // Many slots lead nowhere. If a flow from one is found later, it takes all that the slot holds.
 fn Solver.queue(edit self, app: App, source: Size, ids: IdSet) {
+  proved require @is_consistent(),
+    every id: Size {
+      if ids.has(id) { @known.has_held(source, id) }
+    }
+
+  claim @is_consistent()
+  claim identical(@known, old @known) and identical(@pending, old @pending)
+  claim every fact: Fact {
+    if (old self).is_unsent(fact) { @is_unsent(fact) }
+  }
+
+  claim every cause: Fact {
+    every effect: Fact {
+      if @known.is_among(cause, source, ids) { not @misses_effect(app, cause, effect) }
+    }
+  }
+
+  claim every from: Slot {
+    every into: Slot {
+      every object: Object {
+        if @known.is_among(:holds(from, object), source, ids) {
+          not @misses_move(from, into, object)
+        }
+      }
+    }
+  }
+
   has_flows = not @known.cells[source].successors.is_empty()
   if has_flows or rules.is_accessed(app, @known.slots.key_at(source)) {
     @unsent.get_or_insert(source, IdSet()).add_all(ids)

@@ -1,30 +1,64 @@
 // The invariants of the solver's loop, and why each pass keeps them.
 part of solver
 
-// What follows from a known fact is known too, unless that fact is still pending.
-spec fn has_consequences(app: App, known: Facts, pending: [Fact]) -> Bool {
-  every cause: Fact {
-    every effect: Fact {
-      if known.has(cause) and follows(app, known.forgetful, cause, effect) {
-        pending.has(cause) or known.has(effect)
-      }
+spec fn Solver.is_unsent(self, fact: Fact) -> Bool {
+  fact is :holds(slot, _)
+    and @known.slots.position(slot) is some(source)
+    and @unsent.get(source) is some(ids)
+    and @known.is_among(fact, source, ids)
+}
+
+// Whether all that's queued is known.
+spec fn Solver.is_consistent(self) -> Bool {
+  (every fact in @pending { @known.has(fact) }) and every source, ids in @unsent {
+    source < @known.slots.size and every id: Size {
+      if ids.has(id) { @known.has_held(source, id) }
     }
   }
 }
 
-// Each object has moved along each flow from its slot, unless one of the two is still pending.
-spec fn has_transfers(known: Facts, pending: [Fact]) -> Bool {
-  every from: Slot {
-    every into: Slot {
-      every object: Object {
-        if known.has(:holds(from, object)) and known.has(:flows(from, into)) {
-          pending.has(:holds(from, object))
-            or pending.has(:flows(from, into))
-            or known.has(:holds(into, object))
+// Whether something follows from a known fact, and nothing that's queued would find it.
+spec fn Solver.misses_effect(self, app: App, cause: Fact, effect: Fact) -> Bool {
+  @known.has(cause)
+    and follows(app, @known.forgetful, cause, effect)
+    and not (@known.has(effect) or @pending.has(cause) or @is_unsent(cause))
+}
+
+// Whether an object should move along a flow, and nothing that's queued would move it.
+spec fn Solver.misses_move(self, from: Slot, into: Slot, object: Object) -> Bool {
+  @known.has(:holds(from, object))
+    and @known.has(:flows(from, into))
+    and not (@known.has(:holds(into, object))
+      or @pending.has(:flows(from, into))
+      or @is_unsent(:holds(from, object)))
+}
+
+spec fn Solver.misses_nothing(self, app: App) -> Bool {
+  (every cause: Fact {
+    every effect: Fact { not @misses_effect(app, cause, effect) }
+  })
+    and every from: Slot {
+      every into: Slot {
+        every object: Object { not @misses_move(from, into, object) }
+      }
+    }
+}
+
+// Whether this misses only what an earlier state did.
+spec fn Solver.keeps_up_with(self, app: App, earlier: Solver) -> Bool {
+  identical(@known.forgetful, earlier.known.forgetful)
+    and (every cause: Fact {
+      every effect: Fact {
+        if @misses_effect(app, cause, effect) { earlier.misses_effect(app, cause, effect) }
+      }
+    })
+    and every from: Slot {
+      every into: Slot {
+        every object: Object {
+          if @misses_move(from, into, object) { earlier.misses_move(from, into, object) }
         }
       }
     }
-  }
 }
 
 // Whether a fact is only about code in these frames.
@@ -47,13 +81,24 @@ spec fn is_grounded(app: App, known: Facts) -> Bool {
   }
 }
 
-// Whether `after` is `before` with all that follows from one of its facts.
-spec fn is_step(app: App, before: Facts, after: Facts, cause: Fact) -> Bool {
-  before.has(cause) and every fact: Fact {
-    after.has(fact)
-      == (before.has(fact)
-        or follows(app, before.forgetful, cause, fact)
-        or is_transfer(before, cause, fact))
+// Whether `after` is `before` with some facts that the rules give from it.
+spec fn is_step(app: App, before: Facts, after: Facts) -> Bool {
+  identical(after.forgetful, before.forgetful) and after.has_all(before) and every fact: Fact {
+    if after.has(fact) {
+      before.has(fact) or is_effect(app, before, fact) or is_move(before, fact)
+    }
+  }
+}
+
+spec fn is_effect(app: App, known: Facts, effect: Fact) -> Bool {
+  any cause: Fact {
+    known.has(cause) and follows(app, known.forgetful, cause, effect)
+  }
+}
+
+spec fn is_move(known: Facts, effect: Fact) -> Bool {
+  effect is :holds(into, object) and any from: Slot {
+    known.has(:holds(from, object)) and known.has(:flows(from, into))
   }
 }
 
@@ -66,8 +111,8 @@ proof fn start_is_justified(app: App, known: Facts) {
   claim is_grounded(app, known)
 }
 
-proof fn step_keeps_receivers(app: App, before: Facts, after: Facts, cause: Fact) {
-  require is_step(app, before, after, cause), has_receivers(app, before)
+proof fn step_keeps_receivers(app: App, before: Facts, after: Facts) {
+  require is_step(app, before, after), has_receivers(app, before)
   claim has_receivers(app, after)
 
   prove every edge in after.edges { guarantees.has_receiver(app, after, edge) } by {
@@ -75,8 +120,8 @@ proof fn step_keeps_receivers(app: App, before: Facts, after: Facts, cause: Fact
   }
 }
 
-proof fn step_stays_grounded(app: App, before: Facts, after: Facts, cause: Fact) {
-  require is_step(app, before, after, cause), is_grounded(app, before)
+proof fn step_stays_grounded(app: App, before: Facts, after: Facts) {
+  require is_step(app, before, after), is_grounded(app, before)
   claim is_grounded(app, after)
 
   prove every live: Set<Frame> {
