@@ -1,7 +1,7 @@
 // What a reviewer relies on, stated without the rules' own words. If a rule were wrong in both
 // rulebook.stet and rules.stet, these are what would catch it.
-import ./app { Access, App, CallId, FieldId, MethodId, RoutineId, VariableId }
-import ./facts { Edge, Facts, Frame, Object }
+import ./app { Access, AllocationId, App, CallId, FieldId, MethodId, RoutineId, VariableId }
+import ./facts { Edge, Facts, Frame, Object, Trail }
 import ./rulebook { is_complete, method_of }
 
 // Whether entry points lead to every frame that runs: any set that has them, and all that its
@@ -46,6 +46,18 @@ pub spec fn dispatches(
     access is :invoke(invoked, method)
       and invoked == call
       and method_of(app, receiver, method) == target
+  }
+}
+
+// Whether each call adds itself to its caller's trail, unless its target is forgetful.
+pub spec fn has_trails(facts: Facts) -> Bool {
+  every edge in facts.edges {
+    facts.forgetful.has(edge.callee.routine)
+      or edge.callee.trail == Trail {
+        nearest: edge.call,
+        second: edge.caller.trail.nearest,
+        third: edge.caller.trail.second,
+      }
   }
 }
 
@@ -130,4 +142,51 @@ pub proof fn a_callback_that_arrives_is_run(
   }
 
   prove rulebook.follows(app, facts.forgetful, :calls(edge), :runs(edge.callee))
+}
+
+// Whether these calls were found, each is made by the target of the one before, and no target is
+// forgetful.
+spec fn is_chain(facts: Facts, chain: [Edge]) -> Bool {
+  every i, edge in chain {
+    facts.edges.has(edge)
+      and not facts.forgetful.has(edge.callee.routine)
+      and (i == 0 or edge.caller == chain[i - 1].callee)
+  }
+}
+
+// Two uses that differ in any of their three nearest calls share no variable, and no object that
+// one of them makes is taken for an object that the other makes.
+pub proof fn three_calls_keep_uses_apart(
+  facts: Facts,
+  one: [Edge],
+  other: [Edge],
+  into: VariableId,
+  allocation: AllocationId,
+) {
+  require has_trails(facts), is_chain(facts, one), is_chain(facts, other)
+  require 1 <= one.size <= 3, other.size == one.size
+  require any i in 0..one.size { one[i].call != other[i].call }
+
+  spec ours = one[one.size - 1].callee
+  spec theirs = other[other.size - 1].callee
+  claim ours != theirs
+  claim every object: Object {
+    not (makes(facts, ours, into, allocation, object)
+      and makes(facts, theirs, into, allocation, object))
+  }
+}
+
+spec fn makes(
+  facts: Facts,
+  frame: Frame,
+  into: VariableId,
+  allocation: AllocationId,
+  object: Object,
+) -> Bool {
+  rulebook.step_gives(
+    facts.forgetful,
+    frame,
+    :allocate(into, allocation),
+    :holds(:local(frame, into), object),
+  )
 }

@@ -3,7 +3,9 @@ part solver_proof
 
 import ./app { App }
 import ./facts { Fact, Facts, Forgetful, Frame, Object, Slot }
-import ./guarantees { has_receivers, is_closed_under_calls, runs_only_from_entry_points }
+import ./guarantees {
+  has_receivers, has_trails, is_closed_under_calls, runs_only_from_entry_points,
+}
 import ./id_set { IdSet }
 import ./recursion
 import ./rulebook { follows, is_complete, is_initial }
@@ -31,6 +33,9 @@ pub fn solve(app: App, spare_steps: Size = 100_000) -> Facts {
   claim runs_only_from_entry_points(app, result)
   claim has_receivers(app, result)
 
+  // Uses of shared code are kept apart by their three nearest calls.
+  claim has_trails(result)
+
   var solver = Solver(app, Set())
   var steps = 0, next_look = spare_steps + steps_per_variable * app.variables.size
   proof start_is_justified(app, solver.known)
@@ -46,14 +51,16 @@ pub fn solve(app: App, spare_steps: Size = 100_000) -> Facts {
       }
     }
 
-    // These two give the last two claims.
+    // These give the last three claims.
     invariant is_grounded(app, solver.known)
     invariant has_receivers(app, solver.known)
+    invariant has_trails(solver.known)
 
     spec before = solver.known
     if solver.pending.is_empty() { solver.send(app) } else { solver.conclude(app) }
     proof step_keeps_receivers(app, before, solver.known)
     proof step_stays_grounded(app, before, solver.known)
+    proof step_keeps_trails(app, before, solver.known)
 
     steps += 1
     if steps < next_look { continue }

@@ -104,7 +104,7 @@ spec fn is_move(known: Facts, effect: Fact) -> Bool {
 
 proof fn start_is_justified(app: App, known: Facts) {
   require every fact: Fact { known.has(fact) == is_initial(app, fact) }
-  claim has_receivers(app, known) by {
+  claim has_receivers(app, known) and has_trails(known) by {
     prove every edge in known.edges { false } by { prove known.has(:calls(edge)) }
   }
 
@@ -118,6 +118,13 @@ proof fn step_keeps_receivers(app: App, before: Facts, after: Facts) {
   prove every edge in after.edges { guarantees.has_receiver(app, after, edge) } by {
     prove after.has(:calls(edge))
   }
+}
+
+proof fn step_keeps_trails(app: App, before: Facts, after: Facts) {
+  require is_step(app, before, after), has_trails(before)
+  claim has_trails(after)
+
+  prove every edge in after.edges { after.has(:calls(edge)) }
 }
 
 proof fn step_stays_grounded(app: App, before: Facts, after: Facts) {
