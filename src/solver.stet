@@ -143,8 +143,6 @@ fn Solver.spread(edit self, app: App, ids: IdSet, targets: [Size]) {
 
   for done, target in targets {
     invariant @is_consistent() and @keeps_up_with(app, old self)
-    invariant identical(@known.objects, old @known.objects)
-      and identical(@known.slots, old @known.slots)
     invariant every fact: Fact {
       @known.has(fact)
         == ((old @known).has(fact)
@@ -182,14 +180,7 @@ fn Solver.learn(edit self, app: App, effects: [Fact]) {
     @known.has(fact) == ((old @known).has(fact) or effects.has(fact))
   }
 
-  for done, effect in effects {
-    invariant @is_consistent() and @keeps_up_with(app, old self)
-    invariant every fact: Fact {
-      @known.has(fact) == ((old @known).has(fact) or effects[..done].has(fact))
-    }
-
-    @learn_one(app, effect)
-  }
+  for effect in effects { @learn_one(app, effect) }
 }
 
 fn Solver.learn_one(edit self, app: App, effect: Fact) {
