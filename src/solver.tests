@@ -158,7 +158,7 @@ test "recursion that forgets its trails leaves other code and its own owners apa
     `
   app = lowering.lower(parser.parse([File { name: "app", text: "{library} {tangle}" }]))
   facts = solve(app, spare_steps: 0)
-  expect facts.forgetful.map(id => copy app.routines[id].name).has("Tangle.spin")
+  expect facts.forgetful.map(id => copy app.routines[id].name).sorted() == ["Tangle.spin", "last"]
 
   reached = facts.frames.map(frame => app.routines[frame.routine].name)
   expect reached.has("A.run") and not reached.has("B.run")
