@@ -49,6 +49,8 @@ pub fn Frame.callee(
   context: Context,
   forgetful: Forgetful,
 ) -> Frame {
+  claim result.routine == routine and result.context == context
+
   if forgetful.has(routine) { return Frame { routine, context } }
 
   trail = Trail { nearest: call, second: @trail.nearest, third: @trail.second }
