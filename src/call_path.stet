@@ -1,5 +1,5 @@
 // Finds a shortest call path from an entry point.
-import ./app { App }
+import ./app { App, CallId, RoutineId }
 import ./facts { Edge, Facts, Frame }
 import ./guarantees { is_closed_under_calls, runs_only_from_entry_points }
 import ./rulebook
@@ -64,11 +64,16 @@ pub fn shortest(app: App, facts: Facts, is_goal: pure fn(Frame) -> Bool) -> Call
   edges_from = edges_by_caller(facts.edges)
   var nodes = app.entry_points.map(routine => Node.entry(Frame { routine, context: :entry }))
   var seen = Set.of(nodes.map(node => node.frame())), next: Size = 0
+  var ranks = List.filled_by(nodes.size, i => Size(i))
   while next < nodes.size {
     invariant is_tree(app, facts, nodes)  // This is why the path is a real one.
     invariant is_explored(app, facts, nodes, seen, next)
     invariant every i in 0..next { not is_goal(nodes[i].frame()) }
+    invariant every node in nodes {
+      if node is :called(_, parent) { parent < next }
+    }
 
+    if next == ranks.size { order_level(edit nodes, edit ranks) }
     frame = nodes[next].frame()
     if is_goal(frame) { return path_to(app, facts, nodes, next) }
 
@@ -88,7 +93,31 @@ pub fn shortest(app: App, facts: Facts, is_goal: pure fn(Frame) -> Bool) -> Call
   none
 }
 
-// Each list is sorted, so that the choice between equally short paths follows the source.
+// Sorts and ranks the nodes that have no rank yet, so that the choice between equally short paths
+// follows the source. Nodes share a rank if their paths differ only in their receivers.
+fn order_level(edit nodes: List<Node>, edit ranks: List<Size>) {
+  claim nodes.size == old nodes.size
+  claim every i in 0..old ranks.size { nodes[i] == (old nodes)[i] }
+  claim every i in old ranks.size..nodes.size {
+    any j in old ranks.size..nodes.size { nodes[i] == (old nodes)[j] }
+  }
+
+  claim every node in old nodes { nodes.has(node) }
+
+  start = ranks.size
+  nodes[start..].sort_by(node => node.order(ranks))
+  for i in start..nodes.size {
+    is_tied = i > start and nodes[i].order(ranks).0 == nodes[i - 1].order(ranks).0
+    ranks.push(if is_tied { ranks[i - 1] } else { i })
+  }
+}
+
+fn Node.order(self, ranks: [Size]) -> ((Size, CallId, RoutineId), Int) {
+  :called(edge, parent) = self else panic("the entry points are ranked from the start")
+  (call, target, receiver) = edge.source_order()
+  ((ranks[parent], call, target), receiver)
+}
+
 fn edges_by_caller(edges: Set<Edge>) -> Map<Frame, List<Edge>> {
   claim every caller, group in result {
     every edge in group { edges.has(edge) and edge.caller == caller }
@@ -96,7 +125,7 @@ fn edges_by_caller(edges: Set<Edge>) -> Map<Frame, List<Edge>> {
 
   claim every edge in edges { result.get(edge.caller) is some(group) and group.has(edge) }
 
-  edges.keys().sorted_by(edge => edge.source_order()).group_by(edge => edge.caller)
+  edges.keys().group_by(edge => edge.caller)
 }
 
 fn path_to(app: App, facts: Facts, nodes: [Node], goal: Size) -> CallPath {

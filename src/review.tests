@@ -53,3 +53,18 @@ test "the path goes through the caller that supplies the receiver" {
     `
   expect findings(app) == "-, -, main>detour>perform>Spy.run:24"
 }
+
+test "the earliest call is shown, whichever of a factory's objects leads to it" {
+  code = `
+    class Early { fn run() { use camera; } }
+    class Later { fn run() { use camera; } }
+    class Pair { field a, b; fn run() { this.a.run(); this.b.run(); } }
+    class Ui { fn pair(a, b) { var p = new Pair(); p.a = a; p.b = b; return p; } }
+    global shown;
+    `
+  early = "shown = ui.pair(new Early(), null);"
+  later = "shown = ui.pair(null, new Later());"
+  pairs = each("{early} {later}", "{later} {early}")
+  expect findings("{code} entry fn main() \{ var ui = new Ui(); {pairs} shown.run(); }")
+    == "main>Pair.run>Early.run:26, -, -"
+}
