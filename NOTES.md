@@ -1,20 +1,19 @@
 # Notes
 
 ## Open questions about the spec
-- **What does the object language look like?** The spec gives no syntax, so this project defines one. If apps already arrive in a fixed form, the parser has to change.
-- **How exact is "could arrive"?** No analyzer can decide that for every app. Where this one can't tell, it assumes that the object arrives, since a hidden feature is worse than a false alarm.
-- **Are camera, contacts and location the only features?** They're taken to be. Any other name is an error, so that a misspelling can't hide one.
-- **Does a declared feature that nothing reaches fail the review?** It's taken to: the declaration doesn't match the code.
+- **Is the cost of a list that's walked at every addition acceptable?** Each call that adds to a list makes a node that has to be kept apart, so a method that visits all the nodes costs at least the square of its number of calls. README.md has the figures. The three calls are taken to outrank the cost.
 
 ## Rules that must always hold
-1. If a run of the app can use a feature, the feature counts as reached. Storing a callback in a field or passing it through a helper never hides its calls.
+1. If a run of the app can use a feature, the feature counts as reached. Storing a callback in a field or passing it through a helper never hides its calls, however far it travels.
 2. Code that no entry point reaches contributes no features.
-3. A method counts as a target only if its receiver could arrive at the call.
+3. A method counts as a target only if its receiver could arrive at the call. Doubt counts as arriving.
 4. A feature is listed as undeclared exactly when it's reached and not declared, and as unreached exactly when it's declared and not reached.
 5. Every undeclared feature comes with a call path that starts at an entry point, follows calls that the analysis found, and ends at a use of that feature.
 6. An app that can't be read in full gets an error, and never a verdict.
+7. Within the limit that README.md states, a callback given to one use of a helper, factory or widget is never called through another.
 
 ## Other rules
+- Camera, contacts and location are the only features. Any other name is an error, so that a misspelling can't hide one.
 - It's an error to name a variable, function, class or interface that the app doesn't define, or a field or method that no class or interface has, even in code that never runs. An app can't call a library that wasn't supplied.
 - An app with no entry point is an error, and an entry point takes no parameters.
 - A function or a `new` needs exactly its number of arguments. A method call needs a number that some method of that name takes. A target with another number is still called: it ignores extra arguments, and missing ones are null.
@@ -23,7 +22,7 @@
 - A feature may be declared more than once. The report points to the first declaration.
 - A feature that's neither declared nor reached isn't mentioned.
 - Of several shortest paths, the one shown starts at the first entry point and takes the earliest calls.
-- `--details` leaves out code that isn't reached, variables that hold no object and calls that have no target.
+- `--details` leaves out code that isn't reached, variables that hold no object and calls that have no target. It lists a target's receivers in the order of their `new`s.
 - Files are UTF-8, with LF or CR LF line ends. A lone CR is an error, even in a comment, since it could make a comment look like code.
 - Blocks may nest 500 deep, and so may expressions. Deeper nesting is an error.
 - Control characters in a file's name are replaced in the report, so that a name can't forge a line.

@@ -18,7 +18,7 @@ Build it with `stet build`, which writes tmp/main, and give it all of an app's f
 
 Each undeclared feature comes with one shortest call path. With `--details`, the report first lists what each variable may hold and the targets of each call.
 
-It exits with 0 if the declaration matches, with 1 if a feature is undeclared or unreached, and with 2 if there's no verdict, as when a file is missing or has a mistake in it.
+It exits with 0 if the declaration matches, with 1 if a feature is undeclared or unreached, and with 2 if there's no verdict, as when a file is missing or has a mistake in it. A run that exhausts its memory exits with 102.
 
 ## The language
 
@@ -57,9 +57,47 @@ Where the analysis can't tell whether an object arrives, it assumes so. A featur
 
 - Any condition may be true or false, and any call may return.
 - A field or a global keeps everything that's ever stored in it. Locals do follow the order of statements, and code after a `return` doesn't count.
-- Uses of a shared helper or container are told apart by the nearest three calls or `new`s. Two widgets don't share the listeners in their lists, but callbacks that go through four nested helpers can be mixed up.
+- Uses of shared code may be mixed up, beyond what the next section promises.
 
-A generated app of 80,000 lines took 2 seconds and 0.6 GB, and one of a million lines took 21 seconds and 7 GB. Time and memory follow how widely objects are shared more than the number of lines: 7,000 listeners that each receive the events of all the others took 27 seconds and 6 GB.
+## Which uses are kept apart
+
+**Two uses of shared code are kept apart when they differ in any of the three nearest calls that led to them. So are two objects from one `new`, by the three nearest calls that led to that `new`.** A call is a place in the source. Calls of functions, methods and constructors count alike, and a `register` counts as a call of its callback. A callback that's given to one use of a helper, factory or widget isn't called through another, so long as each use and object on its way is kept apart.
+
+These are kept apart too, however many calls they have in common:
+
+- Uses of a method on two objects that are kept apart.
+- Objects from one `new`, or uses of one function, that are made by code with different owners. A function's owner is the call to it, and a method's is the `new` that made its receiver. Two owners also differ if that call or `new` was made by code with another call or `new` as its owner, but nothing further out counts.
+
+Anything else may be mixed up. This app gets `undeclared: contacts`, because the two uses of `four` differ only in their fourth nearest call:
+
+    declare camera;
+    class Scan { fn run() { use camera; } }
+    class Invite { fn run() { use contacts; } }
+    fn one(x) { return two(x); }
+    fn two(x) { return three(x); }
+    fn three(x) { return four(x); }
+    fn four(x) { return x; }
+    entry fn main() { one(new Scan()).run(); one(new Invite()); }
+
+Recursion is the exception to the three calls. If an app takes much more work than its size explains, the calls that led to a recursive function or method are forgotten, in it and in what it calls. The calls that it makes to other code still count, and so do receivers and owners. Code is recursive if the calls that the analysis finds lead from it back to it. A callback that can lead to its own registration is recursive too, but that doesn't make the code in between so.
+
+## What it costs
+
+Time and memory follow how widely objects are shared more than the number of lines. These apps were generated:
+
+| App | Seconds | Memory |
+|-|-:|-:|
+| A recursive tree walker of 30 lines | 0.1 | 25 MB |
+| 6,000 buttons from a factory, each with a task of its own class | 0.2 | 100 MB |
+| The same buttons, all added to one list | 0.5 | 270 MB |
+| 80,000 lines of separate screens | 0.5 | 150 MB |
+| A million lines of them | 7 | 1.9 GB |
+| 7,000 listeners that each receive the events of all the others | 0.1 | 60 MB |
+| 2,000 such listeners that each call a method of every event | 10 | 4.4 GB |
+| One list that's added to in 1,000 places, by a method that walks to its end | 1 | 110 MB |
+| The same in 3,000 places | 18 | 1.2 GB |
+
+A run that exhausts its memory gives no verdict and prints no report. It writes `The program ran out of memory.` to standard error, and exits with 102. If the system kills it first, as Linux may when the machine or a container is full, it ends by SIGKILL with no message, which a shell shows as 137.
 
 ## What's proved
 
@@ -69,12 +107,14 @@ The proofs start from the app after it has been turned into simple steps, and co
 - A callback that's stored in a field is seen by each read of that field on that object. One that's passed to a helper or returned by it arrives. Wherever one is called or registered, its method counts as running.
 - Code counts as running only if a chain of calls leads to it from an entry point.
 - A method is a call's target only if the analysis found an object with that method in the variable that the call is made on.
+- Two uses of shared code that differ in any of their three nearest calls share no variable, and make different objects, unless one of those calls is to code that was taken to be recursive. Finding that code is only tested.
 - A feature is found undeclared exactly when code that counts as running uses it and it isn't declared. It's found unreached exactly when it's declared and no such code uses it. The app matches exactly when there's neither.
 - Each undeclared feature has a path that starts at an entry point, follows calls that the analysis found, and ends at a use of that feature.
 
 ## What's only tested
 
 - Reading the source and turning it into steps, and that the rules cover all that a real run can do. An interpreter runs random apps, and every call and feature that it sees has to be in the analysis.
-- How well uses of shared code are told apart. Callbacks are sent along generated routes, for which the right findings are known.
+- That keeping uses apart keeps their callbacks apart, and what receivers and owners add. Callbacks are sent through nested helpers of every kind and along generated routes, for which the right findings are known. Random apps are compared with a plain model of the three calls, and with one of owners.
+- That only recursive code forgets the calls that led to it.
 - That a path is a shortest one, the text of the report and of `--details`, error messages and exit codes.
 - That the analysis finishes without a crash, which is tried on damaged and large apps.
