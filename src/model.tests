@@ -2,7 +2,8 @@
 // real one follows both, so it may never find something that this doesn't.
 import ./app { Access, AllocationId, App, CallId, FieldId, GlobalId, RoutineId, Step, VariableId }
 
-pub type Rule = nearest_calls | owners
+// The calls that led to a `recursive` routine may be forgotten.
+pub type Rule = nearest_calls(recursive: Set<RoutineId>) | owners
 
 // Two uses, or two objects, are kept apart if their labels differ.
 type Label = List<Text>
@@ -18,8 +19,10 @@ type Model {
   has_grown: Bool = true,
 }
 
-// Each variable, with each `new` whose objects it may hold.
-pub fn holdings(app: App, rule: Rule) -> Set<(VariableId, AllocationId)> {
+// The variables of one use of a routine, with each `new` whose objects they may hold.
+pub type Holdings = Set<(VariableId, AllocationId)>
+
+pub fn holdings_by_use(app: App, rule: Rule) -> List<Holdings> {
   var model = Model { rule }
   for routine in app.entry_points { model.uses.add(Use { routine, label: [] }) }
   while replace(edit model.has_grown, false) {
@@ -35,13 +38,15 @@ pub fn holdings(app: App, rule: Rule) -> Set<(VariableId, AllocationId)> {
     }
   }
 
-  var found = Set<(VariableId, AllocationId)>()
+  var found = Map<Use, Holdings>()
   for place, objects in model.held {
-    :local(_, variable) = place else continue
-    for object in objects { found.add((variable, object.allocation)) }
+    :local(use, variable) = place else continue
+    for object in objects {
+      found.get_or_insert(use, Set()).add((variable, object.allocation))
+    }
   }
 
-  found
+  found.values()
 }
 
 fn Model.callee_label(self, caller: Use, call: CallId, receiver: Instance?) -> Label {
@@ -83,7 +88,8 @@ fn Model.access(edit self, app: App, use: Use, object: Instance, access: Access)
 }
 
 fn Model.call(edit self, app: App, caller: Use, id: CallId, routine: RoutineId, this: Instance?) {
-  callee = Use { routine, label: @callee_label(caller, id, this) }
+  is_forgotten = @rule is :nearest_calls(recursive) and recursive.has(routine)
+  callee = Use { routine, label: if is_forgotten { [] } else { @callee_label(caller, id, this) } }
   if @uses.add(callee) { @has_grown = true }
 
   call = app.calls[id]

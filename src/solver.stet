@@ -11,14 +11,11 @@ import ./recursion
 import ./rulebook { follows, is_complete, is_initial }
 import ./rules
 
-// An app with no widely shared code takes fewer steps than this for each variable.
-const steps_per_variable = 16
-
 // Recursion can multiply trails until even a small app takes minutes. So when the analysis has
 // taken more steps than the app's size explains, and each time that their number doubles after
 // that, it looks for recursive routines. If it finds new ones, it makes them forgetful and starts
-// again.
-pub fn solve(app: App, spare_steps: Size = 100_000) -> Facts {
+// again. An app with no widely shared code takes fewer than `steps_per_variable` for each variable.
+pub fn solve(app: App, spare_steps: Size = 100_000, steps_per_variable: Size = 16) -> Facts {
   // Nothing that the rules give is missed.
   claim is_complete(app, result)
 

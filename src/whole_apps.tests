@@ -1,6 +1,6 @@
 // Compares the analysis of generated apps with what those apps can really do.
-import ./app { AllocationId, App, VariableId }
-import ./facts { Edge, Facts }
+import ./app { App, RoutineId }
+import ./facts { Edge, Facts, Frame }
 import ./interpreter { ObservedCall }
 import ./layered_apps
 import ./lowering
@@ -11,6 +11,8 @@ import ./recursion
 import ./review
 import ./solver
 import ./source { File }
+
+fn lower_text(text: Str) -> App { lowering.lower(parser.parse([File { name: "app", text }])) }
 
 fn as_observed(app: App, edge: Edge) -> ObservedCall {
   ObservedCall {
@@ -37,28 +39,85 @@ test "every call and feature of a real run is found" (seed: u64) {
   }
 }
 
-fn holdings(facts: Facts) -> Set<(VariableId, AllocationId)> {
-  var found = Set<(VariableId, AllocationId)>()
+// The frames that hold more than any one of the model's uses does.
+fn mixed_up(app: App, facts: Facts, rule: model.Rule) -> List<Frame> {
+  var found = Map<Frame, model.Holdings>()
   for slot in facts.slots {
-    :local(_, variable) = slot else continue
-    for object in facts.objects_in(slot) { found.add((variable, object.allocation)) }
+    :local(frame, variable) = slot else continue
+    for object in facts.objects_in(slot) {
+      found.get_or_insert(frame, Set()).add((variable, object.allocation))
+    }
   }
 
-  found
+  uses = model.holdings_by_use(app, rule)
+  found.keys().filter(frame => not uses.any(allowed => allowed.has_all(found[frame])))
 }
 
 test "uses and objects that differ in their three nearest calls aren't mixed up" (seed: u64) {
-  app = lowering.lower(parser.parse([File { name: "app", text: layered_apps.write(seed) }]))
-  expect holdings(solver.solve(app)).difference(model.holdings(app, :nearest_calls)).keys() == []
+  app = lower_text(layered_apps.write(seed))
+  expect mixed_up(app, solver.solve(app), :nearest_calls(Set())) == []
 }
 
 test "uses and objects that have different owners aren't mixed up" (seed: u64) {
-  app = lowering.lower(parser.parse([File { name: "app", text: layered_apps.write(seed) }]))
-  expect holdings(solver.solve(app)).difference(model.holdings(app, :owners)).keys() == []
+  app = lower_text(layered_apps.write(seed))
+  expect mixed_up(app, solver.solve(app), :owners) == []
 }
 
 test "an app with no recursion forgets no trail, however many steps it takes" (seed: u64) {
-  app = lowering.lower(parser.parse([File { name: "app", text: layered_apps.write(seed) }]))
+  app = lower_text(layered_apps.write(seed))
   facts = solver.solve(app, spare_steps: 0)
   expect facts.forgetful.is_empty() and recursion.find(app, facts.edges).is_empty()
+}
+
+// Looks for recursion from the first step, so that even a small app forgets some trails.
+fn solve_impatiently(app: App) -> Facts { solver.solve(app, spare_steps: 1, steps_per_variable: 0) }
+
+// README.md's definition: the targets that lead back to their callers. Only a callback may do so
+// by way of registrations.
+fn recursive_routines(app: App, facts: Facts) -> Set<RoutineId> {
+  links = Set.of(
+    facts.edges.map(edge => (edge.caller.routine, app.calls[edge.call].kind, edge.callee.routine))
+  )
+  var recursive = Set<RoutineId>()
+  for (caller, kind, target) in links {
+    var reached = Set.of([target])
+    for _ in app.routines {
+      for (from, by, into) in links {
+        if reached.has(from) and (by is :direct or kind is :callback) { reached.add(into) }
+      }
+    }
+
+    if reached.has(caller) { recursive.add(target) }
+  }
+
+  recursive
+}
+
+test "only recursive code forgets the calls that led to it" (seed: u64) {
+  app = lower_text(each(layered_apps.write_with_knot(seed), random_apps.write(seed)))
+  facts = solve_impatiently(app)
+  recursive = recursive_routines(app, facts)
+  expect recursion.find(app, facts.edges) == recursive
+  expect recursive.has_all(facts.forgetful)
+}
+
+test "beside recursion, the rest of the code keeps its three calls" (seed: u64) {
+  app = lower_text(layered_apps.write_with_knot(seed))
+  facts = solve_impatiently(app)
+  expect mixed_up(app, facts, :nearest_calls(recursive_routines(app, facts))) == []
+}
+
+test "recursive code keeps its receivers and owners" (seed: u64) {
+  app = lower_text(layered_apps.write_with_knot(seed))
+  expect mixed_up(app, solve_impatiently(app), :owners) == []
+}
+
+// The three tests above would show little if their apps never made the solver forget.
+test "most apps with a knot forget some trails" {
+  forgetting = List.filled_by(100, i => u64(i)).count(seed => {
+    app = lower_text(layered_apps.write_with_knot(seed))
+    not solve_impatiently(app).forgetful.is_empty()
+  })
+
+  expect forgetting >= 50
 }
