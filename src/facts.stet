@@ -147,6 +147,7 @@ pub spec fn Facts.continues(self, earlier: Facts) -> Bool {
 
 pub fn Facts.new(take forgetful: Forgetful) -> Facts {
   claim every fact: Fact { not result.has(fact) }
+  claim identical(result.forgetful, forgetful)
 
   Facts { forgetful }
 }

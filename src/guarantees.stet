@@ -1,8 +1,9 @@
 // What a reviewer relies on, stated without the rules' own words. If a rule were wrong in both
 // rulebook.stet and rules.stet, these are what would catch it.
 import ./app { Access, AllocationId, App, CallId, FieldId, MethodId, RoutineId, VariableId }
-import ./facts { Edge, Facts, Frame, Object, Trail }
-import ./rulebook { is_complete, method_of }
+import ./facts { Edge, Facts, Forgetful, Frame, Object, Trail }
+import ./recursion { is_recursive }
+import ./rulebook { is_complete, is_justified, method_of }
 
 // Whether entry points lead to every frame that runs: any set that has them, and all that its
 // frames call, has every one.
@@ -58,6 +59,19 @@ pub spec fn has_trails(facts: Facts) -> Bool {
         second: edge.caller.trail.nearest,
         third: edge.caller.trail.second,
       }
+  }
+}
+
+// Whether each forgetful routine was found to be recursive, by calls that the rules give, in a
+// start of the analysis that didn't yet forget it or anything but these routines.
+pub spec fn forgets_only_recursion(app: App, forgetful: Forgetful) -> Bool {
+  every routine in forgetful {
+    any earlier: Facts {
+      is_justified(app, earlier)
+        and is_recursive(app, earlier.edges, routine)
+        and not earlier.forgetful.has(routine)
+        and every other in earlier.forgetful { forgetful.has(other) }
+    }
   }
 }
 

@@ -23,6 +23,15 @@ pub spec fn is_complete(app: App, facts: Facts) -> Bool {
     })
 }
 
+// Whether these facts have nothing that the rules don't give: every complete set has all of them.
+pub spec fn is_justified(app: App, facts: Facts) -> Bool {
+  every other: Facts {
+    if identical(other.forgetful, facts.forgetful) and is_complete(app, other) {
+      other.has_all(facts)
+    }
+  }
+}
+
 pub spec fn is_initial(app: App, fact: Fact) -> Bool {
   fact is :runs(frame)
     and frame == Frame { routine: frame.routine, context: :entry }

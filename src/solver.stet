@@ -4,11 +4,12 @@ part solver_proof
 import ./app { App }
 import ./facts { Fact, Facts, Forgetful, Frame, Object, Slot }
 import ./guarantees {
-  has_receivers, has_trails, is_closed_under_calls, runs_only_from_entry_points,
+  forgets_only_recursion, has_receivers, has_trails, is_closed_under_calls,
+  runs_only_from_entry_points,
 }
 import ./id_set { IdSet }
 import ./recursion
-import ./rulebook { follows, is_complete, is_initial }
+import ./rulebook { follows, is_complete, is_initial, is_justified }
 import ./rules
 
 // Recursion can multiply trails until even a small app takes minutes. So when the analysis has
@@ -19,19 +20,16 @@ pub fn solve(app: App, spare_steps: Size = 100_000, steps_per_variable: Size = 1
   // Nothing that the rules give is missed.
   claim is_complete(app, result)
 
-  // Nothing else is added: every complete set of facts has all of these.
-  claim every other: Facts {
-    if identical(other.forgetful, result.forgetful) and is_complete(app, other) {
-      other.has_all(result)
-    }
-  }
+  // Nothing else is added.
+  claim is_justified(app, result)
 
   // Dead code doesn't run, and a method isn't a target without a receiver.
   claim runs_only_from_entry_points(app, result)
   claim has_receivers(app, result)
 
-  // Uses of shared code are kept apart by their three nearest calls.
+  // Uses of shared code are kept apart by their three nearest calls, except in recursive code.
   claim has_trails(result)
+  claim forgets_only_recursion(app, result.forgetful)
 
   var solver = Solver(app, Set())
   var steps = 0, next_look = spare_steps + steps_per_variable * app.variables.size
@@ -42,16 +40,13 @@ pub fn solve(app: App, spare_steps: Size = 100_000, steps_per_variable: Size = 1
       if is_initial(app, fact) { solver.known.has(fact) }
     }
 
-    invariant every other: Facts {
-      if identical(other.forgetful, solver.known.forgetful) and is_complete(app, other) {
-        other.has_all(solver.known)
-      }
-    }
+    invariant is_justified(app, solver.known)
 
-    // These give the last three claims.
+    // These give the last four claims.
     invariant is_grounded(app, solver.known)
     invariant has_receivers(app, solver.known)
     invariant has_trails(solver.known)
+    invariant forgets_only_recursion(app, solver.known.forgetful)
 
     spec before = solver.known
     if solver.pending.is_empty() { solver.send(app) } else { solver.conclude(app) }
@@ -65,7 +60,9 @@ pub fn solve(app: App, spare_steps: Size = 100_000, steps_per_variable: Size = 1
     next_look *= 2
     recursive = recursion.find(app, solver.known.edges)
     if not solver.known.forgetful.has_all(recursive) {
-      solver = Solver(app, recursive.union(solver.known.forgetful))
+      forgetful = recursive.union(solver.known.forgetful)
+      proof restart_forgets_only_recursion(app, solver.known, forgetful)
+      solver = Solver(app, forgetful)
       proof start_is_justified(app, solver.known)
     }
   }
@@ -86,6 +83,7 @@ type Solver {
 fn Solver.new(app: App, take forgetful: Forgetful) -> Solver {
   claim result.is_consistent() and result.misses_nothing(app)
   claim every fact: Fact { result.known.has(fact) == is_initial(app, fact) }
+  claim identical(result.known.forgetful, forgetful)
 
   var solver = Solver { known: Facts(forgetful) }
   solver.learn(app, rules.initial_facts(app))

@@ -111,6 +111,16 @@ proof fn start_is_justified(app: App, known: Facts) {
   claim is_grounded(app, known)
 }
 
+proof fn restart_forgets_only_recursion(app: App, known: Facts, forgetful: Forgetful) {
+  require is_justified(app, known), forgets_only_recursion(app, known.forgetful)
+  require every routine in known.forgetful { forgetful.has(routine) }
+  require every routine in forgetful {
+    known.forgetful.has(routine) or recursion.is_recursive(app, known.edges, routine)
+  }
+
+  claim forgets_only_recursion(app, forgetful)
+}
+
 proof fn step_keeps_receivers(app: App, before: Facts, after: Facts) {
   require is_step(app, before, after), has_receivers(app, before)
   claim has_receivers(app, after)
