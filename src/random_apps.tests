@@ -36,7 +36,15 @@ fn Writer.statements(edit self, count: Int, depth: Int) -> Text {
   text
 }
 
-fn Writer.block(edit self, depth: Int) -> Text { "\{\n{@statements(@rng.below(3), depth - 1)}}" }
+// Some blocks have a local of their own, whose name a later block uses again.
+fn Writer.block(edit self, depth: Int) -> Text {
+  statements = @statements(@rng.below(3), depth - 1)
+  if @rng.below(4) > 0 { return "\{\n{statements}}" }
+
+  inner = "inner{depth}"
+  changed = "if x \{ {inner} = {@expression(1)}; }"
+  "\{\nvar {inner} = {@expression(1)}; {changed}\n{statements}{@pick(["x", "y"])} = {inner};\n}"
+}
 
 fn Writer.statement(edit self, depth: Int) -> Text {
   match @rng.below(if depth > 0 { 16 } else { 12 }) {

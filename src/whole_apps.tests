@@ -6,11 +6,12 @@ import ./layered_apps
 import ./lowering
 import ./model
 import ./parser
+import ./plain_analysis
 import ./random_apps
 import ./recursion
 import ./review
 import ./solver
-import ./source { File }
+import ./source { File, Position }
 
 fn lower_text(text: Str) -> App { lowering.lower(parser.parse([File { name: "app", text }])) }
 
@@ -120,4 +121,42 @@ test "most apps with a knot forget some trails" {
   })
 
   expect forgetting >= 50
+}
+
+// Each routine's named locals, with each `new` whose objects they may hold.
+fn named_holdings(app: App, facts: Facts) -> Set<(Position, Text, Position)> {
+  var found = Set<(Position, Text, Position)>()
+  for frame in facts.frames {
+    routine = app.routines[frame.routine]
+    for binding in routine.bindings {
+      for object in facts.objects_in(:local(frame, binding.variable)) {
+        found.add((routine.at, binding.name, app.allocations[object.allocation].at))
+      }
+    }
+  }
+
+  found
+}
+
+test "the analysis finds just what a plain one finds from the source" (seed: u64) {
+  text = each(random_apps.write(seed), layered_apps.write_with_knot(seed))
+  program = parser.parse([File { name: "app", text }])
+  app = lowering.lower(program)
+  facts = solve_impatiently(app)
+  plain = plain_analysis.analyze(program, Set.of(facts.forgetful.map(id => app.routines[id].at)))
+
+  expect facts.frames.size == plain.uses.size and facts.edges.size == plain.calls.size
+  expect Set.of(facts.edges.map(edge => as_observed(app, edge)))
+    == Set.of(plain.calls.map(call => ObservedCall {
+      at: call.at,
+      target: call.callee.routine.at,
+      receiver: call.callee.receiver?.made_at,
+    }))
+
+  var held = Set<(Position, Text, Position)>()
+  for (routine, name), objects in plain.locals {
+    for object in objects { held.add((routine.at, name, object.made_at)) }
+  }
+
+  expect named_holdings(app, facts) == held
 }

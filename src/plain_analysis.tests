@@ -1,0 +1,255 @@
+// The whole analysis as README.md describes it, done slowly and straight from the syntax. It shares
+// only the parser with the real one, which has to find exactly the same.
+import ./feature { Feature }
+import ./source { Position }
+import ./syntax { Branch, Expression, Function, Name, Operand, Program, Statement }
+
+// Calls and `new`s are known by their places, nearest first.
+type Places = List<Position>
+
+pub data Object { class: Text, made_at: Position, owner: Places, trail: Places }
+
+// One use of a routine. Its name has its class, if it's a method.
+pub data Use {
+  routine: Name,
+  call: Position? = none,
+  receiver: Object? = none,
+  callers_owner: Places = [],
+  trail: Places = [],
+}
+
+// Of two calls in one routine, the one that's made first has the lower `turn`.
+pub data Call { caller: Use, at: Position, turn: Size, is_callback: Bool, callee: Use }
+
+pub type Objects = Set<Object>
+
+pub data Analysis {
+  uses: Set<Use> = Set(),
+  calls: Set<Call> = Set(),
+  globals: Map<Text, Objects> = Map(),
+  locals: Map<(Name, Text), Objects> = Map(),        // by routine, all that a local is ever given
+  features: Map<(Name, Feature), Position> = Map(),  // by routine, the first `use` of a feature
+}
+
+type Slot = parameter(Use, Size) | result(Use) | field(Object, Text)
+type Locals = Map<Text, Objects>
+
+type Model {
+  program: Program,
+  forgetful: Set<Position>,
+  found: Analysis = Analysis {},
+  slots: Map<Slot, Objects> = Map(),
+  turns: Set<(Position, Text)> = Set(),
+  has_grown: Bool = true,
+}
+
+// The routines at `forgetful` forget the calls that led to them.
+pub fn analyze(program: Program, forgetful: Set<Position>) -> Analysis {
+  var model = Model { program, forgetful }
+  for function in program.functions {
+    if function.is_entry {
+      model.found.uses.add(Use { routine: function.signature.name })
+    }
+  }
+
+  code = Map.of(routines(program), routine => (routine.signature.name, routine))
+  while replace(edit model.has_grown, false) {
+    for use in model.found.uses.keys() { model.run(use, code[use.routine]) }
+  }
+
+  model.found
+}
+
+// The functions and then the methods, which are renamed to have their classes.
+pub fn routines(program: Program) -> List<Function> {
+  var all = copy program.functions
+  for class in program.classes {
+    for method in class.methods {
+      signature = method.signature
+      name = method_name(class.name.text, signature.name)
+      all.push(Function { ..method, signature: syntax.Signature { ..signature, name } })
+    }
+  }
+
+  all
+}
+
+fn method_name(class: Str, name: Name) -> Name { Name { ..name, text: "{class}.{name.text}" } }
+
+fn Use.owner(self) -> Places {
+  if @receiver is some(object) { return nearest(2, object.made_at, object.owner) }
+  nearest(2, @call else return [], @callers_owner)
+}
+
+fn nearest(count: Size, first: Position, rest: [Position]) -> Places {
+  var places: Places = [first]
+  places.extend(rest.first_items(count - 1))
+  places
+}
+
+fn Model.run(edit self, use: Use, function: Function) {
+  var locals = Locals()
+  for i, parameter in function.signature.parameters {
+    @bind(use, edit locals, parameter.text, @read(:parameter(use, i)))
+  }
+
+  _ = @block(use, locals, function.body)
+}
+
+// Returns the locals at the end of the block, or none if it always returns.
+fn Model.block(edit self, use: Use, before: Locals, statements: [Statement]) -> Locals? {
+  var locals = copy before
+  for statement in statements {
+    match statement {
+      :define(name, value) => @bind(use, edit locals, name.text, @evaluate(use, locals, value))
+      :assign(name, value) => {
+        objects = @evaluate(use, locals, value)
+        if locals.has(name.text) {
+          @bind(use, edit locals, name.text, objects)
+        } else if grow(edit @found.globals.get_or_insert(name.text, Set()), objects) {
+          @has_grown = true
+        }
+      }
+      :assign_field(object, field, value) => {
+        holders = @evaluate(use, locals, object)
+        objects = @evaluate(use, locals, value)
+        for holder in holders { @write(:field(holder, field.text), objects) }
+      }
+      :evaluate(value) => _ = @evaluate(use, locals, value)
+      :return_value(value) => {
+        @write(:result(use), @evaluate(use, locals, value))
+        return none
+      }
+      :use_feature(feature, at) => _ = @found.features.get_or_insert((use.routine, feature), at)
+      :register(callback, name, at) => {
+        callbacks = @evaluate(use, locals, callback)
+        for method in @program.interfaces.filter(known => known.name.text == name.text)[0].methods {
+          _ = @invoke(use, callbacks, Name { text: method.name.text, at }, [], is_callback: true)
+        }
+      }
+      :choose(branches, otherwise) => {
+        var ends = branches.filter_map(branch => @branch(use, locals, branch))
+        if @block(use, locals, otherwise) is some(end) { ends.push(end) }
+        if ends.is_empty() { return none }
+        locals = join(locals, ends)
+      }
+      :repeat(branch) => while @branch(use, locals, branch) is some(end) {
+        joined = join(locals, [locals, end])
+        if joined == locals { break }
+        locals = joined
+      }
+    }
+  }
+
+  locals
+}
+
+fn Model.branch(edit self, use: Use, locals: Locals, branch: Branch) -> Locals? {
+  _ = @evaluate(use, locals, branch.condition)
+  @block(use, locals, branch.body)
+}
+
+// Each local that's in scope, with all that it holds at any of these ends.
+fn join(scope: Locals, ends: [Locals]) -> Locals {
+  Map.of(scope.keys(), name => (name, Set.of(ends.flat_map(end => end[name].keys()))))
+}
+
+fn Model.bind(edit self, use: Use, edit locals: Locals, name: Str, objects: Objects) {
+  locals[name] = objects
+  @found.locals.get_or_insert((use.routine, name), Set()).add_all(objects)
+}
+
+fn Model.evaluate(edit self, use: Use, locals: Locals, expression: Expression) -> Objects {
+  var objects = @operand(use, locals, expression.start)
+  for member in expression.members {
+    objects = match member {
+      :field(name) =>
+        Set.of(objects.keys().flat_map(object => @read(:field(object, name.text)).keys()))
+      :call(name, arguments) => {
+        values = arguments.map(argument => @evaluate(use, locals, argument))
+        @invoke(use, objects, name, values)
+      }
+    }
+  }
+
+  objects
+}
+
+fn Model.operand(edit self, use: Use, locals: Locals, operand: Operand) -> Objects {
+  match operand {
+    :literal => Set()
+    :this(_) => Set.of([use.receiver else panic("only a method has a `this`")])
+    :variable(name) =>
+      copy (locals.get(name.text) else @found.globals.get(name.text) else return Set())
+    :call(name, arguments) => {
+      values = arguments.map(argument => @evaluate(use, locals, argument))
+      routine =
+        @program.functions.filter(known => known.signature.name.text == name.text)[0].signature.name
+      callee = Use { routine, callers_owner: use.owner() }
+      @enter(
+        Call { caller: use, at: name.at, turn: @turn(name), is_callback: false, callee },
+        values,
+      )
+    }
+    :new(class, arguments) => {
+      values = arguments.map(argument => @evaluate(use, locals, argument))
+      made = Set.of([
+        Object { class: class.text, made_at: class.at, owner: use.owner(), trail: use.trail },
+      ])
+      _ = @invoke(use, made, Name { text: "init", at: class.at }, values)
+      made
+    }
+  }
+}
+
+fn Model.invoke(
+  edit self,
+  use: Use,
+  receivers: Objects,
+  name: Name,
+  values: [Objects],
+  is_callback: Bool = false,
+) -> Objects {
+  turn = @turn(name)
+  var results = Objects()
+  for receiver in receivers {
+    class = @program.classes.first_where(known => known.name.text == receiver.class)
+      else panic("unknown class")
+    method =
+      class.methods.first_where(known => known.signature.name.text == name.text) else continue
+    callee = Use { routine: method_name(receiver.class, method.signature.name), receiver }
+    results.add_all(@enter(Call { caller: use, at: name.at, turn, is_callback, callee }, values))
+  }
+
+  results
+}
+
+fn Model.turn(edit self, name: Name) -> Size {
+  @turns.add((name.at, name.text))
+  @turns.position((name.at, name.text)) else panic("it was just added")
+}
+
+// Adds the call's place and trail to its callee, and returns what that may return.
+fn Model.enter(edit self, call: Call, values: [Objects]) -> Objects {
+  is_forgetful = @forgetful.has(call.callee.routine.at)
+  trail: Places = if is_forgetful { [] } else { nearest(3, call.at, call.caller.trail) }
+  callee = Use { ..call.callee, call: call.at, trail }
+  @found.calls.add(Call { ..call, callee })
+  if @found.uses.add(callee) { @has_grown = true }
+
+  for i, objects in values { @write(:parameter(callee, i), objects) }
+  @read(:result(callee))
+}
+
+fn Model.read(self, slot: Slot) -> Objects { copy (@slots.get(slot) else return Set()) }
+
+fn Model.write(edit self, slot: Slot, objects: Objects) {
+  if grow(edit @slots.get_or_insert(slot, Set()), objects) { @has_grown = true }
+}
+
+// Returns whether any of the objects is new.
+fn grow(edit held: Objects, objects: Objects) -> Bool {
+  is_new = not held.has_all(objects)
+  held.add_all(objects)
+  is_new
+}
