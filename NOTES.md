@@ -21,8 +21,8 @@
 - `else if new null register return this use var while` can name only a field or a method.
 - A feature may be declared more than once. The report points to the first declaration.
 - A feature that's neither declared nor reached isn't mentioned.
-- Of several shortest paths, the one shown starts at the first entry point and takes the earliest calls.
-- `--details` leaves out code that isn't reached, variables that hold no object and calls that have no target. It lists a target's receivers in the order of their `new`s.
+- Of several shortest paths, the one shown starts at the first entry point and takes the earliest calls, each to its first target in the source. Calls count in the order that they're made, so `g` is before `f` in `f(g())`. If only the receivers differ, the last call has the one whose `new` is first, then the call before it, and so on. The path ends at its routine's first `use` of the feature.
+- `--details` leaves out code that isn't reached, variables that hold no object and calls that have no target. It lists the functions and then the methods, variables by name, and calls in the order that they're made. A variable's objects and a target's receivers are in the order of their `new`s in the source, with files in the command line's order.
 - Files are UTF-8, with LF or CR LF line ends. A lone CR is an error, even in a comment, since it could make a comment look like code.
 - Blocks may nest 500 deep, and so may expressions. Deeper nesting is an error.
 - Control characters in a file's name are replaced in the report, so that a name can't forge a line.

@@ -3,6 +3,7 @@ import ./app { App, CallId, RoutineId }
 import ./facts { Edge, Facts, Frame }
 import ./guarantees { is_closed_under_calls, runs_only_from_entry_points }
 import ./rulebook
+import ./source { Position }
 
 pub data CallPath { entry: Frame, edges: List<Edge> }
 
@@ -73,7 +74,7 @@ pub fn shortest(app: App, facts: Facts, is_goal: pure fn(Frame) -> Bool) -> Call
       if node is :called(_, parent) { parent < next }
     }
 
-    if next == ranks.size { order_level(edit nodes, edit ranks) }
+    if next == ranks.size { order_level(app, edit nodes, edit ranks) }
     frame = nodes[next].frame()
     if is_goal(frame) { return path_to(app, facts, nodes, next) }
 
@@ -95,7 +96,7 @@ pub fn shortest(app: App, facts: Facts, is_goal: pure fn(Frame) -> Bool) -> Call
 
 // Sorts and ranks the nodes that have no rank yet, so that the choice between equally short paths
 // follows the source. Nodes share a rank if their paths differ only in their receivers.
-fn order_level(edit nodes: List<Node>, edit ranks: List<Size>) {
+fn order_level(app: App, edit nodes: List<Node>, edit ranks: List<Size>) {
   claim nodes.size == old nodes.size
   claim every i in 0..old ranks.size { nodes[i] == (old nodes)[i] }
   claim every i in old ranks.size..nodes.size {
@@ -105,16 +106,16 @@ fn order_level(edit nodes: List<Node>, edit ranks: List<Size>) {
   claim every node in old nodes { nodes.has(node) }
 
   start = ranks.size
-  nodes[start..].sort_by(node => node.order(ranks))
+  nodes[start..].sort_by(node => node.order(app, ranks))
   for i in start..nodes.size {
-    is_tied = i > start and nodes[i].order(ranks).0 == nodes[i - 1].order(ranks).0
+    is_tied = i > start and nodes[i].order(app, ranks).0 == nodes[i - 1].order(app, ranks).0
     ranks.push(if is_tied { ranks[i - 1] } else { i })
   }
 }
 
-fn Node.order(self, ranks: [Size]) -> ((Size, CallId, RoutineId), Int) {
+fn Node.order(self, app: App, ranks: [Size]) -> ((Size, CallId, RoutineId), Position) {
   :called(edge, parent) = self else panic("the entry points are ranked from the start")
-  (call, target, receiver) = edge.source_order()
+  (call, target, receiver) = edge.source_order(app)
   ((ranks[parent], call, target), receiver)
 }
 

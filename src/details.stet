@@ -45,7 +45,7 @@ fn note(edit holdings: Holdings, name: Str, facts: Facts, slot: Slot) {
 fn describe_holdings(app: App, files: [File], holdings: Holdings) -> Text {
   var out = ""
   for name in holdings.keys().sorted() {
-    for allocation in holdings[name].keys().sorted() {
+    for allocation in holdings[name].keys().sorted_by(id => app.allocations[id].at) {
       out.add("  {name} may hold {report.describe_allocation(app, files, allocation)}\n")
     }
   }
@@ -54,6 +54,6 @@ fn describe_holdings(app: App, files: [File], holdings: Holdings) -> Text {
 }
 
 fn describe_calls(app: App, files: [File], edges: [Edge]) -> Text {
-  in_order = edges.sorted_by(edge => edge.source_order())
+  in_order = edges.sorted_by(edge => edge.source_order(app))
   Set.of(in_order.map(edge => "  {report.describe_edge(app, files, edge)}\n")).keys().join("")
 }

@@ -3,8 +3,9 @@
 // A run can make any number of calls and objects, so the analysis groups them. Each is known by its
 // place in the source, its trail and its owner, which keep two uses of one helper or container
 // apart.
-import ./app { AllocationId, CallId, FieldId, GlobalId, RoutineId, VariableId }
+import ./app { AllocationId, App, CallId, FieldId, GlobalId, RoutineId, VariableId }
 import ./id_set { IdSet }
+import ./source { Position }
 
 // The three nearest calls that led somewhere. Close to an entry point there are fewer.
 pub data Trail { nearest: CallId? = none, second: CallId? = none, third: CallId? = none }
@@ -64,9 +65,10 @@ pub type Slot = local(Frame, VariableId) | field(Object, FieldId) | global(Globa
 pub data Edge { caller: Frame, call: CallId, callee: Frame }
 
 // Sorts edges as the source has them: by call, then by target, and then by the receiver's `new`.
-pub fn Edge.source_order(self) -> (CallId, RoutineId, Int) {
-  made_by = if @callee.context is :method(_, receiver) { Int(receiver.allocation) } else { 0 }
-  (@call, @callee.routine, made_by)
+// An allocation's id wouldn't do, since all the functions are numbered before the methods.
+pub fn Edge.source_order(self, app: App) -> (CallId, RoutineId, Position) {
+  :method(_, receiver) = @callee.context else return (@call, @callee.routine, app.calls[@call].at)
+  (@call, @callee.routine, app.allocations[receiver.allocation].at)
 }
 
 // Each of these may happen in some run.

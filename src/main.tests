@@ -339,3 +339,31 @@ test "the receivers of one call are listed in the order of the source" with scen
     expect run_command("--details app") == CommandResult { exit_code: 1, stdout: report }
   })
 }
+
+test "a `new` in a method comes before a later one in a function" with scenarios {
+  app = `
+    class A { fn run() { use camera; } fn make() { return new A(); } }
+    entry fn main() { var x = new A(); if x { x = x.make(); } x.run(); }
+    `
+  report = """
+    main at app:2:10
+      x may hold the A from app:1:59
+      x may hold the A from app:2:31
+      app:2:49: calls A.make on the A from app:2:31
+      app:2:61: calls A.run on the A from app:1:59
+      app:2:61: calls A.run on the A from app:2:31
+    A.run at app:1:14
+    A.make at app:1:39
+
+    undeclared: camera
+      app:2:10: entry point main
+      app:2:61: calls A.run on the A from app:1:59
+      app:1:22: uses camera
+    The declaration doesn't match the code.
+
+    """
+  with_tool(() => {
+    write_file("app", app)
+    expect run_command("--details app") == CommandResult { exit_code: 1, stdout: report }
+  })
+}

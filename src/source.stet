@@ -5,6 +5,8 @@ pub data File { name: Text, text: Text }
 // `file` is an index into the app's files. Lines and columns count from 1.
 pub data Position { file: Size, line: Int, column: Int }
 
+Position is Ordered
+
 pub data Mistake { at: Position, message: Text }
 
 pub fn Position.describe(self, files: [File]) -> Text { "{files[@file].name}:{@line}:{@column}" }
