@@ -1,5 +1,11 @@
 // These tests run the real main on a simulated machine.
 import server/scenarios { CommandResult, run_command, start_command, write_file }
+import ./drawn_files
+import ./layered_apps
+import ./plain_analysis
+import ./plain_report
+import ./random_apps
+import ./widget_trees
 
 const scanner: [u8] = embed "../examples/scanner.app"
 
@@ -129,6 +135,40 @@ test "a damaged app gets a verdict or an error" (position: u16, new_byte: u8?) w
       expect run.exit_code <= 1 and run.stdout.ends_with("The declaration {verdict} the code.\n")
     }
   })
+}
+
+// Of the real analysis, the expected output takes only which recursive routines are forgetful.
+fn expect_plain_output(files: List<File>) {
+  program = parser.parse(files)
+  app = lowering.lower(program)
+  forgetful = Set.of(solver.solve(app).forgetful.map(id => app.routines[id].at))
+  plain = plain_report.Review {
+    program,
+    files,
+    analysis: plain_analysis.analyze(program, forgetful),
+  }
+
+  exit_code: u8 = if plain.is_match() { 0 } else { 1 }
+  names = files.map(file => copy file.name).join(" ")
+  with_tool(() => {
+    for file in files { write_file("./{file.name}", file.text) }
+    expect run_command(names) == CommandResult { exit_code, stdout: plain.report() }
+    expect run_command("--details {names}")
+      == CommandResult { exit_code, stdout: plain.details() + plain.report() }
+  })
+}
+
+test "a layered app's paths, report and details are a plain analysis's" (seed: u64) with scenarios {
+  expect_plain_output(drawn_files.write(layered_apps.write(seed), seed))
+}
+
+test "a random app's paths, report and details are a plain analysis's" (seed: u64) with scenarios {
+  set_time_limit(120s)  // The plain analysis is slow on a few of these.
+  expect_plain_output(drawn_files.write(random_apps.write(seed), seed))
+}
+
+test "of many equally short paths, the one shown is a plain search's" (seed: u64) with scenarios {
+  expect_plain_output(drawn_files.write(widget_trees.write(seed), seed))
 }
 
 const tasks = `
