@@ -21,13 +21,18 @@ pub spec fn is_call_path(app: App, facts: Facts, path: CallPath) -> Bool {
   }
 }
 
-// A node of the search tree. `parent` is the position of the node for the caller.
-type Node = entry(Frame) | called(edge: Edge, parent: Size)
+// A node of the search tree. `parent` is the position of the node for the caller, and `depth` is
+// the number of calls from an entry point.
+type Node = entry(Frame) | called(edge: Edge, parent: Size, depth: Size)
+
+fn Node.depth(self) -> Size {
+  if self is :called(_, _, depth) { depth } else { 0 }
+}
 
 fn Node.frame(self) -> Frame {
   match self {
     :entry(frame) => frame
-    :called(edge, _) => edge.callee
+    :called(edge, _, _) => edge.callee
   }
 }
 
@@ -35,8 +40,10 @@ spec fn is_tree(app: App, facts: Facts, nodes: [Node]) -> Bool {
   every i, node in nodes {
     match node {
       :entry(frame) => rulebook.is_initial(app, :runs(frame))
-      :called(edge, parent) =>
-        facts.edges.has(edge) and parent < i and nodes[parent].frame() == edge.caller
+      :called(edge, parent, depth) => facts.edges.has(edge)
+        and parent < i
+        and nodes[parent].frame() == edge.caller
+        and depth == nodes[parent].depth() + 1
     }
   }
 }
@@ -55,9 +62,32 @@ spec fn is_explored(app: App, facts: Facts, nodes: [Node], seen: Set<Frame>, cou
     }
 }
 
+// Whether the first nodes have every frame that's within so many calls of an entry point.
+spec fn has_all_within(app: App, facts: Facts, nodes: [Node], count: Int, depth: Int) -> Bool {
+  every path: CallPath {
+    if is_call_path(app, facts, path) {
+      every calls in 0..=min(depth, path.edges.size) {
+        any i, node in nodes { i < count and node.frame() == frame_after(path, calls) }
+      }
+    }
+  }
+}
+
+spec fn frame_after(path: CallPath, calls: Int) -> Frame {
+  if path.edges.get(calls - 1) is some(edge) { edge.callee } else { path.entry }
+}
+
 // Returns a shortest path to a frame that passes the test, or none if no path leads to one.
 pub fn shortest(app: App, facts: Facts, is_goal: pure fn(Frame) -> Bool) -> CallPath? {
   claim if result is some(path) { is_call_path(app, facts, path) and is_goal(path.end()) }
+  claim if result is some(path) {
+    every other: CallPath {
+      if is_call_path(app, facts, other) and other.edges.size < path.edges.size {
+        not is_goal(other.end())
+      }
+    }
+  }
+
   claim if result is none and runs_only_from_entry_points(app, facts) {
     every frame in facts.frames { not is_goal(frame) }
   }
@@ -65,16 +95,41 @@ pub fn shortest(app: App, facts: Facts, is_goal: pure fn(Frame) -> Bool) -> Call
   edges_from = edges_by_caller(facts.edges)
   var nodes = app.entry_points.map(routine => Node.entry(Frame { routine, context: :entry }))
   var seen = Set.of(nodes.map(node => node.frame())), next: Size = 0
-  var ranks = List.filled_by(nodes.size, i => Size(i))
+  var ranks = List.filled_by(nodes.size, i => Size(i)), depth: Size = 0
   while next < nodes.size {
     invariant is_tree(app, facts, nodes)  // This is why the path is a real one.
     invariant is_explored(app, facts, nodes, seen, next)
     invariant every i in 0..next { not is_goal(nodes[i].frame()) }
     invariant every node in nodes {
-      if node is :called(_, parent) { parent < next }
+      if node is :called(_, parent, _) { parent < next }
     }
 
-    if next == ranks.size { order_level(app, edit nodes, edit ranks) }
+    // These are why no path is shorter. The nodes without a rank are those of the next level.
+    invariant next <= ranks.size <= nodes.size
+    invariant every i in next..nodes.size {
+      nodes[i].depth() == if i < ranks.size { depth } else { depth + 1 }
+    }
+
+    invariant has_all_within(app, facts, nodes, ranks.size, depth)
+    invariant every other: CallPath {
+      if is_call_path(app, facts, other) and other.edges.size < depth { not is_goal(other.end()) }
+    }
+
+    if next == ranks.size {
+      prove every other: CallPath {
+        if is_call_path(app, facts, other) and other.edges.size <= depth {
+          not is_goal(other.end())
+        }
+      } by {
+        prove other.end() == frame_after(other, other.edges.size)
+      }
+
+      spec before = nodes
+      order_level(app, edit nodes, edit ranks)
+      proof next_level_is_found(app, facts, before, seen, next, depth, nodes)
+      depth += 1
+    }
+
     frame = nodes[next].frame()
     if is_goal(frame) { return path_to(app, facts, nodes, next) }
 
@@ -82,8 +137,9 @@ pub fn shortest(app: App, facts: Facts, is_goal: pure fn(Frame) -> Bool) -> Call
       for done, edge in edges {
         invariant is_explored(app, facts, nodes, seen, next)
         invariant every i in 0..done { seen.has(edges[i].callee) }
+        invariant has_all_within(app, facts, nodes, ranks.size, depth)
 
-        if seen.add(edge.callee) { nodes.push(:called(edge, next)) }
+        if seen.add(edge.callee) { nodes.push(:called(edge, next, depth + 1)) }
       }
     }
 
@@ -94,10 +150,39 @@ pub fn shortest(app: App, facts: Facts, is_goal: pure fn(Frame) -> Bool) -> Call
   none
 }
 
+proof fn next_level_is_found(
+  app: App,
+  facts: Facts,
+  nodes: [Node],
+  seen: Set<Frame>,
+  count: Int,
+  depth: Int,
+  sorted: [Node],
+) {
+  require is_explored(app, facts, nodes, seen, count),
+    has_all_within(app, facts, nodes, count, depth)
+  require every node in nodes { sorted.has(node) }
+  claim has_all_within(app, facts, sorted, sorted.size, depth + 1)
+
+  prove every path: CallPath {
+    if is_call_path(app, facts, path) {
+      every calls in 0..=min(depth + 1, path.edges.size) {
+        any node in nodes { node.frame() == frame_after(path, calls) }
+      }
+    }
+  } by {
+    prove every calls in 0..=min(depth + 1, path.edges.size) {
+      seen.has(frame_after(path, calls))
+    } by {
+      prove if calls > 0 { path.edges[calls - 1].caller == frame_after(path, calls - 1) }
+    }
+  }
+}
+
 // Sorts and ranks the nodes that have no rank yet, so that the choice between equally short paths
 // follows the source. Nodes share a rank if their paths differ only in their receivers.
 fn order_level(app: App, edit nodes: List<Node>, edit ranks: List<Size>) {
-  claim nodes.size == old nodes.size
+  claim nodes.size == old nodes.size and ranks.size == nodes.size
   claim every i in 0..old ranks.size { nodes[i] == (old nodes)[i] }
   claim every i in old ranks.size..nodes.size {
     any j in old ranks.size..nodes.size { nodes[i] == (old nodes)[j] }
@@ -114,7 +199,7 @@ fn order_level(app: App, edit nodes: List<Node>, edit ranks: List<Size>) {
 }
 
 fn Node.order(self, app: App, ranks: [Size]) -> ((Size, CallId, RoutineId), Position) {
-  :called(edge, parent) = self else panic("the entry points are ranked from the start")
+  :called(edge, parent, _) = self else panic("the entry points are ranked from the start")
   (call, target, receiver) = edge.source_order(app)
   ((ranks[parent], call, target), receiver)
 }
@@ -132,10 +217,12 @@ fn edges_by_caller(edges: Set<Edge>) -> Map<Frame, List<Edge>> {
 fn path_to(app: App, facts: Facts, nodes: [Node], goal: Size) -> CallPath {
   proved require is_tree(app, facts, nodes), goal < nodes.size
   claim is_call_path(app, facts, result) and result.end() == nodes[goal].frame()
+  claim result.edges.size == nodes[goal].depth()
 
   var at = goal, backward = List<Edge>()
   loop {
     invariant nodes[at].frame() == (backward.last()?.caller else nodes[goal].frame())
+    invariant nodes[at].depth() + backward.size == nodes[goal].depth()
     invariant every i, edge in backward {
       facts.edges.has(edge)
         and edge.callee == if i == 0 { nodes[goal].frame() } else { backward[i - 1].caller }
@@ -143,7 +230,7 @@ fn path_to(app: App, facts: Facts, nodes: [Node], goal: Size) -> CallPath {
 
     match nodes[at] {
       :entry(entry) => return CallPath { entry, edges: backward.reversed() }
-      :called(edge, parent) => {
+      :called(edge, parent, _) => {
         backward.push(edge)
         at = parent
       }

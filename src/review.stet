@@ -33,6 +33,14 @@ spec fn is_declared(app: App, feature: Feature) -> Bool {
   any declaration in app.declarations { declaration.feature == feature }
 }
 
+spec fn is_shortest(app: App, facts: Facts, feature: Feature, path: CallPath) -> Bool {
+  every other: CallPath {
+    if is_call_path(app, facts, other) and other.edges.size < path.edges.size {
+      every use in uses_in(app, other.end()) { use.feature != feature }
+    }
+  }
+}
+
 spec fn is_right(app: App, facts: Facts, feature: Feature, finding: Finding) -> Bool {
   reached = is_reached(app, facts, feature)
   declared = is_declared(app, feature)
@@ -41,6 +49,7 @@ spec fn is_right(app: App, facts: Facts, feature: Feature, finding: Finding) -> 
       and not declared
       and is_call_path(app, facts, path)
       and uses_in(app, path.end()).has(Use { feature, at })
+      and is_shortest(app, facts, feature, path)
     :unreached(at) => not reached and app.declarations.has(Declaration { feature, at })
     :declared_and_reached => reached and declared
     :absent => not reached and not declared
