@@ -1,18 +1,35 @@
 // Turns a parsed program into the form that the analysis reads.
+part lowering_proof
+
 import ./app { Access, Allocation, AllocationId, App, Binding, Call, CallId, CallKind, Class }
 import ./app { MethodId, Routine, RoutineId, Step, Use, Variable, VariableId }
 import ./names { Names }
 import ./source { Mistake, Position }
 import ./syntax { Branch, Expression, Function, Name, Operand, Program, Statement }
+import ./translation {
+  block_finishes, block_uses, comes_to, finishes, has_function, has_method, is_translation,
+}
 
 // Fails with a Mistake if a name is unknown, is defined twice or is called wrongly. That includes
 // names in code that never runs.
 pub fn lower(program: Program) -> App {
+  claim if succeeds {
+    any names: Names { is_translation(program, names, result) }
+  }
+
   known = Names(program)
   var app = known.empty_app()
   app.declarations = program.declarations
 
-  for function in program.functions {
+  for done, function in program.functions {
+    invariant app.routines.size == done
+      and app.classes.is_empty()
+      and app.declarations == program.declarations
+    invariant has_functions(program, app, done)
+    invariant every id: RoutineId {
+      app.entry_points.has(id) == (Int(id) < done and program.functions[Int(id)].is_entry)
+    }
+
     id = add_routine(edit app, known, function, class: none)
     if function.is_entry {
       if function.signature.parameters.first() is some(parameter) {
@@ -23,20 +40,60 @@ pub fn lower(program: Program) -> App {
     }
   }
 
-  for class in program.classes {
-    var methods = Map<MethodId, RoutineId>()
-    for method in class.methods {
-      id = known.method(method.signature.name, method.signature.parameters.size)
-      methods[id] = add_routine(edit app, known, method, class: class.name.text)
+  spec with_functions = app
+  for done, class in program.classes {
+    invariant app.classes.size == done and app.declarations == program.declarations
+    invariant app.entry_points == with_functions.entry_points
+    invariant has_functions(program, app, program.functions.size)
+    invariant every i in 0..done {
+      has_methods(
+        known,
+        app,
+        app.classes[i].methods,
+        program.classes[i],
+        program.classes[i].methods.size,
+      )
     }
 
+    methods = add_methods(edit app, known, class)
     app.classes.push(Class { name: class.name.text, methods })
   }
 
+  prove extends(app, app)
+  prove is_translation(program, known, app)
   app
 }
 
+fn add_methods(edit app: App, known: Names, class: syntax.Class) -> Map<MethodId, RoutineId> {
+  proved require names.has_distinct_methods(class)
+  claim if succeeds {
+    adds_only_code(app, old app) and has_methods(known, app, result, class, class.methods.size)
+  }
+
+  var methods = Map<MethodId, RoutineId>()
+  for done, method in class.methods {
+    invariant adds_only_code(app, old app) and has_methods(known, app, methods, class, done)
+
+    id = known.method(method.signature.name, method.signature.parameters.size)
+    methods[id] = add_routine(edit app, known, method, class: class.name.text)
+  }
+
+  methods
+}
+
 fn add_routine(edit app: App, known: Names, function: Function, class: Str?) -> RoutineId {
+  claim if succeeds {
+    adds_only_code(app, old app)
+      and Int(result) == old app.routines.size
+      and app.routines.size == Int(result) + 1
+  }
+
+  claim if succeeds {
+    every later: App {
+      if extends(later, app) { has_function(later, Int(result), function) }
+    }
+  }
+
   name = function.signature.name
   routine = Routine {
     name: if class is some(owner) { "{owner}.{name.text}" } else { name.text },
@@ -82,13 +139,22 @@ type Builder {
 }
 
 fn Builder.block(edit self, statements: [Statement]) {
-  for statement in statements { @statement(statement) }
+  claim if succeeds { @passes_block(old self, statements, statements.size) }
+
+  for done, statement in statements {
+    invariant @passes_block(old self, statements, done)
+
+    @statement(statement)
+  }
+
   for statement in statements {
     if statement is :define(name, _) { @locals.swap_remove(name.text) }
   }
 }
 
 fn Builder.statement(edit self, statement: Statement) {
+  claim if succeeds { @passes(old self, statement) }
+
   match statement {
     :define(name, value) => @define(name, @expression(value))
     :assign(name, value) => @assign(name, @expression(value))
@@ -143,13 +209,33 @@ fn Builder.register(edit self, callback: VariableId, interface: Name, at: Positi
 // Any one branch may run. Afterward, a local holds what it held at the end of any branch that
 // didn't return.
 fn Builder.choose(edit self, branches: [Branch], otherwise: [Statement]) {
+  claim if succeeds {
+    every statement: Statement {
+      if statement is :choose(its_branches, its_otherwise)
+          and its_branches == branches
+          and its_otherwise == otherwise {
+        @passes(old self, statement)
+      }
+    }
+  }
+
   var assigned = Set<Text>()
   for branch in branches { add_assigned_names(edit assigned, branch.body) }
   add_assigned_names(edit assigned, otherwise)
 
   merges = @merges(assigned)
   var can_continue = false
-  for branch in branches {
+  for done, branch in branches {
+    invariant @continues(old self) and @is_live == old @is_live
+    invariant can_continue
+      == (@is_live and any i in 0..done { block_finishes(branches[i].body, branches[i].body.size) })
+    invariant every use: Use {
+      @routine.uses.has(use)
+        == ((old @routine.uses).has(use)
+          or (@is_live
+            and any i in 0..done { block_uses(branches[i].body, branches[i].body.size, use) }))
+    }
+
     _ = @expression(branch.condition)
     if @alternative(branch.body, merges) { can_continue = true }
   }
@@ -162,6 +248,8 @@ fn Builder.choose(edit self, branches: [Branch], otherwise: [Statement]) {
 // The body may run any number of times. At each test of the condition, a local holds what it held
 // before the loop or at the end of the body.
 fn Builder.repeat(edit self, branch: Branch) {
+  claim if succeeds { @passes(old self, :repeat(branch)) }
+
   var assigned = Set<Text>()
   add_assigned_names(edit assigned, branch.body)
 
@@ -192,6 +280,13 @@ fn Builder.merges(edit self, assigned: Set<Text>) -> List<Merge> {
 // Lowers a block that might not run, and then puts the locals back as they were before the `if` or
 // the `while`. Returns whether its end can be reached.
 fn Builder.alternative(edit self, body: [Statement], merges: [Merge]) -> Bool {
+  claim if succeeds {
+    @continues(old self)
+      and @is_live == old @is_live
+      and @adds_uses(old self, body, body.size)
+      and result == (@is_live and block_finishes(body, body.size))
+  }
+
   was_live = @is_live
   @block(body)
   for merge in merges {
@@ -219,6 +314,8 @@ fn add_assigned_names(edit assigned: Set<Text>, statements: [Statement]) {
 
 // Returns the variable that holds the expression's value.
 fn Builder.expression(edit self, expression: Expression) -> VariableId {
+  claim if succeeds { @stays_at(old self) }
+
   var value = @operand(expression.start)
   for member in expression.members {
     value = match member {
@@ -240,6 +337,8 @@ fn Builder.expression(edit self, expression: Expression) -> VariableId {
 }
 
 fn Builder.operand(edit self, operand: Operand) -> VariableId {
+  claim if succeeds { @stays_at(old self) }
+
   match operand {
     :literal => @variable()
     :this(at) => {
@@ -267,6 +366,8 @@ fn Builder.read(edit self, name: Name) -> VariableId {
 }
 
 fn Builder.construct(edit self, class: Name, arguments: [Expression]) -> VariableId {
+  claim if succeeds { @stays_at(old self) }
+
   @app.allocations.push(Allocation { class: @known.class(class, arguments.size), at: class.at })
   object = @variable()
   @add_step(:allocate(object, AllocationId(@app.allocations.size - 1)))
@@ -279,6 +380,8 @@ fn Builder.construct(edit self, class: Name, arguments: [Expression]) -> Variabl
 }
 
 fn Builder.direct_call(edit self, at: Position, arguments: [Expression]) -> CallId {
+  claim if succeeds { @stays_at(old self) }
+
   var values = List<VariableId>()
   for argument in arguments { values.push(@expression(argument)) }
   @add_call(:direct, at, values)

@@ -18,7 +18,15 @@ pub type Names {
 
 type ParameterCount = Size
 
+pub spec fn Names.is_method(self, name: Str, id: MethodId) -> Bool {
+  @methods.position(name) == Int(id)
+}
+
 pub fn Names.new(program: Program) -> Names {
+  claim if succeeds {
+    every class in program.classes { has_distinct_methods(class) }
+  }
+
   require_distinct(program.globals)
   require_distinct(program.functions.map(function => function.signature.name))
   require_distinct(
@@ -41,6 +49,14 @@ pub fn Names.new(program: Program) -> Names {
   names
 }
 
+pub spec fn has_distinct_methods(class: syntax.Class) -> Bool {
+  every i, method in class.methods {
+    every j in 0..i {
+      class.methods[j].signature.name.text != method.signature.name.text
+    }
+  }
+}
+
 fn Names.add_methods(edit self, methods: [Signature]) {
   require_distinct(methods.map(method => method.name))
   for method in methods {
@@ -49,6 +65,8 @@ fn Names.add_methods(edit self, methods: [Signature]) {
 }
 
 fn Names.add_class(edit self, class: syntax.Class) {
+  claim if succeeds { has_distinct_methods(class) }
+
   require_distinct(class.fields)
   for field in class.fields { @fields.add(field.text) }
 
@@ -71,6 +89,10 @@ fn Names.add_class(edit self, class: syntax.Class) {
 }
 
 fn require_distinct(names: [Name]) {
+  claim succeeds == every i, name in names {
+    every j in 0..i { names[j].text != name.text }
+  }
+
   var seen = Set<Text>()
   for name in names {
     if not seen.add(name.text) { fail already_defined(name) }

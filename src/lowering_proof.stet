@@ -1,0 +1,85 @@
+// The terms in which each part of the lowering claims what it adds.
+//
+// Code is only ever added. So a part says what's true of any later app that has the code so far,
+// and that stays true whatever the other parts go on to add.
+part of lowering
+
+// Whether a later app has all the code that this one has.
+spec fn extends(later: App, app: App) -> Bool {
+  every i, routine in app.routines {
+    later.routines.get(i) is some(kept) and identical(kept, routine)
+  }
+}
+
+spec fn adds_only_code(app: App, earlier: App) -> Bool {
+  identical(app.classes, earlier.classes)
+    and app.entry_points == earlier.entry_points
+    and app.declarations == earlier.declarations
+    and every later: App {
+      if extends(later, app) { extends(later, earlier) }
+    }
+}
+
+// Whether the program's first functions are in the app, whatever is added to it later.
+spec fn has_functions(program: Program, app: App, count: Int) -> Bool {
+  every later: App {
+    if extends(later, app) {
+      every i, function in program.functions { i >= count or has_function(later, i, function) }
+    }
+  }
+}
+
+spec fn has_methods(
+  known: Names,
+  app: App,
+  methods: Map<MethodId, RoutineId>,
+  class: syntax.Class,
+  count: Int,
+) -> Bool {
+  every later: App {
+    if extends(later, app) {
+      every i, method in class.methods { i >= count or has_method(known, later, methods, method) }
+    }
+  }
+}
+
+// Whether this has only added to the routine that's being built.
+spec fn Builder.continues(self, earlier: Builder) -> Bool {
+  identical(@known, earlier.known)
+    and identical(@app.routines, earlier.app.routines)
+    and identical(@app.classes, earlier.app.classes)
+    and @app.entry_points == earlier.app.entry_points
+    and @app.declarations == earlier.app.declarations
+    and @routine.at == earlier.routine.at
+}
+
+// Whether it's also at the same point of the same statement.
+spec fn Builder.stays_at(self, earlier: Builder) -> Bool {
+  @continues(earlier)
+    and @is_live == earlier.is_live
+    and @routine.uses == earlier.routine.uses
+    and identical(@locals, earlier.locals)
+}
+
+// Whether the uses that it has added are those that a run can come to in a block's first
+// statements.
+spec fn Builder.adds_uses(self, earlier: Builder, statements: [Statement], count: Int) -> Bool {
+  every use: Use {
+    @routine.uses.has(use)
+      == (earlier.routine.uses.has(use) or (earlier.is_live and block_uses(statements, count, use)))
+  }
+}
+
+// Whether it has gone through a block's first statements.
+spec fn Builder.passes_block(self, earlier: Builder, statements: [Statement], count: Int) -> Bool {
+  @continues(earlier)
+    and @is_live == (earlier.is_live and block_finishes(statements, count))
+    and @adds_uses(earlier, statements, count)
+}
+
+spec fn Builder.passes(self, earlier: Builder, statement: Statement) -> Bool {
+  @continues(earlier) and @is_live == (earlier.is_live and finishes(statement)) and every use: Use {
+    @routine.uses.has(use)
+      == (earlier.routine.uses.has(use) or (earlier.is_live and comes_to(statement, use)))
+  }
+}
