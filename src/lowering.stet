@@ -3,9 +3,12 @@ part lowering_proof
 
 import ./app { Access, Allocation, AllocationId, App, Binding, Call, CallId, CallKind, Class }
 import ./app { MethodId, Routine, RoutineId, Step, Use, Variable, VariableId }
+import ./expression_steps {
+  Code, Locals, computes, computes_chain, computes_member, computes_operand, constructs, passes,
+}
 import ./names { Names }
 import ./source { Mistake, Position }
-import ./syntax { Branch, Expression, Function, Name, Operand, Program, Statement }
+import ./syntax { Branch, Expression, Function, Member, Name, Operand, Program, Statement }
 import ./translation {
   block_finishes, block_uses, comes_to, finishes, has_function, has_method, is_translation,
 }
@@ -134,8 +137,8 @@ type Builder {
   known: read Names,
   routine: Routine,
   is_method: Bool,
-  locals: Map<Text, VariableId> = Map(),  // the current value of each local that's in scope
-  is_live: Bool = true,                   // false after a `return`, where nothing is recorded
+  locals: Locals = Map(),  // the current value of each local that's in scope
+  is_live: Bool = true,    // false after a `return`, where nothing is recorded
 }
 
 fn Builder.block(edit self, statements: [Statement]) {
@@ -315,29 +318,55 @@ fn add_assigned_names(edit assigned: Set<Text>, statements: [Statement]) {
 // Returns the variable that holds the expression's value.
 fn Builder.expression(edit self, expression: Expression) -> VariableId {
   claim if succeeds { @stays_at(old self) }
+  claim if succeeds {
+    every code: Code {
+      if @runs_in(code) { computes(code, @locals, expression, result) }
+    }
+  }
 
   var value = @operand(expression.start)
-  for member in expression.members {
-    value = match member {
-      :field(field) => {
-        loaded = @variable()
-        @add_access(value, :load(loaded, @known.field(field)))
-        loaded
-      }
-      :call(name, arguments) => {
-        method = @known.method(name, arguments.size)
-        call = @direct_call(name.at, arguments)
-        @add_access(value, :invoke(call, method))
-        @app.calls[call].returned
-      }
+  for done, member in expression.members {
+    invariant @stays_at(old self)
+    invariant every code: Code {
+      if @runs_in(code) { computes_chain(code, @locals, expression, done, value) }
     }
+
+    value = @member(value, member)
   }
 
   value
 }
 
+fn Builder.member(edit self, holder: VariableId, member: Member) -> VariableId {
+  claim if succeeds { @stays_at(old self) }
+  claim if succeeds {
+    every code: Code {
+      if @runs_in(code) { computes_member(code, @locals, holder, member, result) }
+    }
+  }
+
+  match member {
+    :field(field) => {
+      loaded = @variable()
+      @add_access(holder, :load(loaded, @known.field(field)))
+      loaded
+    }
+    :call(name, arguments) => {
+      method = @known.method(name, arguments.size)
+      call = @direct_call(name.at, arguments)
+      @add_access(holder, :invoke(call, method))
+      @app.calls[call].returned
+    }
+  }
+}
+
 fn Builder.operand(edit self, operand: Operand) -> VariableId {
   claim if succeeds { @stays_at(old self) }
+  claim if succeeds {
+    every code: Code {
+      if @runs_in(code) { computes_operand(code, @locals, operand, result) }
+    }
+  }
 
   match operand {
     :literal => @variable()
@@ -367,6 +396,11 @@ fn Builder.read(edit self, name: Name) -> VariableId {
 
 fn Builder.construct(edit self, class: Name, arguments: [Expression]) -> VariableId {
   claim if succeeds { @stays_at(old self) }
+  claim if succeeds {
+    every code: Code {
+      if @runs_in(code) { constructs(code, @locals, class, arguments, result) }
+    }
+  }
 
   @app.allocations.push(Allocation { class: @known.class(class, arguments.size), at: class.at })
   object = @variable()
@@ -381,9 +415,24 @@ fn Builder.construct(edit self, class: Name, arguments: [Expression]) -> Variabl
 
 fn Builder.direct_call(edit self, at: Position, arguments: [Expression]) -> CallId {
   claim if succeeds { @stays_at(old self) }
+  claim if succeeds {
+    every code: Code {
+      if @runs_in(code) { passes(code, @locals, result, at, arguments) }
+    }
+  }
 
   var values = List<VariableId>()
-  for argument in arguments { values.push(@expression(argument)) }
+  for done, argument in arguments {
+    invariant @stays_at(old self) and values.size == done
+    invariant every code: Code {
+      if @runs_in(code) {
+        every i in 0..done { computes(code, @locals, arguments[i], values[i]) }
+      }
+    }
+
+    values.push(@expression(argument))
+  }
+
   @add_call(:direct, at, values)
 }
 
@@ -393,17 +442,37 @@ fn Builder.add_call(
   at: Position,
   take arguments: List<VariableId>,
 ) -> CallId {
+  claim @stays_at(old self)
+  claim @app.calls.get(Int(result)) is some(call)
+    and call.kind == kind
+    and call.at == at
+    and call.arguments == arguments
+
   returned = @variable()
   @app.calls.push(Call { kind, at, arguments, returned })
   CallId(@app.calls.size - 1)
 }
 
-fn Builder.variable(edit self) -> VariableId { add_variable(edit @app) }
+fn Builder.variable(edit self) -> VariableId {
+  claim @stays_at(old self)
+
+  add_variable(edit @app)
+}
 
 fn Builder.add_step(edit self, step: Step) {
+  claim @stays_at(old self)
+  claim every code: Code {
+    if @runs_in(code) { code.routine.steps.has(step) }
+  }
+
   if @is_live { @routine.steps.push(step) }
 }
 
 fn Builder.add_access(edit self, variable: VariableId, access: Access) {
+  claim @stays_at(old self)
+  claim every code: Code {
+    if @runs_in(code) { code.does(variable, access) }
+  }
+
   if @is_live { @app.variables[variable].accesses.push(access) }
 }

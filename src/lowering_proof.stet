@@ -6,9 +6,15 @@ part of lowering
 
 // Whether a later app has all the code that this one has.
 spec fn extends(later: App, app: App) -> Bool {
-  every i, routine in app.routines {
+  (every i, routine in app.routines {
     later.routines.get(i) is some(kept) and identical(kept, routine)
-  }
+  })
+    and (every i, call in app.calls { later.calls.get(i) == call })
+    and (every i, allocation in app.allocations { later.allocations.get(i) == allocation })
+    and every i, variable in app.variables {
+      later.variables.get(i) is some(kept)
+        and every access in variable.accesses { kept.accesses.has(access) }
+    }
 }
 
 spec fn adds_only_code(app: App, earlier: App) -> Bool {
@@ -43,14 +49,27 @@ spec fn has_methods(
   }
 }
 
+// Whether the finished routine and app might be these.
+spec fn Builder.leads_to(self, code: Code) -> Bool {
+  identical(code.names, @known)
+    and extends(code.app, @app)
+    and code.routine.this == @routine.this
+    and code.routine.returned == @routine.returned
+    and every step in @routine.steps { code.routine.steps.has(step) }
+}
+
+// The same, where a run can get to. Other code needs no steps.
+spec fn Builder.runs_in(self, code: Code) -> Bool { @is_live and @leads_to(code) }
+
 // Whether this has only added to the routine that's being built.
 spec fn Builder.continues(self, earlier: Builder) -> Bool {
   identical(@known, earlier.known)
     and identical(@app.routines, earlier.app.routines)
-    and identical(@app.classes, earlier.app.classes)
-    and @app.entry_points == earlier.app.entry_points
-    and @app.declarations == earlier.app.declarations
+    and adds_only_code(@app, earlier.app)
     and @routine.at == earlier.routine.at
+    and every code: Code {
+      if @leads_to(code) { earlier.leads_to(code) }
+    }
 }
 
 // Whether it's also at the same point of the same statement.

@@ -18,9 +18,28 @@ pub type Names {
 
 type ParameterCount = Size
 
+// Whether a name has this id.
+pub spec fn Names.is_global(self, name: Str, id: GlobalId) -> Bool {
+  @globals.position(name) == Int(id)
+}
+
+pub spec fn Names.is_field(self, name: Str, id: FieldId) -> Bool {
+  @fields.position(name) == Int(id)
+}
+
+pub spec fn Names.is_function(self, name: Str, id: RoutineId) -> Bool {
+  @functions.position(name) == Int(id)
+}
+
+pub spec fn Names.is_class(self, name: Str, id: ClassId) -> Bool {
+  @constructors.position(name) == Int(id)
+}
+
 pub spec fn Names.is_method(self, name: Str, id: MethodId) -> Bool {
   @methods.position(name) == Int(id)
 }
+
+pub spec fn Names.has_method(self, name: Str) -> Bool { @methods.has(name) }
 
 pub fn Names.new(program: Program) -> Names {
   claim if succeeds {
