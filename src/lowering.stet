@@ -3,15 +3,16 @@ part lowering_proof
 
 import ./app { Access, Allocation, AllocationId, App, Binding, Call, CallId, CallKind, Class }
 import ./app { MethodId, Routine, RoutineId, Step, Use, Variable, VariableId }
+import ./control_flow { block_finishes, block_uses, comes_to, finishes }
 import ./expression_steps {
   Code, Locals, computes, computes_chain, computes_member, computes_operand, constructs, passes,
 }
 import ./names { Names }
 import ./source { Mistake, Position }
+import ./statement_steps { are_same, calls_back, evaluates, flow_into, have_same_names, performs }
+import ./statement_steps { performs_block, performs_first, registers }
 import ./syntax { Branch, Expression, Function, Member, Name, Operand, Program, Statement }
-import ./translation {
-  block_finishes, block_uses, comes_to, finishes, has_function, has_method, is_translation,
-}
+import ./translation { are_parameters, has_function, has_method, is_translation }
 
 // Fails with a Mistake if a name is unknown, is defined twice or is called wrongly. That includes
 // names in code that never runs.
@@ -28,7 +29,7 @@ pub fn lower(program: Program) -> App {
     invariant app.routines.size == done
       and app.classes.is_empty()
       and app.declarations == program.declarations
-    invariant has_functions(program, app, done)
+    invariant has_functions(known, program, app, done)
     invariant every id: RoutineId {
       app.entry_points.has(id) == (Int(id) < done and program.functions[Int(id)].is_entry)
     }
@@ -47,7 +48,7 @@ pub fn lower(program: Program) -> App {
   for done, class in program.classes {
     invariant app.classes.size == done and app.declarations == program.declarations
     invariant app.entry_points == with_functions.entry_points
-    invariant has_functions(program, app, program.functions.size)
+    invariant has_functions(known, program, app, program.functions.size)
     invariant every i in 0..done {
       has_methods(
         known,
@@ -93,7 +94,7 @@ fn add_routine(edit app: App, known: Names, function: Function, class: Str?) -> 
 
   claim if succeeds {
     every later: App {
-      if extends(later, app) { has_function(later, Int(result), function) }
+      if extends(later, app) { has_function(known, later, Int(result), function) }
     }
   }
 
@@ -113,13 +114,34 @@ fn add_routine(edit app: App, known: Names, function: Function, class: Str?) -> 
     is_method: class is not none,
   }
 
-  for parameter in function.signature.parameters {
+  for done, parameter in function.signature.parameters {
+    invariant builder.is_live and builder.routine.uses.is_empty() and builder.routine.at == name.at
+    invariant identical(builder.known, known) and identical(builder.app.routines, old app.routines)
+    invariant adds_only_code(builder.app, old app)
+    invariant are_parameters(
+      builder.locals,
+      function.signature.parameters[..done],
+      builder.routine.parameters,
+    )
+
     variable = builder.variable()
     builder.define(parameter, variable)
     builder.routine.parameters.push(variable)
   }
 
+  spec start = builder.locals
   builder.block(function.body)
+  spec built = builder
+  prove every later: App {
+    if extends(later, built.app) {
+      performs_block(
+        Code { names: known, app: later, routine: built.routine },
+        start,
+        function.body,
+        built.locals,
+      )
+    }
+  }
 
   app = take builder.app
   app.routines.push(take builder.routine)
@@ -142,16 +164,62 @@ type Builder {
 }
 
 fn Builder.block(edit self, statements: [Statement]) {
-  claim if succeeds { @passes_block(old self, statements, statements.size) }
+  claim if succeeds {
+    @passes_block(old self, statements, statements.size) and have_same_names(old @locals, @locals)
+  }
+
+  claim if succeeds and old @is_live {
+    every code: Code {
+      every start: Locals {
+        every after: Locals {
+          if @leads_to(code)
+              and are_same(start, old @locals)
+              and (not @is_live or flow_into(code, @locals, after)) {
+            performs_block(code, start, statements, after)
+          }
+        }
+      }
+    }
+  }
 
   for done, statement in statements {
     invariant @passes_block(old self, statements, done)
+    invariant every name: Text {
+      @locals.has(name)
+        == ((old @locals).has(name) or any i in 0..done { defines(statements[i], name) })
+    }
+
+    invariant every name: Text {
+      every i in 0..done {
+        not (defines(statements[i], name) and (old @locals).has(name))
+      }
+    }
+
+    invariant every code: Code {
+      every start: Locals {
+        if old @is_live and @leads_to(code) and are_same(start, old @locals) {
+          performs_first(code, start, statements, done, @locals)
+        }
+      }
+    }
 
     @statement(statement)
   }
 
-  for statement in statements {
+  spec end = @locals
+  for done, statement in statements {
+    invariant every name: Text {
+      @locals.get(name)
+        == if any i in 0..done { defines(statements[i], name) } { none } else { end.get(name) }
+    }
+
     if statement is :define(name, _) { @locals.swap_remove(name.text) }
+  }
+
+  prove every code: Code {
+    every after: Locals {
+      if flow_into(code, @locals, after) { flow_into(code, end, after) }
+    }
   }
 }
 
@@ -203,7 +271,22 @@ fn Builder.bind(edit self, name: Name, variable: VariableId) {
 
 // The platform may call any method of the interface, and never passes it one of the app's objects.
 fn Builder.register(edit self, callback: VariableId, interface: Name, at: Position) {
-  for method in @known.interface(interface) {
+  claim if succeeds { @stays_at(old self) }
+  claim if succeeds {
+    every code: Code {
+      if @runs_in(code) { registers(code, callback, interface, at) }
+    }
+  }
+
+  methods = @known.interface(interface)
+  for done, method in methods {
+    invariant @stays_at(old self)
+    invariant every code: Code {
+      if @runs_in(code) {
+        every i in 0..done { calls_back(code, callback, methods[i].name.text, at) }
+      }
+    }
+
     call = @add_call(:callback, at, [])
     @add_access(callback, :invoke(call, @known.method(method.name, method.parameters.size)))
   }
@@ -211,25 +294,16 @@ fn Builder.register(edit self, callback: VariableId, interface: Name, at: Positi
 
 // Any one branch may run. Afterward, a local holds what it held at the end of any branch that
 // didn't return.
-fn Builder.choose(edit self, branches: [Branch], otherwise: [Statement]) {
-  claim if succeeds {
-    every statement: Statement {
-      if statement is :choose(its_branches, its_otherwise)
-          and its_branches == branches
-          and its_otherwise == otherwise {
-        @passes(old self, statement)
-      }
-    }
-  }
+fn Builder.choose(edit self, branches: List<Branch>, otherwise: List<Statement>) {
+  claim if succeeds { @passes(old self, :choose(branches, otherwise)) }
 
   var assigned = Set<Text>()
-  for branch in branches { add_assigned_names(edit assigned, branch.body) }
-  add_assigned_names(edit assigned, otherwise)
+  add_assigned_in_choice(edit assigned, branches, otherwise)
 
   merges = @merges(assigned)
   var can_continue = false
   for done, branch in branches {
-    invariant @continues(old self) and @is_live == old @is_live
+    invariant @continues(old self) and @is_live == old @is_live and are_same(old @locals, @locals)
     invariant can_continue
       == (@is_live and any i in 0..done { block_finishes(branches[i].body, branches[i].body.size) })
     invariant every use: Use {
@@ -239,13 +313,33 @@ fn Builder.choose(edit self, branches: [Branch], otherwise: [Statement]) {
             and any i in 0..done { block_uses(branches[i].body, branches[i].body.size, use) }))
     }
 
+    invariant every code: Code {
+      if @runs_in(code) {
+        every i in 0..done {
+          evaluates(code, old @locals, branches[i].condition)
+            and performs_alternative(code, old @locals, branches[i].body, merges)
+        }
+      }
+    }
+
     _ = @expression(branch.condition)
     if @alternative(branch.body, merges) { can_continue = true }
   }
 
   if @alternative(otherwise, merges) { can_continue = true }
+  @set_locals(merges)
+  prove is_merged(old @locals, merges, @locals)
+  prove every code: Code {
+    if @runs_in(code) {
+      statement_steps.chooses(code, old @locals, branches, otherwise, @locals)
+    }
+  } by {
+    prove every branch in branches {
+      statement_steps.performs_branch(code, old @locals, branch, @locals)
+    }
+  }
+
   @is_live = can_continue
-  for merge in merges { @locals[merge.name] = merge.after }
 }
 
 // The body may run any number of times. At each test of the condition, a local holds what it held
@@ -257,62 +351,155 @@ fn Builder.repeat(edit self, branch: Branch) {
   add_assigned_names(edit assigned, branch.body)
 
   merges = @merges(assigned)
-  for merge in merges {
-    @add_step(:assign(merge.after, merge.before))
-    @locals[merge.name] = merge.after
-  }
+  @flow_to(merges)
+  @set_locals(merges)
+  spec at_condition = @locals
 
   _ = @expression(branch.condition)
   _ = @alternative(branch.body, merges)
-  for merge in merges { @locals[merge.name] = merge.after }
+  prove are_same(@locals, at_condition)
+    and is_merged(at_condition, merges, @locals)
+    and is_merged(old @locals, merges, @locals)
 }
 
-// A local that an `if` or a `while` assigns to, with its variables before and after the paths meet.
-data Merge { name: Text, before: VariableId, after: VariableId }
+// The locals that an `if` or a `while` assigns to, with their variables where the paths meet.
+type Merges = Map<Text, VariableId>
 
-fn Builder.merges(edit self, assigned: Set<Text>) -> List<Merge> {
-  var merges = List<Merge>()
+fn Builder.merges(edit self, assigned: Set<Text>) -> Merges {
+  claim @stays_at(old self)
+  claim every name: Text {
+    result.has(name) == (assigned.has(name) and @locals.has(name))
+  }
+
+  var merges = Merges()
   for name in assigned {
-    before = @locals.get(name) else continue  // It's a global, or a local of an inner block.
-    merges.push(Merge { name, before, after: @variable() })
+    invariant @stays_at(old self)
+    invariant every other: Text {
+      merges.has(other) == (assigned.has(other) and @locals.has(other) and not _rest.has(other))
+    }
+
+    // The others are globals, or locals of an inner block.
+    if @locals.has(name) { merges[name] = @variable() }
   }
 
   merges
 }
 
-// Lowers a block that might not run, and then puts the locals back as they were before the `if` or
-// the `while`. Returns whether its end can be reached.
-fn Builder.alternative(edit self, body: [Statement], merges: [Merge]) -> Bool {
+// Copies each merged local to its variable where the paths meet.
+fn Builder.flow_to(edit self, merges: Merges) {
+  claim @stays_at(old self)
+  claim every code: Code {
+    every after: Locals {
+      if @runs_in(code) and is_merged(@locals, merges, after) { flow_into(code, @locals, after) }
+    }
+  }
+
+  for name, variable in merges {
+    invariant @stays_at(old self)
+    invariant every code: Code {
+      every other: Text {
+        if @runs_in(code) and merges.get(other) is some(into) and not _rest.has(other) {
+          @locals.get(other) is some(from) and code.routine.steps.has(:assign(into, from))
+        }
+      }
+    }
+
+    @add_step(:assign(variable, @locals[name]))
+  }
+}
+
+// Gives these locals these variables.
+fn Builder.set_locals(edit self, merges: Locals) {
+  claim @only_moves(old self) and is_merged(old @locals, merges, @locals)
+
+  for name, variable in merges {
+    invariant every other: Text {
+      @locals.get(other)
+        == if merges.has(other) and not _rest.has(other) {
+          merges.get(other)
+        } else {
+          (old @locals).get(other)
+        }
+    }
+
+    @locals[name] = variable
+  }
+}
+
+// Lowers a block that might not run, and then puts the locals back as they were before it. Returns
+// whether its end can be reached.
+fn Builder.alternative(edit self, body: [Statement], merges: Merges) -> Bool {
+  proved require can_merge(@locals, merges, body)
   claim if succeeds {
     @continues(old self)
       and @is_live == old @is_live
+      and are_same(old @locals, @locals)
       and @adds_uses(old self, body, body.size)
       and result == (@is_live and block_finishes(body, body.size))
   }
 
-  was_live = @is_live
-  @block(body)
-  for merge in merges {
-    @add_step(:assign(merge.after, @locals[merge.name]))
-    @locals[merge.name] = merge.before
+  claim if succeeds {
+    every code: Code {
+      if @runs_in(code) { performs_alternative(code, old @locals, body, merges) }
+    }
   }
 
+  was_live = @is_live
+  before = @variables_of(merges)
+  @block(body)
+  prove every after: Locals {
+    if is_merged(old @locals, merges, after) { is_merged(@locals, merges, after) }
+  }
+
+  @flow_to(merges)
+  @set_locals(before)
   replace(edit @is_live, was_live)
 }
 
+fn Builder.variables_of(self, merges: Merges) -> Locals {
+  claim every name: Text {
+    result.get(name) == if merges.has(name) { @locals.get(name) } else { none }
+  }
+
+  var found = Locals()
+  for name, _ in merges { found[name] = @locals[name] }
+  found
+}
+
 fn add_assigned_names(edit assigned: Set<Text>, statements: [Statement]) {
+  claim every name: Text {
+    assigned.has(name) == ((old assigned).has(name) or block_assigns(statements, name))
+  }
+
   for statement in statements {
     match statement {
       :assign(name, _) => assigned.add(name.text)
       :repeat(branch) => add_assigned_names(edit assigned, branch.body)
-      :choose(branches, otherwise) => {
-        for branch in branches { add_assigned_names(edit assigned, branch.body) }
-        add_assigned_names(edit assigned, otherwise)
-      }
+      :choose(branches, otherwise) => add_assigned_in_choice(edit assigned, branches, otherwise)
       :define(_, _) | :assign_field(_, _, _) | :evaluate(_) | :return_value(_) => {}
       :use_feature(_, _) | :register(_, _, _) => {}
     }
   }
+}
+
+fn add_assigned_in_choice(edit assigned: Set<Text>, branches: [Branch], otherwise: [Statement]) {
+  claim every name: Text {
+    assigned.has(name)
+      == ((old assigned).has(name)
+        or block_assigns(otherwise, name)
+        or any branch in branches { block_assigns(branch.body, name) })
+  }
+
+  for done, branch in branches {
+    invariant every name: Text {
+      assigned.has(name)
+        == ((old assigned).has(name) or any i in 0..done { block_assigns(branches[i].body, name) })
+    }
+
+    add_assigned_names(edit assigned, branch.body)
+  }
+
+  add_assigned_names(edit assigned, otherwise)
 }
 
 // Returns the variable that holds the expression's value.

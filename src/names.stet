@@ -41,6 +41,10 @@ pub spec fn Names.is_method(self, name: Str, id: MethodId) -> Bool {
 
 pub spec fn Names.has_method(self, name: Str) -> Bool { @methods.has(name) }
 
+pub spec fn Names.methods_of(self, interface: Str) -> List<Signature>? {
+  @interfaces.get(interface)
+}
+
 pub fn Names.new(program: Program) -> Names {
   claim if succeeds {
     every class in program.classes { has_distinct_methods(class) }

@@ -1,7 +1,10 @@
 // What an app's steps have to say about its source. The code in lowering.stet is proved to agree.
-import ./app { App, MethodId, RoutineId, Use }
+import ./app { App, MethodId, RoutineId, Use, VariableId }
+import ./control_flow { block_uses }
+import ./expression_steps { Code, Locals }
 import ./names { Names }
-import ./syntax { Function, Program, Statement }
+import ./statement_steps { performs_block }
+import ./syntax { Function, Name, Program }
 
 // Whether the app has the program's declarations and entry points, and all its functions and
 // methods.
@@ -11,7 +14,7 @@ pub spec fn is_translation(program: Program, names: Names, app: App) -> Bool {
       app.entry_points.has(id)
         == (program.functions.get(Int(id)) is some(function) and function.is_entry)
     })
-    and (every i, function in program.functions { has_function(app, i, function) })
+    and (every i, function in program.functions { has_function(names, app, i, function) })
     and every i, class in program.classes {
       app.classes.get(i) is some(found)
         and every method in class.methods { has_method(names, app, found.methods, method) }
@@ -27,45 +30,29 @@ pub spec fn has_method(
   any id: MethodId {
     names.is_method(method.signature.name.text, id)
       and methods.get(id) is some(routine)
-      and has_function(app, Int(routine), method)
+      and has_function(names, app, Int(routine), method)
   }
 }
 
-pub spec fn has_function(app: App, id: Int, function: Function) -> Bool {
+// Whether a routine has the uses that a run of this function can come to and no others, and the
+// steps for all that the run does.
+pub spec fn has_function(names: Names, app: App, id: Int, function: Function) -> Bool {
   routine = app.routines.get(id) else return false
-  routine.at == function.signature.name.at and every use: Use {
-    routine.uses.has(use) == block_uses(function.body, function.body.size, use)
-  }
+  routine.at == function.signature.name.at
+    and (every use: Use {
+      routine.uses.has(use) == block_uses(function.body, function.body.size, use)
+    })
+    and any start: Locals {
+      are_parameters(start, function.signature.parameters, routine.parameters) and any end: Locals {
+        performs_block(Code { names, app, routine }, start, function.body, end)
+      }
+    }
 }
 
-// Whether a run can get through a block's first statements, when any condition may be true or
-// false.
-pub spec fn block_finishes(statements: [Statement], count: Int) -> Bool {
-  every i, statement in statements { i >= count or finishes(statement) }
-}
-
-pub spec fn finishes(statement: Statement) -> Bool {
-  match statement {
-    :return_value(_) => false
-    :choose(branches, otherwise) => block_finishes(otherwise, otherwise.size)
-      or any branch in branches { block_finishes(branch.body, branch.body.size) }
-    else => true
-  }
-}
-
-// Whether a run can come to this `use` in a block's first statements.
-pub spec fn block_uses(statements: [Statement], count: Int, use: Use) -> Bool {
-  any i, statement in statements {
-    i < count and block_finishes(statements, i) and comes_to(statement, use)
-  }
-}
-
-pub spec fn comes_to(statement: Statement, use: Use) -> Bool {
-  match statement {
-    :use_feature(feature, at) => use == Use { feature, at }
-    :choose(branches, otherwise) => block_uses(otherwise, otherwise.size, use)
-      or any branch in branches { block_uses(branch.body, branch.body.size, use) }
-    :repeat(branch) => block_uses(branch.body, branch.body.size, use)
-    else => false
-  }
+pub spec fn are_parameters(locals: Locals, parameters: [Name], variables: [VariableId]) -> Bool {
+  variables.size == parameters.size
+    and (every i, parameter in parameters { locals.get(parameter.text) == variables[i] })
+    and every name, _ in locals {
+      any parameter in parameters { parameter.text == name }
+    }
 }
