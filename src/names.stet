@@ -1,7 +1,7 @@
 // Gives an id to everything that an app defines, and checks the names that refer to those things.
 import ./app { App, ClassId, FieldId, GlobalId, MethodId, RoutineId }
 import ./source { Mistake }
-import ./syntax { Name, Program, Signature }
+import ./syntax { Function, Interface, Name, Program, Signature }
 
 // The method that `new` calls, if the class has it.
 pub const constructor = "init"
@@ -45,7 +45,33 @@ pub spec fn Names.methods_of(self, interface: Str) -> List<Signature>? {
   @interfaces.get(interface)
 }
 
+// Whether each function's id and each class's is its position in the program, and each interface
+// has the methods that the program gives it.
+pub spec fn Names.describes(self, program: Program) -> Bool {
+  @has_functions(program.functions, program.functions.size)
+    and @has_interfaces(program.interfaces, program.interfaces.size)
+    and @has_classes(program.classes, program.classes.size)
+}
+
+spec fn Names.has_functions(self, functions: [Function], count: Int) -> Bool {
+  @functions.size == count and every i, function in functions {
+    i >= count or @functions.position(function.signature.name.text) == i
+  }
+}
+
+spec fn Names.has_interfaces(self, interfaces: [Interface], count: Int) -> Bool {
+  every i, interface in interfaces {
+    i >= count or @methods_of(interface.name.text) == interface.methods
+  }
+}
+
+spec fn Names.has_classes(self, classes: [syntax.Class], count: Int) -> Bool {
+  @constructors.size == count
+    and every i, class in classes { i >= count or @constructors.position(class.name.text) == i }
+}
+
 pub fn Names.new(program: Program) -> Names {
+  claim if succeeds { result.describes(program) }
   claim if succeeds {
     every class in program.classes { has_distinct_methods(class) }
   }
@@ -59,16 +85,31 @@ pub fn Names.new(program: Program) -> Names {
   var names = Names {}
   for global in program.globals { names.globals.add(global.text) }
 
-  for function in program.functions {
+  for done, function in program.functions {
+    invariant names.has_functions(program.functions, done)
+    invariant every i in done..program.functions.size {
+      not names.functions.has(program.functions[i].signature.name.text)
+    }
+
     names.functions[function.signature.name.text] = function.signature.parameters.size
   }
 
-  for interface in program.interfaces {
+  for done, interface in program.interfaces {
+    invariant names.has_interfaces(program.interfaces, done)
+
     names.add_methods(interface.methods)
     names.interfaces[interface.name.text] = interface.methods
   }
 
-  for class in program.classes { names.add_class(class) }
+  for done, class in program.classes {
+    invariant names.has_classes(program.classes, done)
+    invariant every i in done..program.classes.size {
+      not names.constructors.has(program.classes[i].name.text)
+    }
+
+    names.add_class(class)
+  }
+
   names
 }
 

@@ -9,7 +9,8 @@ import ./syntax { Function, Name, Program }
 // Whether the app has the program's declarations and entry points, and all its functions and
 // methods.
 pub spec fn is_translation(program: Program, names: Names, app: App) -> Bool {
-  app.declarations == program.declarations
+  names.describes(program)
+    and app.declarations == program.declarations
     and (every id: RoutineId {
       app.entry_points.has(id)
         == (program.functions.get(Int(id)) is some(function) and function.is_entry)
