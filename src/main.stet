@@ -29,6 +29,21 @@ const exit_mismatch: u8 = 1
 const exit_no_verdict: u8 = 2
 
 fn main() -> u8 {
+  // An app that can't be read in full gets an error, and no report.
+  claim before io.write_stdout(_) {
+    read_file never failed and parser.parse returned _ and lowering.lower returned _
+  }
+
+  claim if read_file failed _ or parser.parse failed _ or lowering.lower failed _ { result == 2 }
+
+  // Apart from --help, 0 and 1 mean that the report was written, and say whether the findings
+  // match.
+  claim result == 2
+    or not (cli.read<Options> returned _)
+    or (io.write_stdout returned _ and any review.review(_, _) returned findings {
+      result == if review.is_match(findings) { 0 } else { 1 }
+    })
+
   options = cli.read<Options>("reach") catch e { return cli.report(e) }
   files = options.files.map(read_file) catch e { return give_up("{e}") }
   app = lowering.lower(parser.parse(files)) catch e {
