@@ -1,3 +1,5 @@
+import ./random_apps
+
 fn parse_text(text: Str) -> Program { parse([File { name: "app", text }]) }
 
 fn body_of(statements: Str) -> List<Statement> {
@@ -67,4 +69,97 @@ test "nesting is limited, but the length of a chain isn't" {
   expect mistake("fn f() \{ {"f(".repeat(501)}").ends_with("this nests over 500 levels deep")
   expect mistake("fn f() \{ {"if x \{".repeat(500)}").ends_with("this nests over 500 levels deep")
   expect body_of("x{".f".repeat(2000)}; if x \{} {"else if x \{} ".repeat(2000)}").size == 2
+}
+
+// The plain versions that check the rest of the analysis all rely on the parser, so this writes a
+// program out again to show that nothing was lost. Each name is copied from its place in `lines`.
+data Printer { lines: List<Text> }
+
+fn Printer.name(self, name: Name) -> Text {
+  found = @lines[name.at.line - 1][name.at.column - 1..].first_bytes(name.text.size)
+  expect found == name.text
+  found
+}
+
+fn Printer.names(self, names: [Name]) -> Text { names.map(name => @name(name)).join(",") }
+
+fn Printer.program(self, program: Program) -> Text {
+  var text = "global {@names(program.globals)};"
+  for interface in program.interfaces {
+    methods = interface.methods.map(method => "{@signature(method)};").join("")
+    text.add("interface {@name(interface.name)} \{{methods}}")
+  }
+
+  for function in program.functions { text.add(@function(function)) }
+  for class in program.classes {
+    fields = if class.fields.is_empty() { "" } else { "field {@names(class.fields)};" }
+    methods = class.methods.map(method => @function(method)).join("")
+    text.add("class {@name(class.name)} \{{fields}{methods}}")
+  }
+
+  text
+}
+
+fn Printer.signature(self, signature: Signature) -> Text {
+  "fn {@name(signature.name)}({@names(signature.parameters)})"
+}
+
+fn Printer.function(self, function: Function) -> Text {
+  "{if function.is_entry { "entry " } else { "" }}{@signature(function.signature)}{@block(function.body)}"
+}
+
+fn Printer.block(self, statements: [Statement]) -> Text {
+  "\{{statements.map(statement => @statement(statement)).join("")}}"
+}
+
+fn Printer.statement(self, statement: Statement) -> Text {
+  match statement {
+    :define(name, value) => "var {@name(name)} = {@expression(value)};"
+    :assign(name, value) => "{@name(name)} = {@expression(value)};"
+    :assign_field(object, field, value) =>
+      "{@expression(object)}.{@name(field)} = {@expression(value)};"
+    :evaluate(value) => "{@expression(value)};"
+    :return_value(value) => "return {@expression(value)};"
+    :use_feature(feature, at) => "{@name(Name { text: "use", at })} {feature.name};"
+    :register(callback, interface, at) =>
+      "{@name(Name { text: "register", at })} {@expression(callback)} as {@name(interface)};"
+    :choose(branches, otherwise) =>
+      "{branches.map(branch => "if {@branch(branch)} else ").join("")}{@block(otherwise)}"
+    :repeat(branch) => "while {@branch(branch)}"
+  }
+}
+
+fn Printer.branch(self, branch: Branch) -> Text {
+  "{@expression(branch.condition)} {@block(branch.body)}"
+}
+
+fn Printer.expression(self, expression: Expression) -> Text {
+  var text: Text = match expression.start {
+    :literal => "null"
+    :this(at) => @name(Name { text: "this", at })
+    :variable(name) => @name(name)
+    :call(name, arguments) => @call(name, arguments)
+    :new(class, arguments) => "new {@call(class, arguments)}"
+  }
+
+  for member in expression.members {
+    text.add(match member {
+      :field(name) => ".{@name(name)}"
+      :call(name, arguments) => ".{@call(name, arguments)}"
+    })
+  }
+
+  text
+}
+
+fn Printer.call(self, name: Name, arguments: [Expression]) -> Text {
+  "{@name(name)}({arguments.map(argument => @expression(argument)).join(",")})"
+}
+
+fn without_layout(text: Str) -> Text { text.words().list().join("").replace("else\{}", "") }
+
+test "a random app can be written out again from what was parsed" (seed: u64) {
+  text = random_apps.write(seed)
+  printer = Printer { lines: text.lines().map(line => Text(line)) }
+  expect without_layout(printer.program(parse_text(text))) == without_layout(text)
 }
