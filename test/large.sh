@@ -70,6 +70,12 @@ awk 'BEGIN {
 expect_camera 'a tree of 12 classes that rebuilds itself recursively' 5
 
 awk 'BEGIN {
+  print "entry fn main() { f0(); } fn snap() { use camera; } fn f20000() { f0(); snap(); }"
+  for (i = 0; i < 20000; i++) { call = "f" i + 1 "(); "; print "fn f" i "() { " call call call "}" }
+}' > app
+expect_camera 'a cycle of 20,001 functions that each call the next three times' 20006
+
+awk 'BEGIN {
   print "global listeners, events; class Event { fn open() {} } class Photo { fn open() { use camera; } }"
   for (i = 0; i < 1000; i++) print "class L" i " { fn on(event) { event.open(); events = new Event(); } }"
   print "entry fn main() { events = new Photo();"
