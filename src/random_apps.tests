@@ -4,19 +4,23 @@ import ./feature { Feature }
 
 type Writer { rng: random.Rng, is_method: Bool = false }
 
-pub fn write(seed: u64) -> Text {
+// Most routines have `size` statements.
+pub fn write(seed: u64, size: Int = 3) -> Text {
   var writer = Writer { rng: random.new(seed) }
   var text = "global g; interface I \{ fn a(x); } interface J \{ fn a(x); fn b(x, y); }\n"
-  for name in ["main", "other"] { text.add("entry fn {name}() {writer.body(["x", "y"], 6)}") }
-  for name in ["h", "k"] { text.add("fn {name}(x, y) {writer.body([], 3)}") }
+  for name in ["main", "other"] {
+    text.add("entry fn {name}() {writer.body(["x", "y"], 2 * size)}")
+  }
+
+  for name in ["h", "k"] { text.add("fn {name}(x, y) {writer.body([], size)}") }
 
   // The classes differ in which methods they have, and in how many parameters those take.
   writer.is_method = true
   text.add(
-    "class A \{ field p, q; fn init(x) {writer.body(["y"], 1)} fn a(x) {writer.body(["y"], 3)} }"
+    "class A \{ field p, q; fn init(x) {writer.body(["y"], 1)} fn a(x) {writer.body(["y"], size)} }"
   )
-  text.add("class B \{ fn a(x, y) {writer.body([], 3)} fn b(x, y) {writer.body([], 3)} }")
-  text.add("class C \{ fn b(x) {writer.body(["y"], 3)} }")
+  text.add("class B \{ fn a(x, y) {writer.body([], size)} fn b(x, y) {writer.body([], size)} }")
+  text.add("class C \{ fn b(x) {writer.body(["y"], size)} }")
   text
 }
 
