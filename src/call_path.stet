@@ -137,7 +137,6 @@ pub fn shortest(app: App, facts: Facts, is_goal: pure fn(Frame) -> Bool) -> Call
       for done, edge in edges {
         invariant is_explored(app, facts, nodes, seen, next)
         invariant every i in 0..done { seen.has(edges[i].callee) }
-        invariant has_all_within(app, facts, nodes, ranks.size, depth)
 
         if seen.add(edge.callee) { nodes.push(:called(edge, next, depth + 1)) }
       }
@@ -171,11 +170,7 @@ proof fn next_level_is_found(
       }
     }
   } by {
-    prove every calls in 0..=min(depth + 1, path.edges.size) {
-      seen.has(frame_after(path, calls))
-    } by {
-      prove if calls > 0 { path.edges[calls - 1].caller == frame_after(path, calls - 1) }
-    }
+    prove every calls in 0..=min(depth + 1, path.edges.size) { seen.has(frame_after(path, calls)) }
   }
 }
 

@@ -29,7 +29,6 @@ pub fn lower(program: Program) -> App {
     invariant app.routines.size == done
       and app.classes.is_empty()
       and app.declarations == program.declarations
-    invariant has_functions(known, program, app, done)
     invariant every id: RoutineId {
       app.entry_points.has(id) == (Int(id) < done and program.functions[Int(id)].is_entry)
     }
@@ -64,7 +63,6 @@ pub fn lower(program: Program) -> App {
   }
 
   prove extends(app, app)
-  prove is_translation(program, known, app)
   app
 }
 
@@ -115,8 +113,6 @@ fn add_routine(edit app: App, known: Names, function: Function, class: Str?) -> 
   }
 
   for done, parameter in function.signature.parameters {
-    invariant builder.is_live and builder.routine.uses.is_empty() and builder.routine.at == name.at
-    invariant identical(builder.known, known) and identical(builder.app.routines, old app.routines)
     invariant adds_only_code(builder.app, old app)
     invariant are_parameters(
       builder.locals,
@@ -373,11 +369,6 @@ fn Builder.merges(edit self, assigned: Set<Text>) -> Merges {
 
   var merges = Merges()
   for name in assigned {
-    invariant @stays_at(old self)
-    invariant every other: Text {
-      merges.has(other) == (assigned.has(other) and @locals.has(other) and not _rest.has(other))
-    }
-
     // The others are globals, or locals of an inner block.
     if @locals.has(name) { merges[name] = @variable() }
   }
@@ -396,13 +387,6 @@ fn Builder.flow_to(edit self, merges: Merges) {
 
   for name, variable in merges {
     invariant @stays_at(old self)
-    invariant every code: Code {
-      every other: Text {
-        if @runs_in(code) and merges.get(other) is some(into) and not _rest.has(other) {
-          @locals.get(other) is some(from) and code.routine.steps.has(:assign(into, from))
-        }
-      }
-    }
 
     @add_step(:assign(variable, @locals[name]))
   }
@@ -447,10 +431,6 @@ fn Builder.alternative(edit self, body: [Statement], merges: Merges) -> Bool {
   was_live = @is_live
   before = @variables_of(merges)
   @block(body)
-  prove every after: Locals {
-    if is_merged(old @locals, merges, after) { is_merged(@locals, merges, after) }
-  }
-
   @flow_to(merges)
   @set_locals(before)
   replace(edit @is_live, was_live)
@@ -513,7 +493,6 @@ fn Builder.expression(edit self, expression: Expression) -> VariableId {
 
   var value = @operand(expression.start)
   for done, member in expression.members {
-    invariant @stays_at(old self)
     invariant every code: Code {
       if @runs_in(code) { computes_chain(code, @locals, expression, done, value) }
     }

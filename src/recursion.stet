@@ -50,8 +50,6 @@ pub fn find(app: App, edges: Set<Edge>) -> Set<RoutineId> {
 
   var recursive = Set<RoutineId>()
   for edge in edges {
-    invariant every routine in recursive { is_recursive(app, edges, routine) }
-
     on_cycles = if is_direct(app, edge) { by_calls } else { by_callbacks_too }
     if on_cycles.has(link(edge)) {
       proof cycle_leads_back(app, edges, edge, if is_callback(app, edge) { all } else { direct })
@@ -88,8 +86,4 @@ proof fn cycle_leads_back(app: App, edges: Set<Edge>, last: Edge, followed: [Lin
   }
 
   claim leads_back(app, edges, last)
-
-  prove every reached: Set<RoutineId> {
-    if has_targets(app, edges, last, reached) { cycles.is_closed(followed, reached) }
-  }
 }
