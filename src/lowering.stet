@@ -393,14 +393,15 @@ fn Builder.flow_to(edit self, merges: Merges) {
 }
 
 // Gives these locals these variables.
-fn Builder.set_locals(edit self, merges: Locals) {
-  claim @only_moves(old self) and is_merged(old @locals, merges, @locals)
+fn Builder.set_locals(edit self, variables: Locals) {
+  claim identical(self, Builder { ..old self, locals: @locals })
+  claim is_merged(old @locals, variables, @locals)
 
-  for name, variable in merges {
+  for name, variable in variables {
     invariant every other: Text {
       @locals.get(other)
-        == if merges.has(other) and not _rest.has(other) {
-          merges.get(other)
+        == if variables.has(other) and not _rest.has(other) {
+          variables.get(other)
         } else {
           (old @locals).get(other)
         }

@@ -126,11 +126,6 @@ spec fn Builder.keeps(self, earlier: Builder, name: Str) -> Bool {
   not earlier.locals.has(name) or @locals.get(name) == earlier.locals.get(name)
 }
 
-// Whether nothing but its steps and locals differ.
-spec fn Builder.only_moves(self, earlier: Builder) -> Bool {
-  @continues(earlier) and @is_live == earlier.is_live and @routine.uses == earlier.routine.uses
-}
-
 spec fn defines(statement: Statement, name: Str) -> Bool {
   statement is :define(defined, _) and defined.text == name
 }
