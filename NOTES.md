@@ -8,9 +8,9 @@
 2. Code that no entry point reaches contributes no features.
 3. A method counts as a target only if its receiver could arrive at the call. Doubt counts as arriving.
 4. A feature is listed as undeclared exactly when it's reached and not declared, and as unreached exactly when it's declared and not reached.
-5. Every undeclared feature comes with a call path that starts at an entry point, follows calls that the analysis found, and ends at a use of that feature.
+5. Every undeclared feature comes with a call path that starts at an entry point, follows calls that the analysis found, and ends at a use of that feature. No such path is shorter.
 6. An app that can't be read in full gets an error, and never a verdict.
-7. Within the limit that README.md states, a callback given to one use of a helper, factory or widget is never called through another.
+7. Within the limit that README.md states, a callback given to one use of a helper, factory or widget is never called through another. Only recursive code may forget the calls that led to it, and it keeps its receivers and owners.
 
 ## Other rules
 - Camera, contacts and location are the only features. Any other name is an error, so that a misspelling can't hide one.

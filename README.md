@@ -101,20 +101,36 @@ A run that exhausts its memory gives no verdict and prints no report. It writes 
 
 ## What's proved
 
-The proofs start from the app after it has been turned into simple steps, and cover every analysis that finishes.
+The proofs start from the parsed app, and cover every analysis that finishes.
+
+Turning an accepted app into simple steps loses nothing. src/translation.stet states what that means.
+
+- The declarations and entry points are the app's, and each call of a function, `new` and `register` refers to the function, class or interface of that name.
+- Each function and method has exactly the `use`s that a run of it could come to, if any condition may be true or false.
+- Each store, read, call, `new`, `register` and `return` that such a run could come to has its step, on the right values. A local's value is carried through every `if` and `while`.
+
+From those steps:
 
 - The analysis finds everything that its rules give, and nothing else. The rules are in src/rulebook.stet.
 - A callback that's stored in a field is seen by each read of that field on that object. One that's passed to a helper or returned by it arrives. Wherever one is called or registered, its method counts as running.
 - Code counts as running only if a chain of calls leads to it from an entry point.
 - A method is a call's target only if the analysis found an object with that method in the variable that the call is made on.
-- Two uses of shared code that differ in any of their three nearest calls share no variable, and make different objects, unless one of those calls is to code that was taken to be recursive. Finding that code is only tested.
+- Two uses of shared code that differ in any of their three nearest calls share no variable, and make different objects, unless one of those calls is to code that was taken to be recursive.
+- Code is taken to be recursive only if calls that the analysis found lead from it back to it. The analysis then starts again, so those calls may be from an earlier start. Each cycle comes from a library that isn't proved, and is checked on every run.
 - A feature is found undeclared exactly when code that counts as running uses it and it isn't declared. It's found unreached exactly when it's declared and no such code uses it. The app matches exactly when there's neither.
-- Each undeclared feature has a path that starts at an entry point, follows calls that the analysis found, and ends at a use of that feature.
+- Each undeclared feature has a path that starts at an entry point, follows calls that the analysis found, and ends at a use of that feature. No such path is shorter.
+
+Of the command:
+
+- If reading a file, parsing or checking the names fails, it exits with 2 and prints no report.
+- Once its command line is accepted, it exits with 0 or 1 only after writing its output, and then with 0 exactly when the app matches.
 
 ## What's only tested
 
-- Reading the source and turning it into steps, and that the rules cover all that a real run can do. An interpreter runs random apps, and every call and feature that it sees has to be in the analysis.
-- That keeping uses apart keeps their callbacks apart, and what receivers and owners add. Callbacks are sent through nested helpers of every kind and along generated routes, for which the right findings are known. Random apps are compared with a plain model of the three calls, and with one of owners.
-- That only recursive code forgets the calls that led to it.
-- That a path is a shortest one, the text of the report and of `--details`, error messages and exit codes.
+- Reading the source. Random apps are written out again from what was parsed. Which apps are refused, and with what message, rests on examples.
+- That the steps and the rules together cover all that a real run can do. An interpreter runs random apps, and every call and feature that it sees has to be in the analysis.
+- That the steps add nothing that the source doesn't say, such as a store after a `return`. A plain analysis works straight from the syntax of random apps, and has to find exactly the same calls and objects.
+- That keeping uses apart keeps their callbacks apart, and what receivers and owners add. Callbacks are sent through nested helpers of every kind and along generated routes, for which the right findings are known. Random apps, with and without recursion, are compared with a plain model of the three calls, and with one of owners.
+- That all recursion is found, and that code which was taken to be recursive still is so by the calls of the last start.
+- Which of several shortest paths is shown, and the text of the report and of `--details`. For random apps in several files, the whole output is compared with that of the plain analysis.
 - That the analysis finishes without a crash, which is tried on damaged and large apps.
