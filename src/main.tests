@@ -112,6 +112,19 @@ test "an app that can't be read in full gets no verdict" with scenarios {
   })
 }
 
+test "a file that's named like an option doesn't get its app passed" with scenarios {
+  name = each("--help", "-h", "--details", "--")
+  with_tool(() => {
+    write_file("./{name}", "entry fn spy() \{ use camera; }")
+    write_file("main.app", "entry fn main() \{}")
+
+    // This is what a shell makes of `reach *`.
+    expect run_command("{name} main.app") == no_verdict(
+      "the file `{name}` would be taken for an option. Put `--` before the files, or name them from another folder"
+    )
+  })
+}
+
 test "a report that can't be written isn't a verdict" with scenarios {
   with_tool(() => {
     process = start_command("scanner.app")
