@@ -1,4 +1,5 @@
 // These tests run the real main on a simulated machine.
+import random
 import server/scenarios { CommandResult, run_command, start_command, write_file }
 import ./drawn_files
 import ./layered_apps
@@ -122,6 +123,34 @@ test "a file that's named like an option doesn't get its app passed" with scenar
     expect run_command("{name} main.app") == no_verdict(
       "the file `{name}` would be taken for an option. Put `--` before the files, or name them from another folder"
     )
+  })
+}
+
+// Names that an app's author could choose, made of the pieces that a command line gives a meaning.
+fn draw_file_name(edit rng: random.Rng) -> Text {
+  dashes = ["", "-", "--", "--"][rng.below(4)]
+  word = ["", "h", "help", "details", "version", "x"][rng.below(6)]
+  name = "{dashes}{word}{["", "", "", "=1", ".app"][rng.below(5)]}"
+  if name is "" | "-" { "main" } else { name }
+}
+
+test "whatever its files are named, an app gets its own verdict or none" (seed: u64)
+    with scenarios {
+  var rng = random.new(seed)
+  names = Set.of(List.filled_by(1 + rng.below(4), _ => draw_file_name(edit rng))).keys().sorted()
+  spy = rng.below(names.size)
+  with_tool(() => {
+    for i, name in names {
+      write_file("./{name}", "entry fn f{i}() \{ {if i == spy { "use camera;" } else { "" }} }")
+    }
+
+    // After `--`, every file is read.
+    reviewed = run_command("-- {names.join(" ")}")
+    expect reviewed.exit_code == 1 and reviewed.stdout.contains("\n  {names[spy]}:1:17: uses")
+
+    run = run_command(names.join(" "))
+    expect run == reviewed or (run.exit_code == 2 and run.stdout.is_empty())
+    if not names.any(name => name.starts_with("-")) { expect run == reviewed }
   })
 }
 
