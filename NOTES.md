@@ -26,3 +26,5 @@
 - Files are UTF-8, with LF or CR LF line ends. A lone CR is an error, even in a comment, since it could make a comment look like code.
 - Blocks may nest 500 deep, and so may expressions. Deeper nesting is an error.
 - Control characters in a file's name are replaced in the report, so that a name can't forge a line.
+- A file that's named like an option can't be left out of a review. If `--details`, `--help`, `-h` or `--` is given, and the working folder has a file of that name that isn't also given after `--`, that's an error.
+- `--help` or `-h` has to be the whole command line, since the help exits with 0. With anything else, it's an error.

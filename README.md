@@ -16,6 +16,8 @@ Build it with `stet build`, which writes tmp/main, and give it all of an app's f
       examples/scanner.app:19:14: uses location
     The declaration doesn't match the code.
 
+An app's author chooses its file names, so write `--` before a pattern, as in `reach -- *`.
+
 Each undeclared feature comes with one shortest call path. With `--details`, the report first lists what each variable may hold and the targets of each call.
 
 It exits with 0 if the declaration matches, with 1 if a feature is undeclared or unreached, and with 2 if there's no verdict, as when a file is missing or has a mistake in it. A run that exhausts its memory exits with 102.
@@ -123,7 +125,7 @@ From those steps:
 Of the command:
 
 - If reading a file, parsing or checking the names fails, it exits with 2 and prints no report.
-- Once its command line is accepted, it exits with 0 or 1 only after writing its output, and then with 0 exactly when the app matches.
+- Unless the command line is just `--help` or `-h`, it exits with 0 or 1 only after writing its output, and then with 0 exactly when the app matches.
 
 ## What's only tested
 

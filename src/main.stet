@@ -24,6 +24,9 @@ type Files = List<cli.File> where it.size > 0
 
 Options is cli.Cli { files as "FILE" }
 
+// The limits in package.stet list these too, so that files with these names can be looked for.
+const option_names: List<Text> = ["--", "--details", "--help", "-h"]
+
 const exit_match: u8 = 0
 const exit_mismatch: u8 = 1
 const exit_no_verdict: u8 = 2
@@ -36,15 +39,21 @@ fn main() -> u8 {
 
   claim if read_file failed _ or parser.parse failed _ or lowering.lower failed _ { result == 2 }
 
-  // Apart from --help, 0 and 1 mean that the report was written, and say whether the findings
-  // match.
+  // Unless the command line is just a request for help, 0 and 1 mean that the report was written,
+  // and say whether the findings match.
   claim result == 2
-    or not (cli.read<Options> returned _)
+    or asks_only_for_help returned true
     or (io.write_stdout returned _ and any review.review(_, _) returned findings {
       result == if review.is_match(findings) { 0 } else { 1 }
     })
 
-  options = cli.read<Options>("reach") catch e { return cli.report(e) }
+  arguments = Env.args().map(argument => copy Str(argument))
+  refuse_files_as_options(arguments) catch e { return give_up("{e}") }
+  options = cli.read<Options>("reach", prints_help: false) catch e {
+    if e.reason is not :help or asks_only_for_help(arguments) { return cli.report(e) }
+    return give_up("for help, give --help or -h alone")
+  }
+
   files = options.files.map(read_file) catch e { return give_up("{e}") }
   app = lowering.lower(parser.parse(files)) catch e {
     return give_up("{e.at.describe(files)}: {e.message}")
@@ -60,6 +69,28 @@ fn main() -> u8 {
   io.write_stdout(output) catch e { return give_up("the report is incomplete: {e}") }
 
   if review.is_match(findings) { exit_match } else { exit_mismatch }
+}
+
+// An app's author chose its file names. In `reach *`, one such as --details would be left out of
+// the review, and --help would end it with the exit code of a match.
+fn refuse_files_as_options(arguments: [Text]) {
+  options_end = (arguments.find("--") else arguments.size - 1) + 1
+  for option in option_names {
+    is_only_option =
+      arguments[..options_end].has(option) and not arguments[options_end..].has(option)
+    if is_only_option and io.exists("./{option}") { fail FileAsOption { name: option } }
+  }
+}
+
+// Any other command line that asks for it, such as `-hh main.app`, may be a list of files.
+fn asks_only_for_help(arguments: [Text]) -> Bool { arguments is ["--help" | "-h"] }
+
+type FileAsOption { name: Text }
+
+FileAsOption is Shown {
+  fn text(self) -> Text {
+    "the file `{@name}` would be taken for an option. Put `--` before the files, or name them from another folder"
+  }
 }
 
 // An app's author chose its file names, so they mustn't be able to add lines to the report.

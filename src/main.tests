@@ -126,11 +126,29 @@ test "a file that's named like an option doesn't get its app passed" with scenar
   })
 }
 
+test "the help is given only when it's all that was asked for" with scenarios {
+  with_tool(() => {
+    help = run_command("--help")
+    expect help.exit_code == 0 and help.stdout.starts_with("usage: reach")
+    expect run_command("-h") == help
+    expect run_command(each("-hh", "-hh scanner.app", "scanner.app --help"))
+      == no_verdict("for help, give --help or -h alone")
+  })
+}
+
+test "each option in the help is one that a file may not be taken for" with scenarios {
+  with_tool(() => {
+    words = run_command("--help").stdout.replace(",", " ").words().map(word => copy word)
+    expect (words.filter(word => word.starts_with("-")) + ["--"]).sorted() == option_names
+  })
+}
+
 // Names that an app's author could choose, made of the pieces that a command line gives a meaning.
 fn draw_file_name(edit rng: random.Rng) -> Text {
   dashes = ["", "-", "--", "--"][rng.below(4)]
-  word = ["", "h", "help", "details", "version", "x"][rng.below(6)]
-  name = "{dashes}{word}{["", "", "", "=1", ".app"][rng.below(5)]}"
+  word = ["", "h", "hh", "help", "details", "version", "x"][rng.below(7)]
+  value = if dashes.is_empty() { "" } else { "=1" }  // `run_command` takes x=1 for a variable.
+  name = "{dashes}{word}{["", "", "", value, ".app"][rng.below(5)]}"
   if name is "" | "-" { "main" } else { name }
 }
 

@@ -37,3 +37,11 @@ expect_text err 'no such file or folder'
 
 expect_exit 0 "$PROGRAM" --help
 expect_text out usage
+
+# Nor can it pass for an option, even if it's a link that leads nowhere.
+mkdir upload
+cd upload
+cp ../code main.app
+ln -s nowhere ./--help
+expect_exit 2 "$PROGRAM" --help main.app
+expect_text err 'would be taken for an option'
