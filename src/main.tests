@@ -467,3 +467,25 @@ test "a `new` in a method comes before a later one in a function" with scenarios
     expect run_command("--details app") == CommandResult { exit_code: 1, stdout: report }
   })
 }
+
+test "a little recursion isn't mixed up by busy code elsewhere, in either order" with scenarios {
+  honest = `
+    declare camera;
+    class Box { field item; }
+    fn boxed(t) { var box = new Box(); box.item = t; return box; }
+    fn retry(t) { if t { retry(null); } return boxed(t); }
+    fn wrap(t) { return retry(t); }
+    entry fn main() { wrap(new Scan()).item.run(); wrap(new Invite()); }
+    `
+
+  // This has nothing to do with the tasks, but takes more work than its size explains.
+  var busy = "entry fn busy() \{ f0(); } fn f4() \{}"
+  for i in 0..4 { busy.add("fn f{i}() \{ {"f{i + 1}();".repeat(15)} }") }
+
+  with_tool(() => {
+    write_file("honest", "{tasks}{honest}")
+    write_file("busy", busy)
+    expect run_command(each("honest", "honest busy", "busy honest"))
+      == CommandResult { stdout: only_camera }
+  })
+}
