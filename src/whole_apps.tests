@@ -1,5 +1,6 @@
 // Compares the analysis of generated apps with what those apps can really do.
 import ./app { App, RoutineId }
+import ./drawn_files
 import ./facts { Edge, Facts, Frame }
 import ./interpreter { ObservedCall }
 import ./layered_apps
@@ -121,6 +122,30 @@ test "most apps with a knot forget some trails" {
   })
 
   expect forgetting >= 50
+}
+
+// What the analysis finds, in words that don't depend on where anything is written.
+fn outline(files: [File], spare_steps: Size) -> (Set<Text>, Set<(Text, Text)>, Size) {
+  app = lowering.lower(parser.parse(files))
+  facts = solver.solve(app, spare_steps, steps_per_variable: 0)
+  (
+    Set.of(facts.forgetful.map(id => copy app.routines[id].name)),
+    Set.of(
+      facts.edges.map(
+        edge => (
+          copy app.routines[edge.caller.routine].name,
+          copy app.routines[edge.callee.routine].name,
+        )
+      )
+    ),
+    facts.edges.size,
+  )
+}
+
+test "what's forgotten and found doesn't depend on the order of the files" (seed: u64) {
+  files = drawn_files.write(each(random_apps.write(seed), layered_apps.write_with_knot(seed)), seed)
+  spare_steps = Size(1 + seed % 1000)
+  expect outline(files, spare_steps) == outline(files.reversed(), spare_steps)
 }
 
 // Each routine's named locals, with each `new` whose objects they may hold.
