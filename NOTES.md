@@ -11,8 +11,10 @@
 5. Every undeclared feature comes with a call path that starts at an entry point, follows calls that the analysis found, and ends at a use of that feature. No such path is shorter.
 6. An app that can't be read in full gets an error, and never a verdict.
 7. Within the limit that README.md states, a callback given to one use of a helper, factory or widget is never called through another. Only recursive code may forget the calls that led to it, and it keeps its receivers and owners.
+8. The order of an app's files never changes its verdict.
 
 ## Other rules
+- An app takes too much work if the analysis needs more than 100,000 steps, plus 16 for each value that its code computes, in the whole app. So code that never runs raises the allowance.
 - Camera, contacts and location are the only features. Any other name is an error, so that a misspelling can't hide one.
 - It's an error to name a variable, function, class or interface that the app doesn't define, or a field or method that no class or interface has, even in code that never runs. An app can't call a library that wasn't supplied.
 - An app with no entry point is an error, and an entry point takes no parameters.

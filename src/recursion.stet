@@ -77,7 +77,7 @@ fn links(app: App, edges: Set<Edge>, with_callbacks: Bool) -> List<Link> {
 
 fn is_direct(app: App, edge: Edge) -> Bool { app.calls[edge.call].kind is :direct }
 
-fn link(edge: Edge) -> Link { Link { from: edge.caller.routine, to: edge.callee.routine } }
+pub fn link(edge: Edge) -> Link { Link { from: edge.caller.routine, to: edge.callee.routine } }
 
 proof fn cycle_leads_back(app: App, edges: Set<Edge>, last: Edge, followed: [Link]) {
   require cycles.leads_to(followed, last.callee.routine, last.caller.routine)

@@ -3,6 +3,7 @@ part solver_proof
 
 import ./app { App }
 import ./facts { Fact, Facts, Forgetful, Frame, Object, Slot }
+import ./forgetting { Patience }
 import ./guarantees {
   forgets_only_recursion, has_receivers, has_trails, is_closed_under_calls,
   runs_only_from_entry_points,
@@ -12,11 +13,11 @@ import ./recursion
 import ./rulebook { follows, is_complete, is_initial, is_justified }
 import ./rules
 
-// Recursion can multiply trails until even a small app takes minutes. So when the analysis has
-// taken more steps than the app's size explains, and each time that their number doubles after
-// that, it looks for recursive routines. If it finds new ones, it makes them forgetful and starts
-// again. An app with no widely shared code takes fewer than `steps_per_variable` for each variable.
-pub fn solve(app: App, spare_steps: Size = 100_000, steps_per_variable: Size = 16) -> Facts {
+// Recursion can multiply trails until even a small app takes minutes. So once the analysis has
+// taken more steps than the app's size explains, it looks for routines that should be forgetful,
+// and starts again if there are new ones. It looks each time that the number of steps doubles, and
+// last when it's done, so that what it forgets doesn't depend on what it happened to find first.
+pub fn solve(app: App, patience: Patience = Patience {}) -> Facts {
   // Nothing that the rules give is missed.
   claim is_complete(app, result)
 
@@ -32,7 +33,7 @@ pub fn solve(app: App, spare_steps: Size = 100_000, steps_per_variable: Size = 1
   claim forgets_only_recursion(app, result.forgetful)
 
   var solver = Solver(app, Set())
-  var steps = 0, next_look = spare_steps + steps_per_variable * app.variables.size
+  var steps = 0, next_look = patience.steps(app)
   proof start_is_justified(app, solver.known)
   while not solver.is_done() {
     invariant solver.is_consistent() and solver.misses_nothing(app)
@@ -49,18 +50,23 @@ pub fn solve(app: App, spare_steps: Size = 100_000, steps_per_variable: Size = 1
     invariant forgets_only_recursion(app, solver.known.forgetful)
 
     spec before = solver.known
-    if solver.pending.is_empty() { solver.send(app) } else { solver.conclude(app) }
+    if solver.pending.is_empty() {
+      solver.send(app)
+    } else {
+      solver.conclude(app)
+      steps += 1  // Each fact is concluded from once. The number of sends depends on the order.
+    }
+
     proof step_keeps_receivers(app, before, solver.known)
     proof step_stays_grounded(app, before, solver.known)
     proof step_keeps_trails(app, before, solver.known)
 
-    steps += 1
-    if steps < next_look { continue }
+    if steps < if solver.is_done() { patience.steps(app) } else { next_look } { continue }
 
-    next_look *= 2
-    recursive = recursion.find(app, solver.known.edges)
-    if not solver.known.forgetful.has_all(recursive) {
-      forgetful = recursive.union(solver.known.forgetful)
+    next_look = 2 * steps
+    chosen = forgetting.choose(app, solver.known.edges, patience)
+    if not solver.known.forgetful.has_all(chosen) {
+      forgetful = chosen.union(solver.known.forgetful)
       proof restart_forgets_only_recursion(app, solver.known, forgetful)
       solver = Solver(app, forgetful)
       proof start_is_justified(app, solver.known)

@@ -157,7 +157,7 @@ test "recursion that forgets its trails leaves other code and its own owners apa
     }
     `
   app = lowering.lower(parser.parse([File { name: "app", text: "{library} {tangle}" }]))
-  facts = solve(app, spare_steps: 0)
+  facts = solve(app, Patience { spare_steps: 0, chains: 0 })
   expect facts.forgetful.map(id => copy app.routines[id].name).sorted() == ["Tangle.spin", "last"]
 
   reached = facts.frames.map(frame => app.routines[frame.routine].name)

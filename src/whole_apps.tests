@@ -2,6 +2,7 @@
 import ./app { App, RoutineId }
 import ./drawn_files
 import ./facts { Edge, Facts, Frame }
+import ./forgetting { Patience }
 import ./interpreter { ObservedCall }
 import ./layered_apps
 import ./lowering
@@ -31,7 +32,7 @@ fn as_observed(app: App, edge: Edge) -> ObservedCall {
 test "every call and feature of a real run is found" (seed: u64) {
   program = parser.parse([File { name: "app", text: random_apps.write(seed) }])
   app = lowering.lower(program)
-  facts = solver.solve(app, spare_steps: each(0, 10_000))
+  facts = solver.solve(app, Patience { spare_steps: each(0, 10_000), chains: 0 })
   observed = interpreter.run(program, seed)
 
   found = Set.of(facts.edges.map(edge => as_observed(app, edge)))
@@ -67,12 +68,14 @@ test "uses and objects that have different owners aren't mixed up" (seed: u64) {
 
 test "an app with no recursion forgets no trail, however many steps it takes" (seed: u64) {
   app = lower_text(layered_apps.write(seed))
-  facts = solver.solve(app, spare_steps: 0)
+  facts = solver.solve(app, Patience { spare_steps: 0, chains: 0 })
   expect facts.forgetful.is_empty() and recursion.find(app, facts.edges).is_empty()
 }
 
 // Looks for recursion from the first step, so that even a small app forgets some trails.
-fn solve_impatiently(app: App) -> Facts { solver.solve(app, spare_steps: 1, steps_per_variable: 0) }
+fn solve_impatiently(app: App) -> Facts {
+  solver.solve(app, Patience { spare_steps: 1, steps_per_variable: 0, chains: 0 })
+}
 
 // README.md's definition: the targets that lead back to their callers. Only a callback may do so
 // by way of registrations.
@@ -95,12 +98,12 @@ fn recursive_routines(app: App, facts: Facts) -> Set<RoutineId> {
   recursive
 }
 
-test "only recursive code forgets the calls that led to it" (seed: u64) {
+test "recursive code, and no other, forgets the calls that led to it" (seed: u64) {
   app = lower_text(each(layered_apps.write_with_knot(seed), random_apps.write(seed)))
   facts = solve_impatiently(app)
   recursive = recursive_routines(app, facts)
   expect recursion.find(app, facts.edges) == recursive
-  expect recursive.has_all(facts.forgetful)
+  expect facts.forgetful == recursive
 }
 
 test "beside recursion, the rest of the code keeps its three calls" (seed: u64) {
@@ -125,9 +128,9 @@ test "most apps with a knot forget some trails" {
 }
 
 // What the analysis finds, in words that don't depend on where anything is written.
-fn outline(files: [File], spare_steps: Size) -> (Set<Text>, Set<(Text, Text)>, Size) {
+fn outline(files: [File], patience: Patience) -> (Set<Text>, Set<(Text, Text)>, Size) {
   app = lowering.lower(parser.parse(files))
-  facts = solver.solve(app, spare_steps, steps_per_variable: 0)
+  facts = solver.solve(app, patience)
   (
     Set.of(facts.forgetful.map(id => copy app.routines[id].name)),
     Set.of(
@@ -144,8 +147,13 @@ fn outline(files: [File], spare_steps: Size) -> (Set<Text>, Set<(Text, Text)>, S
 
 test "what's forgotten and found doesn't depend on the order of the files" (seed: u64) {
   files = drawn_files.write(each(random_apps.write(seed), layered_apps.write_with_knot(seed)), seed)
-  spare_steps = Size(1 + seed % 1000)
-  expect outline(files, spare_steps) == outline(files.reversed(), spare_steps)
+  patience = Patience {
+    spare_steps: Size(1 + seed % 1000),
+    steps_per_variable: 0,
+    chains: each(0, 8),
+  }
+
+  expect outline(files, patience) == outline(files.reversed(), patience)
 }
 
 // Each routine's named locals, with each `new` whose objects they may hold.

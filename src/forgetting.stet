@@ -1,0 +1,45 @@
+// Decides what recursive code forgets, in an app that takes too much work.
+//
+// Finding more calls can only add to what's chosen here, and forgetting more can only add to the
+// calls. So the solver ends with the same choice in whatever order it works.
+import ./app { App, CallId, RoutineId }
+import ./cycles { Link }
+import ./facts { Edge, Forgetful }
+import ./recursion { is_recursive }
+
+// How much the analysis puts up with before it forgets anything. README.md states the defaults.
+pub data Patience {
+  spare_steps: Size = 100_000,
+  steps_per_variable: Size = 16,  // An app with no widely shared code takes fewer.
+  chains: Size = 32,              // that may lead to a recursive routine
+}
+
+pub fn Patience.steps(self, app: App) -> Int {
+  @spare_steps + @steps_per_variable * app.variables.size
+}
+
+pub fn choose(app: App, edges: Set<Edge>, patience: Patience) -> Forgetful {
+  claim every routine in result { is_recursive(app, edges, routine) }
+
+  chains = count_chains(app, edges, patience.chains + 1)
+  recursion.find(app, edges).filter(routine => chains[Int(routine)] > patience.chains)
+}
+
+// For each routine, in how many ways its three nearest calls can be chosen, up to a limit.
+fn count_chains(app: App, edges: Set<Edge>, limit: Int) -> List<Int> {
+  var calls = Set<(CallId, Link)>()
+  for edge in edges { calls.add((edge.call, recursion.link(edge))) }
+
+  var chains = List.filled(app.routines.size, 1)
+  for _ in 0..3 {
+    var longer = List.filled(app.routines.size, 0)
+    for entry in app.entry_points { longer[Int(entry)] = 1 }
+    for (_, link) in calls {
+      longer[Int(link.to)] = min(longer[Int(link.to)] + chains[Int(link.from)], limit)
+    }
+
+    chains = longer
+  }
+
+  chains
+}

@@ -1,0 +1,24 @@
+import ./lowering
+import ./parser
+import ./solver
+import ./source { File }
+
+// The names of the routines that forget, if the app is taken to be too much work from the start.
+fn forgetful(text: Str) -> Text {
+  app = lowering.lower(parser.parse([File { name: "app", text }]))
+  facts = solver.solve(app, Patience { spare_steps: 0, steps_per_variable: 0 })
+  facts.forgetful.map(id => copy app.routines[id].name).sorted().join(" ")
+}
+
+test "recursive code forgets only if more than 32 chains of calls lead to it" {
+  // Each call in main is followed by none, one or two of f's own, and f's own make one more chain.
+  ten_calls = "fn f() \{ f(); } entry fn main() \{ {"f();".repeat(10)} }"
+  expect forgetful(ten_calls) == ""
+  expect forgetful("{ten_calls} entry fn other() \{ f(); }") == "f"
+  expect forgetful("{ten_calls} fn dead() \{ f(); }") == ""
+
+  // These have 1 + 2 + 4 + 8 and 1 + 3 + 9 + 27 chains. Over 32 lead to g too, but it isn't
+  // recursive.
+  expect forgetful("entry fn f() \{ f(); f(); }") == ""
+  expect forgetful("entry fn f() \{ f(); f(); f(); g(); g(); g(); } fn g() \{}") == "f"
+}
