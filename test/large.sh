@@ -70,6 +70,21 @@ awk 'BEGIN {
 expect_camera 'a tree of 12 classes that rebuilds itself recursively' 5
 
 awk 'BEGIN {
+  print "class Leaf {"
+  for (p = 0; p < 24; p++) print "fn pass" p "() { use camera; return this; }"
+  for (i = 0; i < 12; i++) {
+    print "} class N" i " { field l, r; fn init(l, r) { this.l = l; this.r = r; }"
+    for (p = 0; p < 24; p++) print "fn pass" p "() { return new N" i "(this.l.pass" p "(), this.r.pass" p "()); }"
+  }
+  print "} entry fn main() { var tree = new Leaf(); while tree {"
+  for (i = 0; i < 12; i++) print "if tree { tree = new N" i "(tree, tree); }"
+  print "}"
+  for (p = 0; p < 24; p++) print "tree = tree.pass" p "();"
+  print "}"
+}' > app
+expect_camera 'a tree that is rebuilt by 24 recursive passes, one after another' 5
+
+awk 'BEGIN {
   print "entry fn main() { f0(); } fn snap() { use camera; } fn f20000() { f0(); snap(); }"
   for (i = 0; i < 20000; i++) { call = "f" i + 1 "(); "; print "fn f" i "() { " call call call "}" }
 }' > app
