@@ -50,13 +50,7 @@ pub fn solve(app: App, patience: Patience = Patience {}) -> Facts {
     invariant forgets_only_recursion(app, solver.known.forgetful)
 
     spec before = solver.known
-    if solver.pending.is_empty() {
-      solver.send(app)
-    } else {
-      solver.conclude(app)
-      steps += 1  // Each fact is concluded from once. The number of sends depends on the order.
-    }
-
+    steps += solver.advance(app)
     proof step_keeps_receivers(app, before, solver.known)
     proof step_stays_grounded(app, before, solver.known)
     proof step_keeps_trails(app, before, solver.known)
@@ -97,6 +91,22 @@ fn Solver.new(app: App, take forgetful: Forgetful) -> Solver {
 }
 
 fn Solver.is_done(self) -> Bool { @pending.is_empty() and @unsent.is_empty() }
+
+// Returns how many steps that counts as. A send is none, since their number depends on the order of
+// the work, while each fact is concluded from just once.
+fn Solver.advance(edit self, app: App) -> Size {
+  proved require @is_consistent(), @misses_nothing(app)
+  claim @is_consistent() and @misses_nothing(app)
+  claim is_step(app, old @known, @known)
+
+  if @pending.is_empty() {
+    @send(app)
+    return 0
+  }
+
+  @conclude(app)
+  1
+}
 
 fn Solver.conclude(edit self, app: App) {
   proved require @is_consistent(), @misses_nothing(app)

@@ -1,5 +1,7 @@
 import ./lowering
 import ./parser
+import ./pipelines
+import ./recursion
 import ./source { File }
 
 const library = `
@@ -162,4 +164,16 @@ test "recursion that forgets its trails leaves other code and its own owners apa
 
   reached = facts.frames.map(frame => app.routines[frame.routine].name)
   expect reached.has("A.run") and not reached.has("B.run")
+}
+
+// Each new start is given twice as many steps, so finding the pieces one by one would take ages.
+test "no piece of recursion keeps the solver's first look from finding the others" (seed: u64) {
+  stages = 16
+  app = lowering.lower(parser.parse([File { name: "app", text: pipelines.write(seed, stages) }]))
+  first_look = Patience {}.steps(app)
+  var solver = Solver(app, Set()), steps = 0
+  while steps < first_look and not solver.is_done() { steps += solver.advance(app) }
+
+  found = Set.of(recursion.find(app, solver.known.edges).map(id => copy app.routines[id].name))
+  for stage in 0..stages { expect found.has("N0.stage{stage}") }
 }
