@@ -1,6 +1,7 @@
 // Applies the rules until they give nothing new.
 part solver_proof
 
+import ./agenda { Agenda }
 import ./app { App }
 import ./facts { Fact, Facts, Forgetful, Frame, Object, Slot }
 import ./forgetting { Patience }
@@ -77,7 +78,7 @@ type Solver {
   known: Facts,
   unsent: Map<Size, IdSet> = Map(),  // by the slot's id, the objects that have yet to move on
   turn: Size = 0,                    // the position in `unsent` of the slot that was sent last
-  pending: List<Fact> = [],          // other facts whose consequences have yet to be drawn
+  pending: Agenda = Agenda(),        // other facts whose consequences have yet to be drawn
 }
 
 fn Solver.new(app: App, take forgetful: Forgetful) -> Solver {
@@ -99,7 +100,7 @@ fn Solver.advance(edit self, app: App) -> Size {
   claim @is_consistent() and @misses_nothing(app)
   claim is_step(app, old @known, @known)
 
-  if @pending.is_empty() {
+  if @pending.is_round_over() and not @unsent.is_empty() {
     @send(app)
     return 0
   }
@@ -113,7 +114,7 @@ fn Solver.conclude(edit self, app: App) {
   claim @is_consistent() and @misses_nothing(app)
   claim is_step(app, old @known, @known)
 
-  cause = @pending.remove(@pending.size - 1)
+  cause = @pending.pop()
   if cause is :flows(from, into) {
     target = @known.slot_id(into)
     @receive(app, target, @known.not_in(target, @known.cells[@known.slot_id(from)].held))
@@ -133,7 +134,7 @@ fn Solver.send(edit self, app: App) {
   ids = @unsent.swap_remove(source) else panic("the slot was just found there")
   slot = @known.slots.key_at(source)
   if rules.is_accessed(app, slot) {
-    @pending.append(@known.objects_with(ids).map(object => :holds(slot, object)))
+    @pending.push_all(@known.objects_with(ids).map(object => :holds(slot, object)))
   }
 
   @spread(app, ids, @known.cells[source].successors.keys())

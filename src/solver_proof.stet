@@ -10,11 +10,14 @@ spec fn Solver.is_unsent(self, fact: Fact) -> Bool {
 
 // Whether all that's queued is known.
 spec fn Solver.is_consistent(self) -> Bool {
-  (every fact in @pending { @known.has(fact) }) and every source, ids in @unsent {
-    source < @known.slots.size and every id: Size {
-      if ids.has(id) { @known.has_held(source, id) }
+  (every fact: Fact {
+    if @pending.has(fact) { @known.has(fact) }
+  })
+    and every source, ids in @unsent {
+      source < @known.slots.size and every id: Size {
+        if ids.has(id) { @known.has_held(source, id) }
+      }
     }
-  }
 }
 
 // Whether something follows from a known fact, and nothing that's queued would find it.
