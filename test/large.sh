@@ -85,6 +85,16 @@ awk 'BEGIN {
 expect_camera 'a tree that is rebuilt by 24 recursive passes, one after another' 5
 
 awk 'BEGIN {
+  print "class Tree { field l, r, kind; }"
+  print "class Value { field n; fn init(n) { this.n = n; } fn apply(other) { return new Value(other.n); } }"
+  print "fn eval(tree) {"
+  for (i = 0; i < 25; i++) print "if tree.kind { return eval(tree.l).apply(eval(tree.r)); }"
+  print "use camera; return new Value(tree); }"
+  print "entry fn main() { var tree = new Tree(); tree.l = tree; tree.r = tree; eval(tree); }"
+}' > app
+expect_camera 'one recursive function that evaluates 25 operators' 5
+
+awk 'BEGIN {
   print "entry fn main() { f0(); } fn snap() { use camera; } fn f20000() { f0(); snap(); }"
   for (i = 0; i < 20000; i++) { call = "f" i + 1 "(); "; print "fn f" i "() { " call call call "}" }
 }' > app
