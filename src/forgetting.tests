@@ -22,3 +22,27 @@ test "recursive code forgets only if more than 32 chains of calls lead to it" {
   expect forgetful("entry fn f() \{ f(); f(); }") == ""
   expect forgetful("entry fn f() \{ f(); f(); f(); g(); g(); g(); } fn g() \{}") == "f"
 }
+
+// The ways for the case of a recursive function to get back to it.
+table Detour | call: Str       | code: Str {
+  straight   | "walk(x)"       | ""
+  helper     | "rule#(x)"      | "fn rule#(x) \{ return walk(x); }"
+  method     | "x.rule#(x)"    | "class Rule# \{ fn rule#(x) \{ return walk(x); } } entry fn use#() \{ rules = new Rule#(); }"
+  nested     | "walk(walk(x))" | ""
+}
+
+type Cases = List<Detour> where it.size <= 6
+
+test "a recursive function's uses grow no faster than its calls" (more: Cases, first: Detour) {
+  cases = List.filled(11, first) + more
+  var text = "global rules; class Made \{} entry fn main() \{ walk(rules); }", body = ""
+  for i, detour in cases {
+    text.add(detour.code.replace("#", "{i}"))
+    body.add("if x \{ return {detour.call.replace("#", "{i}")}; }")
+  }
+
+  text.add("fn walk(x) \{ {body} return new Made(); }")
+  app = lowering.lower(parser.parse([File { name: "app", text }]))
+  facts = solver.solve(app, Patience { spare_steps: 0, steps_per_variable: 0 })
+  expect facts.frames.count(frame => app.routines[frame.routine].name == "walk") <= 3 * cases.size
+}
