@@ -1,6 +1,7 @@
 # Notes
 
 ## Open questions about the spec
+- **May a function's recursive calls count as one, if there are more than ten?** You asked both that what was kept apart stays apart and that small recursive apps stay quick. An evaluator of 30 lines can't have both: with its calls kept apart, it has no verdict after a minute. So they're merged, in an app that takes too much work, and a callback that's given to one of those calls may be taken to come out of another. To keep them apart, raise `recursive_calls` in src/forgetting.stet.
 - **Is the cost of a list that's walked at every addition acceptable?** Each call that adds to a list makes a node that has to be kept apart, so a method that visits all the nodes costs at least the square of its number of calls. README.md has the figures. The three calls are taken to outrank the cost.
 
 ## Rules that must always hold
@@ -10,7 +11,7 @@
 4. A feature is listed as undeclared exactly when it's reached and not declared, and as unreached exactly when it's declared and not reached.
 5. Every undeclared feature comes with a call path that starts at an entry point, follows calls that the analysis found, and ends at a use of that feature. No such path is shorter.
 6. An app that can't be read in full gets an error, and never a verdict.
-7. Within the limit that README.md states, a callback given to one use of a helper, factory or widget is never called through another. Only recursive code may forget the calls that led to it, and it keeps its receivers and owners.
+7. Within the limit that README.md states, a callback given to one use of a helper, factory or widget is never called through another. Only recursive code may forget the calls that led to it, and it keeps its receivers and owners, except that a function's recursive calls may count as one if there are more than ten.
 8. The order of an app's files never changes its verdict.
 
 ## Other rules

@@ -10,7 +10,8 @@ import ./source { Position }
 // The three nearest calls that led somewhere. Close to an entry point there are fewer.
 pub data Trail { nearest: CallId? = none, second: CallId? = none, third: CallId? = none }
 
-pub type Site = entry | call(CallId) | allocation(AllocationId)
+// `recursion` stands for all the merged calls of one function.
+pub type Site = entry | call(CallId) | recursion(RoutineId) | allocation(AllocationId)
 
 // What a routine is working for. For a function, `site` is the call, and for a method it's the
 // `new` that made the receiver. `outer` is the `site` of the routine in which that happened.
@@ -25,13 +26,13 @@ pub data Frame { routine: RoutineId, context: Context, trail: Trail = Trail {} }
 
 pub type Context =
   | entry
-  | function(call: CallId, callers_owner: Owner)
+  | function(site: Site, callers_owner: Owner)
   | method(call: CallId, receiver: Object)
 
 pub fn Frame.owner(self) -> Owner {
   match @context {
     :entry => Owner { site: :entry, outer: :entry }
-    :function(call, callers_owner) => Owner { site: :call(call), outer: callers_owner.site }
+    :function(site, callers_owner) => Owner { site, outer: callers_owner.site }
     :method(_, receiver) => Owner {
       site: :allocation(receiver.allocation),
       outer: receiver.owner.site,
@@ -39,8 +40,33 @@ pub fn Frame.owner(self) -> Owner {
   }
 }
 
-// Recursive routines that start a new trail, since too many can lead to them.
-pub type Forgetful = Set<RoutineId>
+// What recursive code forgets, since too many calls can lead to it.
+pub data Forgetful {
+  routines: Set<RoutineId> = Set(),   // those that start a new trail
+  merged_calls: Set<CallId> = Set(),  // calls of such functions that count as one, even in owners
+}
+
+// What a call of a function is known by.
+pub fn Forgetful.site(self, call: CallId, function: RoutineId) -> Site {
+  claim result == :call(call) or @routines.has(function)
+
+  if @routines.has(function) and @merged_calls.has(call) {
+    :recursion(function)
+  } else {
+    :call(call)
+  }
+}
+
+pub fn Forgetful.has_all(self, other: Forgetful) -> Bool {
+  @routines.has_all(other.routines) and @merged_calls.has_all(other.merged_calls)
+}
+
+pub fn Forgetful.union(self, other: Forgetful) -> Forgetful {
+  Forgetful {
+    routines: @routines.union(other.routines),
+    merged_calls: @merged_calls.union(other.merged_calls),
+  }
+}
 
 // The frame that one of this frame's calls enters.
 pub fn Frame.callee(
@@ -52,7 +78,7 @@ pub fn Frame.callee(
 ) -> Frame {
   claim result.routine == routine and result.context == context
 
-  if forgetful.has(routine) { return Frame { routine, context } }
+  if forgetful.routines.has(routine) { return Frame { routine, context } }
 
   trail = Trail { nearest: call, second: @trail.nearest, third: @trail.second }
   Frame { routine, context, trail }
@@ -83,7 +109,7 @@ pub data Cell { held: IdSet = IdSet(), successors: Set<Size> = Set() }
 
 // A set of facts. An object's position in `objects` is its id, and so is a slot's in `slots`.
 pub type Facts {
-  pub readonly forgetful: Forgetful,  // the routines whose frames have no trail here
+  pub readonly forgetful: Forgetful,
   pub readonly frames: Set<Frame> = Set(),
   pub readonly edges: Set<Edge> = Set(),
   pub readonly objects: Set<Object> = Set(),
@@ -130,7 +156,7 @@ pub spec fn Facts.has_all(self, other: Facts) -> Bool {
   }
 }
 
-// Whether every id means what it did earlier, and the same routines are forgetful.
+// Whether every id means what it did earlier, and the same calls are forgotten.
 pub spec fn Facts.continues(self, earlier: Facts) -> Bool {
   identical(@forgetful, earlier.forgetful)
     and @slots.size >= earlier.slots.size

@@ -12,6 +12,7 @@ pub data Patience {
   spare_steps: Size = 100_000,
   steps_per_variable: Size = 16,  // An app with no widely shared code takes fewer.
   chains: Size = 32,              // that may lead to a recursive routine
+  recursive_calls: Size = 10,     // of one function, before they count as one
 }
 
 pub fn Patience.steps(self, app: App) -> Int {
@@ -19,10 +20,34 @@ pub fn Patience.steps(self, app: App) -> Int {
 }
 
 pub fn choose(app: App, edges: Set<Edge>, patience: Patience) -> Forgetful {
-  claim every routine in result { is_recursive(app, edges, routine) }
+  claim every routine in result.routines { is_recursive(app, edges, routine) }
 
   chains = count_chains(app, edges, patience.chains + 1)
-  recursion.find(app, edges).filter(routine => chains[Int(routine)] > patience.chains)
+  routines = recursion.find(app, edges).filter(routine => chains[Int(routine)] > patience.chains)
+  if routines.is_empty() { return Forgetful {} }
+
+  // A function's context is made of calls too, so it multiplies just as a trail does.
+  var merged_calls = Set<CallId>()
+  for function, calls in recursive_calls(app, edges) {
+    if routines.has(function) and calls.size > patience.recursive_calls {
+      merged_calls.add_all(calls)
+    }
+  }
+
+  Forgetful { routines, merged_calls }
+}
+
+// For each function, the calls of it that it can lead to.
+fn recursive_calls(app: App, edges: Set<Edge>) -> Map<RoutineId, Set<CallId>> {
+  on_cycles = recursion.direct_cycles(app, edges)
+  var found = Map<RoutineId, Set<CallId>>()
+  for edge in edges {
+    if edge.callee.context is :function(_, _) and on_cycles.has(recursion.link(edge)) {
+      found.get_or_insert(edge.callee.routine, Set()).add(edge.call)
+    }
+  }
+
+  found
 }
 
 // For each routine, in how many ways its three nearest calls can be chosen, up to a limit.

@@ -7,7 +7,7 @@ import ./source { File }
 fn forgetful(text: Str) -> Text {
   app = lowering.lower(parser.parse([File { name: "app", text }]))
   facts = solver.solve(app, Patience { spare_steps: 0, steps_per_variable: 0 })
-  facts.forgetful.map(id => copy app.routines[id].name).sorted().join(" ")
+  facts.forgetful.routines.map(id => copy app.routines[id].name).sorted().join(" ")
 }
 
 test "recursive code forgets only if more than 32 chains of calls lead to it" {
@@ -21,6 +21,23 @@ test "recursive code forgets only if more than 32 chains of calls lead to it" {
   // recursive.
   expect forgetful("entry fn f() \{ f(); f(); }") == ""
   expect forgetful("entry fn f() \{ f(); f(); f(); g(); g(); g(); } fn g() \{}") == "f"
+}
+
+test "only more than ten recursive calls of a function count as one" {
+  // Only their second nearest calls keep the two uses of `pass` apart.
+  count = each(10, 11)
+  text = """
+    class A \{ fn run() \{} } class B \{ fn run() \{} }
+    fn pass(x) \{ return x; }
+    fn f(x) \{ f(new A()).run(); f(new B()); {"f(null);".repeat(count - 2)} return pass(x); }
+    fn g(x) \{ g(null); g(null); g(null); g(null); return x; }
+    entry fn main() \{ f(null); g(new A()).run(); {"g(new B());".repeat(20)} }
+    """
+  app = lowering.lower(parser.parse([File { name: "app", text }]))
+  facts = solver.solve(app, Patience { spare_steps: 0, steps_per_variable: 0 })
+  expect facts.forgetful.routines.size == 2
+  expect facts.forgetful.merged_calls.size == if count > 10 { count } else { 0 }
+  expect facts.frames.any(frame => app.routines[frame.routine].name == "B.run") == (count > 10)
 }
 
 // The ways for the case of a recursive function to get back to it.
@@ -44,5 +61,8 @@ test "a recursive function's uses grow no faster than its calls" (more: Cases, f
   text.add("fn walk(x) \{ {body} return new Made(); }")
   app = lowering.lower(parser.parse([File { name: "app", text }]))
   facts = solver.solve(app, Patience { spare_steps: 0, steps_per_variable: 0 })
-  expect facts.frames.count(frame => app.routines[frame.routine].name == "walk") <= 3 * cases.size
+
+  // A helper's call is in at most three of walk's contexts, and four have no helper's call.
+  uses = facts.frames.count(frame => app.routines[frame.routine].name == "walk")
+  expect uses <= 3 * cases.size + 4
 }

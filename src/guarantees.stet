@@ -53,7 +53,7 @@ pub spec fn dispatches(
 // Whether each call adds itself to its caller's trail, unless its target is forgetful.
 pub spec fn has_trails(facts: Facts) -> Bool {
   every edge in facts.edges {
-    facts.forgetful.has(edge.callee.routine)
+    facts.forgetful.routines.has(edge.callee.routine)
       or edge.callee.trail == Trail {
         nearest: edge.call,
         second: edge.caller.trail.nearest,
@@ -65,12 +65,12 @@ pub spec fn has_trails(facts: Facts) -> Bool {
 // Whether each forgetful routine was found to be recursive, by calls that the rules give, in a
 // start of the analysis that didn't yet forget it or anything but these routines.
 pub spec fn forgets_only_recursion(app: App, forgetful: Forgetful) -> Bool {
-  every routine in forgetful {
+  every routine in forgetful.routines {
     any earlier: Facts {
       is_justified(app, earlier)
         and is_recursive(app, earlier.edges, routine)
-        and not earlier.forgetful.has(routine)
-        and every other in earlier.forgetful { forgetful.has(other) }
+        and not earlier.forgetful.routines.has(routine)
+        and every other in earlier.forgetful.routines { forgetful.routines.has(other) }
     }
   }
 }
@@ -163,7 +163,7 @@ pub proof fn a_callback_that_arrives_is_run(
 spec fn is_chain(facts: Facts, chain: [Edge]) -> Bool {
   every i, edge in chain {
     facts.edges.has(edge)
-      and not facts.forgetful.has(edge.callee.routine)
+      and not facts.forgetful.routines.has(edge.callee.routine)
       and (i == 0 or edge.caller == chain[i - 1].callee)
   }
 }

@@ -197,15 +197,17 @@ test "a damaged app gets a verdict or an error" (position: u16, new_byte: u8?) w
   })
 }
 
-// Of the real analysis, the expected output takes only which recursive routines are forgetful.
+// Of the real analysis, the expected output takes only what recursive code forgets.
 fn expect_plain_output(files: List<File>) {
   program = parser.parse(files)
   app = lowering.lower(program)
-  forgetful = Set.of(solver.solve(app).forgetful.map(id => app.routines[id].at))
+  forgetful = solver.solve(app).forgetful
+  routines = Set.of(forgetful.routines.map(id => app.routines[id].at))
+  merged = Set.of(forgetful.merged_calls.map(id => app.calls[id].at))
   plain = plain_report.Review {
     program,
     files,
-    analysis: plain_analysis.analyze(program, forgetful),
+    analysis: plain_analysis.analyze(program, routines, merged),
   }
 
   exit_code: u8 = if plain.is_match() { 0 } else { 1 }

@@ -37,15 +37,17 @@ type Locals = Map<Text, Objects>
 type Model {
   program: Program,
   forgetful: Set<Position>,
+  merged: Set<Position>,
   found: Analysis = Analysis {},
   slots: Map<Slot, Objects> = Map(),
   turns: Set<(Position, Text)> = Set(),
   has_grown: Bool = true,
 }
 
-// The routines at `forgetful` forget the calls that led to them.
-pub fn analyze(program: Program, forgetful: Set<Position>) -> Analysis {
-  var model = Model { program, forgetful }
+// The routines at `forgetful` forget the calls that led to them, and one function's calls at
+// `merged` count as one.
+pub fn analyze(program: Program, forgetful: Set<Position>, merged: Set<Position>) -> Analysis {
+  var model = Model { program, forgetful, merged }
   for function in program.functions {
     if function.is_entry {
       model.found.uses.add(Use { routine: function.signature.name })
@@ -233,7 +235,8 @@ fn Model.turn(edit self, name: Name) -> Size {
 fn Model.enter(edit self, call: Call, values: [Objects]) -> Objects {
   is_forgetful = @forgetful.has(call.callee.routine.at)
   trail: Places = if is_forgetful { [] } else { nearest(3, call.at, call.caller.trail) }
-  callee = Use { ..call.callee, call: call.at, trail }
+  known_by = if @merged.has(call.at) { call.callee.routine.at } else { call.at }
+  callee = Use { ..call.callee, call: known_by, trail }
   @found.calls.add(Call { ..call, callee })
   if @found.uses.add(callee) { @has_grown = true }
 

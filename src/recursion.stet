@@ -60,6 +60,11 @@ pub fn find(app: App, edges: Set<Edge>) -> Set<RoutineId> {
   recursive
 }
 
+// The links that are on a cycle with no registration in it.
+pub fn direct_cycles(app: App, edges: Set<Edge>) -> Set<Link> {
+  cycles.links_on_cycles(app.routines.size, links(app, edges, with_callbacks: false))
+}
+
 fn links(app: App, edges: Set<Edge>, with_callbacks: Bool) -> List<Link> {
   claim every found in result {
     any edge in edges {

@@ -65,7 +65,12 @@ pub spec fn step_gives(forgetful: Forgetful, frame: Frame, step: Step, effect: F
     :call(call, routine) => effect is :calls(edge)
       and edge.caller == frame
       and edge.call == call
-      and edge.callee == frame.callee(call, routine, :function(call, frame.owner()), forgetful)
+      and edge.callee == frame.callee(
+        call,
+        routine,
+        :function(forgetful.site(call, routine), frame.owner()),
+        forgetful,
+      )
   }
 }
 

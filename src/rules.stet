@@ -1,6 +1,6 @@
 // The rules of the analysis: which facts follow from which.
 import ./app { Access, App, Step }
-import ./facts { Edge, Fact, Forgetful, Frame, Object, Slot }
+import ./facts { Context, Edge, Fact, Forgetful, Frame, Object, Slot }
 import ./rulebook
 
 // The facts that need no reason: each entry point runs.
@@ -39,7 +39,8 @@ fn step_effect(forgetful: Forgetful, frame: Frame, step: Step) -> Fact {
     :read_global(into, global) => :flows(:global(global), :local(frame, into))
     :write_global(global, from) => :flows(:local(frame, from), :global(global))
     :call(call, routine) => {
-      callee = frame.callee(call, routine, :function(call, frame.owner()), forgetful)
+      context: Context = :function(forgetful.site(call, routine), frame.owner())
+      callee = frame.callee(call, routine, context, forgetful)
       :calls(Edge { caller: frame, call, callee })
     }
   }

@@ -33,7 +33,7 @@ pub fn solve(app: App, patience: Patience = Patience {}) -> Facts {
   claim has_trails(result)
   claim forgets_only_recursion(app, result.forgetful)
 
-  var solver = Solver(app, Set())
+  var solver = Solver(app, Forgetful {})
   var steps = 0, next_look = patience.steps(app)
   proof start_is_justified(app, solver.known)
   while not solver.is_done() {

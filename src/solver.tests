@@ -160,7 +160,8 @@ test "recursion that forgets its trails leaves other code and its own owners apa
     `
   app = lowering.lower(parser.parse([File { name: "app", text: "{library} {tangle}" }]))
   facts = solve(app, Patience { spare_steps: 0, chains: 0 })
-  expect facts.forgetful.map(id => copy app.routines[id].name).sorted() == ["Tangle.spin", "last"]
+  expect facts.forgetful.routines.map(id => copy app.routines[id].name).sorted()
+    == ["Tangle.spin", "last"]
 
   reached = facts.frames.map(frame => app.routines[frame.routine].name)
   expect reached.has("A.run") and not reached.has("B.run")
@@ -171,7 +172,7 @@ test "no piece of recursion keeps the solver's first look from finding the other
   stages = 16
   app = lowering.lower(parser.parse([File { name: "app", text: pipelines.write(seed, stages) }]))
   first_look = Patience {}.steps(app)
-  var solver = Solver(app, Set()), steps = 0
+  var solver = Solver(app, Forgetful {}), steps = 0
   while steps < first_look and not solver.is_done() { steps += solver.advance(app) }
 
   found = Set.of(recursion.find(app, solver.known.edges).map(id => copy app.routines[id].name))

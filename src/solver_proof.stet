@@ -116,9 +116,9 @@ proof fn start_is_justified(app: App, known: Facts) {
 
 proof fn restart_forgets_only_recursion(app: App, known: Facts, forgetful: Forgetful) {
   require is_justified(app, known), forgets_only_recursion(app, known.forgetful)
-  require every routine in known.forgetful { forgetful.has(routine) }
-  require every routine in forgetful {
-    known.forgetful.has(routine) or recursion.is_recursive(app, known.edges, routine)
+  require every routine in known.forgetful.routines { forgetful.routines.has(routine) }
+  require every routine in forgetful.routines {
+    known.forgetful.routines.has(routine) or recursion.is_recursive(app, known.edges, routine)
   }
 
   claim forgets_only_recursion(app, forgetful)

@@ -1,5 +1,5 @@
 // Compares the analysis of generated apps with what those apps can really do.
-import ./app { App, RoutineId }
+import ./app { App, CallId, RoutineId }
 import ./drawn_files
 import ./facts { Edge, Facts, Frame }
 import ./forgetting { Patience }
@@ -17,6 +17,11 @@ import ./source { File, Position }
 
 fn lower_text(text: Str) -> App { lowering.lower(parser.parse([File { name: "app", text }])) }
 
+// Few drawn apps have ten recursive calls of a function, so half of them get a lower limit.
+fn drawn_call_limit(seed: u64) -> Size {
+  if seed % 2 == 0 { 10 } else { 1 }
+}
+
 fn as_observed(app: App, edge: Edge) -> ObservedCall {
   ObservedCall {
     at: app.calls[edge.call].at,
@@ -32,7 +37,12 @@ fn as_observed(app: App, edge: Edge) -> ObservedCall {
 test "every call and feature of a real run is found" (seed: u64) {
   program = parser.parse([File { name: "app", text: random_apps.write(seed) }])
   app = lowering.lower(program)
-  facts = solver.solve(app, Patience { spare_steps: each(0, 10_000), chains: 0 })
+  facts = solver.solve(app, Patience {
+    spare_steps: each(0, 10_000),
+    chains: 0,
+    recursive_calls: drawn_call_limit(seed),
+  })
+
   observed = interpreter.run(program, seed)
 
   found = Set.of(facts.edges.map(edge => as_observed(app, edge)))
@@ -63,18 +73,18 @@ test "uses and objects that differ in their three nearest calls aren't mixed up"
 
 test "uses and objects that have different owners aren't mixed up" (seed: u64) {
   app = lower_text(layered_apps.write(seed))
-  expect mixed_up(app, solver.solve(app), :owners) == []
+  expect mixed_up(app, solver.solve(app), :owners(Set())) == []
 }
 
 test "an app with no recursion forgets no trail, however many steps it takes" (seed: u64) {
   app = lower_text(layered_apps.write(seed))
   facts = solver.solve(app, Patience { spare_steps: 0, chains: 0 })
-  expect facts.forgetful.is_empty() and recursion.find(app, facts.edges).is_empty()
+  expect facts.forgetful.routines.is_empty() and recursion.find(app, facts.edges).is_empty()
 }
 
 // Looks for recursion from the first step, so that even a small app forgets some trails.
-fn solve_impatiently(app: App) -> Facts {
-  solver.solve(app, Patience { spare_steps: 1, steps_per_variable: 0, chains: 0 })
+fn solve_impatiently(app: App, recursive_calls: Size = 10) -> Facts {
+  solver.solve(app, Patience { spare_steps: 1, steps_per_variable: 0, chains: 0, recursive_calls })
 }
 
 // README.md's definition: the targets that lead back to their callers. Only a callback may do so
@@ -103,7 +113,7 @@ test "recursive code, and no other, forgets the calls that led to it" (seed: u64
   facts = solve_impatiently(app)
   recursive = recursive_routines(app, facts)
   expect recursion.find(app, facts.edges) == recursive
-  expect facts.forgetful == recursive
+  expect facts.forgetful.routines == recursive
 }
 
 test "beside recursion, the rest of the code keeps its three calls" (seed: u64) {
@@ -114,14 +124,28 @@ test "beside recursion, the rest of the code keeps its three calls" (seed: u64) 
 
 test "recursive code keeps its receivers and owners" (seed: u64) {
   app = lower_text(layered_apps.write_with_knot(seed))
-  expect mixed_up(app, solve_impatiently(app), :owners) == []
+  expect mixed_up(app, solve_impatiently(app), :owners(Set())) == []
 }
 
-// The three tests above would show little if their apps never made the solver forget.
+test "merging a function's recursive calls leaves all other owners apart" (seed: u64) {
+  app = lower_text(layered_apps.write_with_knot(seed))
+  facts = solve_impatiently(app, recursive_calls: 0)
+  recursive = recursive_routines(app, facts)
+  var merged = Set<CallId>()
+  for edge in facts.edges {
+    is_in_recursion = recursive.has(edge.caller.routine) and recursive.has(edge.callee.routine)
+    if is_in_recursion and edge.callee.context is :function(_, _) { merged.add(edge.call) }
+  }
+
+  expect merged.has_all(facts.forgetful.merged_calls)
+  expect mixed_up(app, facts, :owners(facts.forgetful.merged_calls)) == []
+}
+
+// The four tests above would show little if their apps never made the solver forget.
 test "most apps with a knot forget some trails" {
   forgetting = List.filled_by(100, i => u64(i)).count(seed => {
     app = lower_text(layered_apps.write_with_knot(seed))
-    not solve_impatiently(app).forgetful.is_empty()
+    not solve_impatiently(app).forgetful.routines.is_empty()
   })
 
   expect forgetting >= 50
@@ -132,7 +156,7 @@ fn outline(files: [File], patience: Patience) -> (Set<Text>, Set<(Text, Text)>, 
   app = lowering.lower(parser.parse(files))
   facts = solver.solve(app, patience)
   (
-    Set.of(facts.forgetful.map(id => copy app.routines[id].name)),
+    Set.of(facts.forgetful.routines.map(id => copy app.routines[id].name)),
     Set.of(
       facts.edges.map(
         edge => (
@@ -151,6 +175,7 @@ test "what's forgotten and found doesn't depend on the order of the files" (seed
     spare_steps: Size(1 + seed % 1000),
     steps_per_variable: 0,
     chains: each(0, 8),
+    recursive_calls: drawn_call_limit(seed),
   }
 
   expect outline(files, patience) == outline(files.reversed(), patience)
@@ -176,8 +201,10 @@ test "the analysis finds just what a plain one finds from the source" (seed: u64
   text = each(random_apps.write(seed), layered_apps.write_with_knot(seed))
   program = parser.parse([File { name: "app", text }])
   app = lowering.lower(program)
-  facts = solve_impatiently(app)
-  plain = plain_analysis.analyze(program, Set.of(facts.forgetful.map(id => app.routines[id].at)))
+  facts = solve_impatiently(app, drawn_call_limit(seed))
+  routines = Set.of(facts.forgetful.routines.map(id => app.routines[id].at))
+  merged = Set.of(facts.forgetful.merged_calls.map(id => app.calls[id].at))
+  plain = plain_analysis.analyze(program, routines, merged)
 
   expect facts.frames.size == plain.uses.size and facts.edges.size == plain.calls.size
   expect Set.of(facts.edges.map(edge => as_observed(app, edge)))
