@@ -127,6 +127,7 @@ From those steps:
 Of the command:
 
 - If reading a file, parsing or checking the names fails, it exits with 2 and prints no report.
+- It parses as many files as it accepted, and the findings are for that app, which has an entry point.
 - Unless the command line is just `--help` or `-h`, it exits with 0 or 1 only after writing its output, and then with 0 exactly when the app matches.
 
 ## What's only tested

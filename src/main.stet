@@ -47,6 +47,24 @@ fn main() -> u8 {
       result == if review.is_match(findings) { 0 } else { 1 }
     })
 
+  // The findings are for the app that was parsed, which has an entry point, and for its own facts.
+  claim before review.review(reviewed, reviewed_facts) {
+    not reviewed.entry_points.is_empty()
+      and (any parser.parse(_) returned parsed {
+        any lowering.lower(program) returned lowered {
+          identical(program, parsed) and identical(reviewed, lowered)
+        }
+      })
+      and any solver.solve(solved, _) returned found {
+        identical(solved, reviewed) and identical(reviewed_facts, found)
+      }
+  }
+
+  // Each file on the command line is parsed.
+  claim before parser.parse(given) {
+    any cli.read<Options>(_, _, _, _, _) returned chosen { given.size == chosen.files.size }
+  }
+
   arguments = Env.args().map(argument => copy Str(argument))
   refuse_files_as_options(arguments) catch e { return give_up("{e}") }
   options = cli.read<Options>("reach", prints_help: false) catch e {
