@@ -81,7 +81,7 @@ Anything else may be mixed up. This app gets `undeclared: contacts`, because the
     fn four(x) { return x; }
     entry fn main() { one(new Scan()).run(); one(new Invite()); }
 
-Recursion is the exception to the three calls. If an app takes much more work than its size explains, then each recursive function or method whose three nearest calls can be chosen in more than 32 ways forgets the calls that led to it, in it and in what it calls. The calls that it makes to other code still count, and so do receivers and owners, with one exception: if such a function leads back to itself by more than ten different calls of it, not counting by way of a `register`, those count as one call, even as owners. Calls of it from other code stay apart.
+Recursion is the exception to the three calls. If an app takes much more work than its size explains, then each recursive function or method whose three nearest calls can be chosen in more than 32 ways forgets the calls that led to it, in it and in what it calls. Here a method call counts once for each `new` of its receivers. The calls that it makes to other code still count, and so do receivers and owners, with one exception: if such a function leads back to itself by more than ten different calls of it, not counting by way of a `register`, those count as one call, even as owners. Calls of it from other code stay apart.
 
 Code is recursive if the calls that the analysis finds lead from it back to it. A callback that can lead to its own registration is recursive too, but that doesn't make the code in between so.
 

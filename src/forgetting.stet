@@ -2,7 +2,7 @@
 //
 // Finding more calls can only add to what's chosen here, and forgetting more can only add to the
 // calls. So the solver ends with the same choice in whatever order it works.
-import ./app { App, CallId, RoutineId }
+import ./app { AllocationId, App, CallId, RoutineId }
 import ./cycles { Link }
 import ./facts { Edge, Forgetful }
 import ./recursion { is_recursive }
@@ -50,16 +50,25 @@ fn recursive_calls(app: App, edges: Set<Edge>) -> Map<RoutineId, Set<CallId>> {
   found
 }
 
-// For each routine, in how many ways its three nearest calls can be chosen, up to a limit.
+// For each routine, in how many ways its three nearest calls can be chosen, up to a limit. A
+// method call counts once for each `new` of its receivers, since each of those multiplies the work.
 fn count_chains(app: App, edges: Set<Edge>, limit: Int) -> List<Int> {
-  var calls = Set<(CallId, Link)>()
-  for edge in edges { calls.add((edge.call, recursion.link(edge))) }
+  var calls = Set<(CallId, AllocationId?, Link)>()
+  for edge in edges {
+    made_by = if edge.callee.context is :method(_, receiver) {
+      some(receiver.allocation)
+    } else {
+      none
+    }
+
+    calls.add((edge.call, made_by, recursion.link(edge)))
+  }
 
   var chains = List.filled(app.routines.size, 1)
   for _ in 0..3 {
     var longer = List.filled(app.routines.size, 0)
     for entry in app.entry_points { longer[Int(entry)] = 1 }
-    for (_, link) in calls {
+    for (_, _, link) in calls {
       longer[Int(link.to)] = min(longer[Int(link.to)] + chains[Int(link.from)], limit)
     }
 

@@ -23,6 +23,12 @@ test "recursive code forgets only if more than 32 chains of calls lead to it" {
   expect forgetful("entry fn f() \{ f(); f(); f(); g(); g(); g(); } fn g() \{}") == "f"
 }
 
+test "a method's chains are counted for each `new` of its receivers" {
+  class = "class T \{ fn show() \{ g.show(); } } global g;"
+  expect forgetful("{class} entry fn main() \{ {"g = new T();".repeat(2)} g.show(); }") == ""
+  expect forgetful("{class} entry fn main() \{ {"g = new T();".repeat(3)} g.show(); }") == "T.show"
+}
+
 test "only more than ten recursive calls of a function count as one" {
   // Only their second nearest calls keep the two uses of `pass` apart.
   count = each(10, 11)

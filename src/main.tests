@@ -470,6 +470,24 @@ test "a `new` in a method comes before a later one in a function" with scenarios
   })
 }
 
+test "of a function's merged calls, the path takes the first" with scenarios {
+  app =
+    "entry fn main() \{ a(); }\nfn b() \{ a(); use camera; }\nfn a() \{\n{"b();\n".repeat(300)}}"
+  report = """
+    undeclared: camera
+      app:1:10: entry point main
+      app:1:19: calls a
+      app:4:1: calls b
+      app:2:15: uses camera
+    The declaration doesn't match the code.
+
+    """
+  with_tool(() => {
+    write_file("app", app)
+    expect run_command("app") == CommandResult { exit_code: 1, stdout: report }
+  })
+}
+
 test "a little recursion isn't mixed up by busy code elsewhere, in either order" with scenarios {
   honest = `
     declare camera;
