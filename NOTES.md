@@ -2,7 +2,9 @@
 
 ## Open questions about the spec
 - **May a function's recursive calls count as one, if there are more than ten?** You asked both that what was kept apart stays apart and that small recursive apps stay quick. An evaluator of 30 lines can't have both: with its calls kept apart, it has no verdict after a minute. So they're merged, in an app that takes too much work, and a callback that's given to one of those calls may be taken to come out of another. To keep them apart, raise `recursive_calls` in src/forgetting.stet.
-- **Is the cost of a list that's walked at every addition acceptable?** Each call that adds to a list makes a node that has to be kept apart, so a method that visits all the nodes costs at least the square of its number of calls. README.md has the figures. The three calls are taken to outrank the cost.
+- **Is the cost of the three calls acceptable where code isn't recursive?** Every chain of three calls is analyzed by itself, and makes objects of its own. So a list that's walked at every addition, an interpreter whose cases share a helper, or a dense web of helpers can take many seconds and gigabytes. README.md has the figures. The three calls are taken to outrank the cost. The alternative is to let any code forget once too many chains lead to it, which would accuse more honest apps.
+- **May busy code in one part of an app mix up recursion in another?** The allowance of work is for the whole app, so adding unrelated code, or removing dead code, can bring a false `undeclared`. It never hides a feature. The alternative is for recursion with over 32 chains to forget always, which would accuse some small apps that pass today.
+- **Should a comment be refused if it has U+2028, U+0085, a form feed or a mark that changes the direction of text?** Some editors then show part of the comment as code, as they do with a lone CR. It's accepted today, and all of it is a comment. That's only safe if the platform reads it so too.
 
 ## Rules that must always hold
 1. If a run of the app can use a feature, the feature counts as reached. Storing a callback in a field or passing it through a helper never hides its calls, however far it travels.

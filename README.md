@@ -46,7 +46,7 @@ It exits with 0 if the declaration matches, with 1 if a feature is undeclared or
       register tracker as Listener;        // the platform may now call Listener's methods on it
     }
 
-- An app's files share one set of names, in any order. Names are made of ASCII letters, digits and `_`.
+- An app's files share one set of names, in any order. Names are made of ASCII letters, digits and `_`, and don't start with a digit.
 - A value is an object, or else `null`, a whole number or a `"string"`. Variables have no types. Reading a field or calling a method of something that isn't an object gives `null`.
 - A local is declared by `var`, lasts to the end of its block, and can't hide another variable.
 - `x.m(…)` calls the method named `m` of x's class, and gives `null` if there's none.
@@ -87,11 +87,17 @@ Code is recursive if the calls that the analysis finds lead from it back to it. 
 
 ## What it costs
 
-Time and memory follow how widely objects are shared more than the number of lines. These apps were generated:
+Time and memory follow how widely objects are shared, and how many chains of three calls there are, more than the number of lines. These apps were generated:
 
 | App | Seconds | Memory |
 |-|-:|-:|
 | A recursive tree walker of 30 lines | 0.1 | 25 MB |
+| A recursive function that evaluates 25 operators | 0.2 | 50 MB |
+| 24 recursive passes over a tree of 12 classes | 0.3 | 110 MB |
+| An interpreter of 40 classes, which each call a method that makes a new value | 20 | 2.2 GB |
+| 1,000 functions that each call six others and make an object | 7 | 1.7 GB |
+| Five layers of 20 functions, which each call all of the next layer | 6 | 2.5 GB |
+| A cycle of 20,000 functions that each call the next four times | 12 | 3.6 GB |
 | 6,000 buttons from a factory, each with a task of its own class | 0.2 | 100 MB |
 | The same buttons, all added to one list | 0.5 | 270 MB |
 | 80,000 lines of separate screens | 0.5 | 150 MB |
@@ -119,7 +125,7 @@ From those steps:
 - A callback that's stored in a field is seen by each read of that field on that object. One that's passed to a helper or returned by it arrives. Wherever one is called or registered, its method counts as running.
 - Code counts as running only if a chain of calls leads to it from an entry point.
 - A method is a call's target only if the analysis found an object with that method in the variable that the call is made on.
-- Two uses of shared code that differ in any of their three nearest calls share no variable, and make different objects, unless one of those calls is to code that was taken to be recursive.
+- Two uses of shared code that differ in any of their three nearest calls share no variable, and make different objects, unless one of those calls is to code that was taken to be recursive. That's proved for uses that are both at least three calls from an entry point, or equally near to one.
 - Code is taken to be recursive only if calls that the analysis found lead from it back to it. The analysis then starts again, so those calls may be from an earlier start. Each cycle comes from a library that isn't proved, and is checked on every run.
 - A feature is found undeclared exactly when code that counts as running uses it and it isn't declared. It's found unreached exactly when it's declared and no such code uses it. The app matches exactly when there's neither.
 - Each undeclared feature has a path that starts at an entry point, follows calls that the analysis found, and ends at a use of that feature. No such path is shorter.
@@ -136,6 +142,7 @@ Of the command:
 - That the steps and the rules together cover all that a real run can do. An interpreter runs random apps, and every call and feature that it sees has to be in the analysis.
 - That the steps add nothing that the source doesn't say, such as a store after a `return`. A plain analysis works straight from the syntax of random apps, and has to find exactly the same calls and objects.
 - That keeping uses apart keeps their callbacks apart, and what receivers and owners add. Callbacks are sent through nested helpers of every kind and along generated routes, for which the right findings are known. Random apps, with and without recursion, are compared with a plain model of the three calls, and with one of owners.
-- That all recursion is found, and that code which was taken to be recursive still is so by the calls of the last start.
+- That all recursion is found, and that code which was taken to be recursive still is so by the calls of the last start. Which of it forgets, which calls count as one, and that the order of the files changes neither.
+- That no file is taken for an option. The files of drawn apps get names with dashes.
 - Which of several shortest paths is shown, and the text of the report and of `--details`. For random apps in several files, the whole output is compared with that of the plain analysis.
 - That the analysis finishes without a crash, which is tried on damaged and large apps.
