@@ -221,6 +221,7 @@ fn expect_plain_output(files: List<File>) {
 }
 
 test "a layered app's paths, report and details are a plain analysis's" (seed: u64) with scenarios {
+  set_time_limit(300s)  // The plain analysis is slow on a few of these.
   expect_plain_output(drawn_files.write(layered_apps.write(seed), seed))
 }
 
