@@ -489,6 +489,13 @@ test "of a function's merged calls, the path takes the first" with scenarios {
   })
 }
 
+// This has nothing to do with the tasks, but takes much work for its size.
+fn busy_code() -> Text {
+  var code = "entry fn busy() \{ f0(); } fn f4() \{}"
+  for i in 0..4 { code.add("fn f{i}() \{ {"f{i + 1}();".repeat(15)} }") }
+  code
+}
+
 test "a little recursion isn't mixed up by busy code elsewhere, in either order" with scenarios {
   honest = `
     declare camera;
@@ -499,14 +506,70 @@ test "a little recursion isn't mixed up by busy code elsewhere, in either order"
     entry fn main() { wrap(new Scan()).item.run(); wrap(new Invite()); }
     `
 
-  // This has nothing to do with the tasks, but takes more work than its size explains.
-  var busy = "entry fn busy() \{ f0(); } fn f4() \{}"
-  for i in 0..4 { busy.add("fn f{i}() \{ {"f{i + 1}();".repeat(15)} }") }
-
   with_tool(() => {
     write_file("honest", "{tasks}{honest}")
-    write_file("busy", busy)
+    write_file("busy", busy_code())
     expect run_command(each("honest", "honest busy", "busy honest"))
       == CommandResult { stdout: only_camera }
   })
+}
+
+// The contacts are only taken to be reached if `retry` forgets the calls that led to it.
+const retries = `
+  declare camera;
+  class Scan { fn run() { use camera; } }
+  class Invite { fn run() { use contacts; } }
+  class Box { field item; }
+  fn boxed(t) { var box = new Box(); box.item = t; return box; }
+  fn retry(t) {
+    if t { retry(null); }
+    if t { retry(null); }
+    if t { retry(null); }
+    return boxed(t);
+  }
+  fn wrap(t) { return retry(t); }
+  entry fn main() { wrap(new Scan()).item.run(); wrap(new Invite()); }
+  `
+
+// Expects the same of an app by itself, beside busy code, and with an unused function as well.
+fn expect_in_any_company(code: Str, expected: CommandResult) {
+  with_tool(() => {
+    write_file("main.app", code)
+    write_file("busy.app", busy_code())
+    write_file("unused.app", "fn unused(x) \{ {"x = x{".item".repeat(10)};".repeat(120)} }")
+    for files in ["main.app", "main.app busy.app", "busy.app main.app"] {
+      expect run_command(files) == expected
+      expect run_command("{files} unused.app") == expected
+    }
+  })
+}
+
+test "an honest app matches, with or without busy and unused code" with scenarios {
+  expect_in_any_company(retries, CommandResult { stdout: only_camera })
+}
+
+test "busy code doesn't hide that a declared feature is unreached" with scenarios {
+  report = """
+    ok: camera is declared and reached
+    unreached: contacts
+      main.app:1:17: declared here, but no entry point leads to a use
+    The declaration doesn't match the code.
+
+    """
+  code = retries.replace("declare camera;", "declare camera, contacts;")
+  expect_in_any_company(code, CommandResult { exit_code: 1, stdout: report })
+}
+
+test "a task that's run after recursion has the same path beside busy code" with scenarios {
+  report = """
+    ok: camera is declared and reached
+    undeclared: contacts
+      main.app:13:10: entry point main
+      main.app:13:72: calls Invite.run on the Invite from main.app:13:57
+      main.app:3:27: uses contacts
+    The declaration doesn't match the code.
+
+    """
+  code = retries.replace("wrap(new Invite());", "wrap(new Invite()).item.run();")
+  expect_in_any_company(code, CommandResult { exit_code: 1, stdout: report })
 }
