@@ -2,6 +2,8 @@
 // with its items in any order, over several files.
 import random
 import ./feature { Feature }
+import ./lexer
+import ./parser
 import ./source { File }
 
 pub fn write(code: Str, seed: u64) -> List<File> {
@@ -14,6 +16,29 @@ pub fn write(code: Str, seed: u64) -> List<File> {
   var files = ["ui", "lib", "main"].map(name => File { name, text: "" })
   for item in items { files[rng.below(files.size)].text.add(item) }
   files
+}
+
+// Another app's entry points, as functions that nothing calls. They use the names of any app from
+// the same generator.
+pub fn unreached(code: Str) -> Text {
+  entries = split_items(code).filter(item => item.contains("entry fn "))
+  entries.join("").replace("entry fn ", "fn unused_")
+}
+
+// Another app, with no use of a feature, and with new names for its functions, classes and globals.
+// Its fields, methods and interfaces keep theirs, and it leaves out the interfaces' definitions.
+pub fn unrelated(code: Str) -> Text {
+  program = parser.parse([File { name: "app", text: code }])
+  names = program.globals
+    + program.functions.map(function => function.signature.name)
+    + program.classes.map(class => class.name)
+  renamed = Set.of(names.map(name => copy name.text))
+
+  var text = split_items(code).filter(item => not item.contains("interface ")).join("")
+  for feature in Feature.all { text = text.replace("use {feature.name};", "") }
+  lexer.tokens(text, 0)
+    .map(token => if renamed.has(token.text) { "{token.text}_2" } else { "{token.text}" })
+    .join(" ")
 }
 
 fn any_feature(edit rng: random.Rng) -> Str { Feature.all[rng.below(Feature.all.size)].name }

@@ -6,6 +6,7 @@ import ./layered_apps
 import ./plain_analysis
 import ./plain_report
 import ./random_apps
+import ./retry_apps
 import ./widget_trees
 
 const scanner: [u8] = embed "../examples/scanner.app"
@@ -491,8 +492,8 @@ test "of a function's merged calls, the path takes the first" with scenarios {
 
 // This has nothing to do with the tasks, but takes much work for its size.
 fn busy_code() -> Text {
-  var code = "entry fn busy() \{ f0(); } fn f4() \{}"
-  for i in 0..4 { code.add("fn f{i}() \{ {"f{i + 1}();".repeat(15)} }") }
+  var code = "entry fn busy() \{ busy0(); } fn busy4() \{}"
+  for i in 0..4 { code.add("fn busy{i}() \{ {"busy{i + 1}();".repeat(15)} }") }
   code
 }
 
@@ -572,4 +573,37 @@ test "a task that's run after recursion has the same path beside busy code" with
     """
   code = retries.replace("wrap(new Invite());", "wrap(new Invite()).item.run();")
   expect_in_any_company(code, CommandResult { exit_code: 1, stdout: report })
+}
+
+type Generator = retries | layered | random
+
+fn Generator.write(self, seed: u64) -> Text {
+  match self {
+    :retries => retry_apps.write(seed)
+    :layered => layered_apps.write_with_knot(seed)
+    :random => random_apps.write(seed, size: 2)
+  }
+}
+
+// Leaves out what `--details` says of the code in other.app, which may have the only globals.
+fn without_other_app(run: CommandResult) -> CommandResult {
+  lines = run.stdout.lines().filter(line => line != "globals" and not line.contains("other.app:"))
+  CommandResult { ..run, stdout: lines.join("\n") }
+}
+
+test "unreached or unrelated code changes nothing that's said of an app" (seed: u64)
+    with scenarios {
+  kind = each(Generator.all)
+  with_tool(() => {
+    for file in drawn_files.write(kind.write(seed), seed) { write_file("./{file.name}", file.text) }
+    write_file("unused.app", drawn_files.unreached(kind.write(seed +% 1)))
+    write_file("other.app", drawn_files.unrelated(kind.write(seed +% 2)) + busy_code())
+
+    alone = run_command("--details ui lib main")
+    expect alone.exit_code <= 1
+    expect run_command("--details ui unused.app lib main") == alone
+    for files in ["other.app ui lib main", "unused.app ui lib other.app main"] {
+      expect without_other_app(run_command("--details {files}")) == without_other_app(alone)
+    }
+  })
 }
