@@ -1,13 +1,10 @@
 # Notes
 
 ## Open questions about the spec
-- **May a function's recursive calls count as one, if there are more than ten?** You asked both that what was kept apart stays apart and that small recursive apps stay quick. An evaluator of 30 lines can't have both: with its calls kept apart, it has no verdict after a minute. So they're merged, in an app that takes too much work, and a callback that's given to one of those calls may be taken to come out of another. To keep them apart, raise `recursive_calls` in src/forgetting.stet.
-- **Is the cost of the three calls acceptable where code isn't recursive?** Every chain of three calls is analyzed by itself, and makes objects of its own. So a list that's walked at every addition, an interpreter whose cases share a helper, or a dense web of helpers can take many seconds and gigabytes. README.md has the figures. The three calls are taken to outrank the cost. The alternative is to let any code forget once too many chains lead to it, which would accuse more honest apps.
-- **May busy code in one part of an app mix up recursion in another?** The allowance of work is for the whole app, so adding unrelated code, or removing dead code, can bring a false `undeclared`. It never hides a feature. The alternative is for recursion with over 32 chains to forget always, which would accuse some small apps that pass today.
 - **Should a comment be refused if it has U+2028, U+0085, a form feed or a mark that changes the direction of text?** Some editors then show part of the comment as code, as they do with a lone CR. It's accepted today, and all of it is a comment. That's only safe if the platform reads it so too.
 
 ## Rules that must always hold
-1. If a run of the app can use a feature, the feature counts as reached. Storing a callback in a field or passing it through a helper never hides its calls, however far it travels.
+1. If a run of the app can use a feature, the feature counts as reached, whatever is forgotten. Storing a callback in a field or passing it through a helper never hides its calls, however far it travels.
 2. Code that no entry point reaches contributes no features.
 3. A method counts as a target only if its receiver could arrive at the call. Doubt counts as arriving.
 4. A feature is listed as undeclared exactly when it's reached and not declared, and as unreached exactly when it's declared and not reached.
@@ -15,9 +12,9 @@
 6. An app that can't be read in full gets an error, and never a verdict.
 7. Within the limit that README.md states, a callback given to one use of a helper, factory or widget is never called through another. Only recursive code may forget the calls that led to it, and it keeps its receivers and owners, except that a function's recursive calls may count as one if there are more than ten.
 8. The order of an app's files never changes its verdict.
+9. Adding or removing code that isn't reached, or that shares no function, class or global with the rest, never changes what's found for the rest of a valid app. That includes `--details`.
 
 ## Other rules
-- An app takes too much work if the analysis needs more than 100,000 steps, plus 16 for each value that its code computes, in the whole app. So code that never runs raises the allowance.
 - Camera, contacts and location are the only features. Any other name is an error, so that a misspelling can't hide one.
 - It's an error to name a variable, function, class or interface that the app doesn't define, or a field or method that no class or interface has, even in code that never runs. An app can't call a library that wasn't supplied.
 - An app with no entry point is an error, and an entry point takes no parameters.

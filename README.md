@@ -81,9 +81,13 @@ Anything else may be mixed up. This app gets `undeclared: contacts`, because the
     fn four(x) { return x; }
     entry fn main() { one(new Scan()).run(); one(new Invite()); }
 
-Recursion is the exception to the three calls. If an app takes much more work than its size explains, then each recursive function or method whose three nearest calls can be chosen in more than 32 ways forgets the calls that led to it, in it and in what it calls. Here a method call counts once for each `new` of its receivers. The calls that it makes to other code still count, and so do receivers and owners, with one exception: if such a function leads back to itself by more than ten different calls of it, not counting by way of a `register`, those count as one call, even as owners. Calls of it from other code stay apart.
+Recursion is the exception to the three calls. **A recursive function or method forgets the calls that led to it exactly when its three nearest calls can be chosen in more than 128 ways.** Only calls that the analysis finds count, and a method call counts once for each `new` of its receivers. So a function that an entry point calls once still keeps its calls if it calls itself in four places, and forgets them with five. One that calls itself in one place keeps them if an entry point calls it in up to 42.
+
+Those calls are forgotten in it and in what it calls. The calls that it makes to other code still count, and so do receivers and owners, with one exception: if such a function leads back to itself by more than ten different calls of it, not counting by way of a `register`, those count as one call, even as owners. Calls of it from other code stay apart.
 
 Code is recursive if the calls that the analysis finds lead from it back to it. A callback that can lead to its own registration is recursive too, but that doesn't make the code in between so.
+
+What's found for a part of an app doesn't depend on code that isn't reached, or on code that shares no function, class or global with that part.
 
 ## What it costs
 

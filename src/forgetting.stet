@@ -1,22 +1,18 @@
-// Decides what recursive code forgets, in an app that takes too much work.
+// Decides what recursive code forgets. That rests only on the calls that lead to it, so code that
+// isn't reached, or shares nothing with it, has no say.
 //
 // Finding more calls can only add to what's chosen here, and forgetting more can only add to the
-// calls. So the solver ends with the same choice in whatever order it works.
+// calls. So the solver ends with the same choice in whatever order it works, and whenever it looks.
 import ./app { AllocationId, App, CallId, RoutineId }
 import ./cycles { Link }
 import ./facts { Edge, Forgetful }
 import ./recursion { is_recursive }
 
-// How much the analysis puts up with before it forgets anything. README.md states the defaults.
+// How much the analysis puts up with before it forgets anything. README.md states the two limits.
 pub data Patience {
-  spare_steps: Size = 100_000,
-  steps_per_variable: Size = 16,  // An app with no widely shared code takes fewer.
-  chains: Size = 32,              // that may lead to a recursive routine
-  recursive_calls: Size = 10,     // of one function, before they count as one
-}
-
-pub fn Patience.steps(self, app: App) -> Int {
-  @spare_steps + @steps_per_variable * app.variables.size
+  chains: Size = 128,          // that may lead to a recursive routine
+  recursive_calls: Size = 10,  // of one function, before they count as one
+  first_look: Size = 100_000,  // steps before the solver asks, which only affects its speed
 }
 
 pub fn choose(app: App, edges: Set<Edge>, patience: Patience) -> Forgetful {

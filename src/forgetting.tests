@@ -3,30 +3,35 @@ import ./parser
 import ./solver
 import ./source { File }
 
-// The names of the routines that forget, if the app is taken to be too much work from the start.
+// The names of the routines that forget.
 fn forgetful(text: Str) -> Text {
   app = lowering.lower(parser.parse([File { name: "app", text }]))
-  facts = solver.solve(app, Patience { spare_steps: 0, steps_per_variable: 0 })
+  facts = solver.solve(app)
   facts.forgetful.routines.map(id => copy app.routines[id].name).sorted().join(" ")
 }
 
-test "recursive code forgets only if more than 32 chains of calls lead to it" {
+test "recursive code forgets only if more than 128 chains of calls lead to it" {
   // Each call in main is followed by none, one or two of f's own, and f's own make one more chain.
-  ten_calls = "fn f() \{ f(); } entry fn main() \{ {"f();".repeat(10)} }"
-  expect forgetful(ten_calls) == ""
-  expect forgetful("{ten_calls} entry fn other() \{ f(); }") == "f"
-  expect forgetful("{ten_calls} fn dead() \{ f(); }") == ""
+  calls = "fn f() \{ f(); } entry fn main() \{ {"f();".repeat(42)} }"
+  expect forgetful(calls) == ""
+  expect forgetful("{calls} entry fn other() \{ f(); }") == "f"
+  expect forgetful("{calls} fn dead() \{ f(); }") == ""
 
-  // These have 1 + 2 + 4 + 8 and 1 + 3 + 9 + 27 chains. Over 32 lead to g too, but it isn't
+  // Here f's own calls make one chain, the call in g makes two, and each call of h makes one.
+  through_g = "fn f() \{ f(); } fn g() \{ f(); } fn h() \{ g(); }"
+  expect forgetful("{through_g} entry fn main() \{ {"h();".repeat(125)} }") == ""
+  expect forgetful("{through_g} entry fn main() \{ {"h();".repeat(126)} }") == "f"
+
+  // These have 1 + 4 + 16 + 64 and 1 + 5 + 25 + 125 chains. Over 128 lead to g too, but it isn't
   // recursive.
-  expect forgetful("entry fn f() \{ f(); f(); }") == ""
-  expect forgetful("entry fn f() \{ f(); f(); f(); g(); g(); g(); } fn g() \{}") == "f"
+  expect forgetful("entry fn f() \{ {"f();".repeat(4)} }") == ""
+  expect forgetful("entry fn f() \{ {"f(); g();".repeat(5)} } fn g() \{}") == "f"
 }
 
 test "a method's chains are counted for each `new` of its receivers" {
   class = "class T \{ fn show() \{ g.show(); } } global g;"
-  expect forgetful("{class} entry fn main() \{ {"g = new T();".repeat(2)} g.show(); }") == ""
-  expect forgetful("{class} entry fn main() \{ {"g = new T();".repeat(3)} g.show(); }") == "T.show"
+  expect forgetful("{class} entry fn main() \{ {"g = new T();".repeat(3)} g.show(); }") == ""
+  expect forgetful("{class} entry fn main() \{ {"g = new T();".repeat(4)} g.show(); }") == "T.show"
 }
 
 test "only more than ten recursive calls of a function count as one" {
@@ -40,7 +45,7 @@ test "only more than ten recursive calls of a function count as one" {
     entry fn main() \{ f(null); g(new A()).run(); {"g(new B());".repeat(20)} }
     """
   app = lowering.lower(parser.parse([File { name: "app", text }]))
-  facts = solver.solve(app, Patience { spare_steps: 0, steps_per_variable: 0 })
+  facts = solver.solve(app)
   expect facts.forgetful.routines.size == 2
   expect facts.forgetful.merged_calls.size == if count > 10 { count } else { 0 }
   expect facts.frames.any(frame => app.routines[frame.routine].name == "B.run") == (count > 10)
@@ -66,7 +71,7 @@ test "a recursive function's uses grow no faster than its calls" (more: Cases, f
 
   text.add("fn walk(x) \{ {body} return new Made(); }")
   app = lowering.lower(parser.parse([File { name: "app", text }]))
-  facts = solver.solve(app, Patience { spare_steps: 0, steps_per_variable: 0 })
+  facts = solver.solve(app)
 
   // A helper's call is in at most three of walk's contexts, and four have no helper's call.
   uses = facts.frames.count(frame => app.routines[frame.routine].name == "walk")

@@ -14,10 +14,10 @@ import ./recursion
 import ./rulebook { follows, is_complete, is_initial, is_justified }
 import ./rules
 
-// Recursion can multiply trails until even a small app takes minutes. So once the analysis has
-// taken more steps than the app's size explains, it looks for routines that should be forgetful,
-// and starts again if there are new ones. It looks each time that the number of steps doubles, and
-// last when it's done, so that what it forgets doesn't depend on what it happened to find first.
+// Recursion can multiply trails until even a small app takes minutes. So the solver looks for
+// routines that should be forgetful each time that the number of steps doubles, and starts again if
+// there are new ones. It always looks when it's done, so that what it forgets doesn't depend on how
+// many steps it took, or on what it happened to find first.
 pub fn solve(app: App, patience: Patience = Patience {}) -> Facts {
   // Nothing that the rules give is missed.
   claim is_complete(app, result)
@@ -34,7 +34,7 @@ pub fn solve(app: App, patience: Patience = Patience {}) -> Facts {
   claim forgets_only_recursion(app, result.forgetful)
 
   var solver = Solver(app, Forgetful {})
-  var steps = 0, next_look = patience.steps(app)
+  var steps = 0, next_look: Int = patience.first_look
   proof start_is_justified(app, solver.known)
   while not solver.is_done() {
     invariant solver.is_consistent() and solver.misses_nothing(app)
@@ -56,7 +56,7 @@ pub fn solve(app: App, patience: Patience = Patience {}) -> Facts {
     proof step_stays_grounded(app, before, solver.known)
     proof step_keeps_trails(app, before, solver.known)
 
-    if steps < if solver.is_done() { patience.steps(app) } else { next_look } { continue }
+    if steps < next_look and not solver.is_done() { continue }
 
     next_look = 2 * steps
     chosen = forgetting.choose(app, solver.known.edges, patience)
@@ -93,8 +93,7 @@ fn Solver.new(app: App, take forgetful: Forgetful) -> Solver {
 
 fn Solver.is_done(self) -> Bool { @pending.is_empty() and @unsent.is_empty() }
 
-// Returns how many steps that counts as. A send is none, since their number depends on the order of
-// the work, while each fact is concluded from just once.
+// Returns how many steps that counts as. A send is none, since it finds no call.
 fn Solver.advance(edit self, app: App) -> Size {
   proved require @is_consistent(), @misses_nothing(app)
   claim @is_consistent() and @misses_nothing(app)

@@ -159,7 +159,7 @@ test "recursion that forgets its trails leaves other code and its own owners apa
     }
     `
   app = lowering.lower(parser.parse([File { name: "app", text: "{library} {tangle}" }]))
-  facts = solve(app, Patience { spare_steps: 0, chains: 0 })
+  facts = solve(app, Patience { chains: 0 })
   expect facts.forgetful.routines.map(id => copy app.routines[id].name).sorted()
     == ["Tangle.spin", "last"]
 
@@ -171,7 +171,7 @@ test "recursion that forgets its trails leaves other code and its own owners apa
 test "no piece of recursion keeps the solver's first look from finding the others" (seed: u64) {
   stages = 16
   app = lowering.lower(parser.parse([File { name: "app", text: pipelines.write(seed, stages) }]))
-  first_look = Patience {}.steps(app)
+  first_look = Patience {}.first_look
   var solver = Solver(app, Forgetful {}), steps = 0
   while steps < first_look and not solver.is_done() { steps += solver.advance(app) }
 

@@ -38,9 +38,9 @@ test "every call and feature of a real run is found" (seed: u64) {
   program = parser.parse([File { name: "app", text: random_apps.write(seed) }])
   app = lowering.lower(program)
   facts = solver.solve(app, Patience {
-    spare_steps: each(0, 10_000),
-    chains: 0,
+    chains: each(0, Patience {}.chains),
     recursive_calls: drawn_call_limit(seed),
+    first_look: 10_000,
   })
 
   observed = interpreter.run(program, seed)
@@ -78,13 +78,13 @@ test "uses and objects that have different owners aren't mixed up" (seed: u64) {
 
 test "an app with no recursion forgets no trail, however many steps it takes" (seed: u64) {
   app = lower_text(layered_apps.write(seed))
-  facts = solver.solve(app, Patience { spare_steps: 0, chains: 0 })
+  facts = solver.solve(app, Patience { chains: 0, first_look: 0 })
   expect facts.forgetful.routines.is_empty() and recursion.find(app, facts.edges).is_empty()
 }
 
-// Looks for recursion from the first step, so that even a small app forgets some trails.
+// Has all recursion forget its trails, and looks for it from the first step.
 fn solve_impatiently(app: App, recursive_calls: Size = 10) -> Facts {
-  solver.solve(app, Patience { spare_steps: 1, steps_per_variable: 0, chains: 0, recursive_calls })
+  solver.solve(app, Patience { chains: 0, recursive_calls, first_look: 1 })
 }
 
 // README.md's definition: the targets that lead back to their callers. Only a callback may do so
@@ -172,10 +172,9 @@ fn outline(files: [File], patience: Patience) -> (Set<Text>, Set<(Text, Text)>, 
 test "what's forgotten and found doesn't depend on the order of the files" (seed: u64) {
   files = drawn_files.write(each(random_apps.write(seed), layered_apps.write_with_knot(seed)), seed)
   patience = Patience {
-    spare_steps: Size(1 + seed % 1000),
-    steps_per_variable: 0,
     chains: each(0, 8),
     recursive_calls: drawn_call_limit(seed),
+    first_look: Size(1 + seed % 1000),
   }
 
   expect outline(files, patience) == outline(files.reversed(), patience)
