@@ -11,6 +11,7 @@ import ./parser
 import ./plain_analysis
 import ./random_apps
 import ./recursion
+import ./retry_apps
 import ./review
 import ./solver
 import ./source { File, Position }
@@ -114,6 +115,46 @@ test "recursive code, and no other, forgets the calls that led to it" (seed: u64
   recursive = recursive_routines(app, facts)
   expect recursion.find(app, facts.edges) == recursive
   expect facts.forgetful.routines == recursive
+}
+
+// README.md's count: every way to choose a routine's nearest calls, of which there are fewer than
+// three only from an entry point. A method call is listed once for each `new` of its receivers.
+fn chains_to(app: App, facts: Facts, routine: RoutineId) -> Size {
+  calls = Set.of(facts.edges.map(edge => (edge.caller.routine, edge.call, as_observed(app, edge))))
+    .keys()
+    .group_by(call => call.2.target)
+
+  var starts: List<RoutineId> = [routine], short: Size = 0
+  for _ in 0..3 {
+    short += starts.count(start => app.entry_points.has(start))
+    var callers = List<RoutineId>()
+    for start in starts {
+      for call in calls.get(app.routines[start].at) else continue { callers.push(call.0) }
+    }
+
+    starts = callers
+  }
+
+  short + starts.size
+}
+
+test "just the recursion that's over the limit forgets, whenever the solver looks" (seed: u64) {
+  text = each(retry_apps.write(seed), layered_apps.write_with_knot(seed), random_apps.write(seed))
+  app = lower_text(text)
+  facts = solver.solve(app)
+  expect facts.forgetful.routines
+    == recursive_routines(app, facts).filter(routine => chains_to(app, facts, routine) > 128)
+
+  hasty = solver.solve(app, Patience { first_look: Size(seed % 100) })
+  expect hasty.forgetful == facts.forgetful and hasty.edges == facts.edges
+}
+
+test "the drawn retries fall on both sides of the limit" {
+  forgetting = List.filled_by(100, i => u64(i)).count(seed => {
+    not solver.solve(lower_text(retry_apps.write(seed))).forgetful.routines.is_empty()
+  })
+
+  expect 25 <= forgetting <= 75
 }
 
 test "beside recursion, the rest of the code keeps its three calls" (seed: u64) {
