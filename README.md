@@ -131,6 +131,7 @@ From those steps:
 - A method is a call's target only if the analysis found an object with that method in the variable that the call is made on.
 - Two uses of shared code that differ in any of their three nearest calls share no variable, and make different objects, unless one of those calls is to code that was taken to be recursive. That's proved for uses that are both at least three calls from an entry point, or equally near to one.
 - Code is taken to be recursive only if calls that the analysis found lead from it back to it. The analysis then starts again, so those calls may be from an earlier start. Each cycle comes from a library that isn't proved, and is checked on every run.
+- However little work an app takes, the rule for forgetting is applied to all the calls that were found in the end, and all that it picks has been forgotten. That it picks the right code is only tested.
 - A feature is found undeclared exactly when code that counts as running uses it and it isn't declared. It's found unreached exactly when it's declared and no such code uses it. The app matches exactly when there's neither.
 - Each undeclared feature has a path that starts at an entry point, follows calls that the analysis found, and ends at a use of that feature. No such path is shorter.
 
@@ -147,6 +148,7 @@ Of the command:
 - That the steps add nothing that the source doesn't say, such as a store after a `return`. A plain analysis works straight from the syntax of random apps, and has to find exactly the same calls and objects.
 - That keeping uses apart keeps their callbacks apart, and what receivers and owners add. Callbacks are sent through nested helpers of every kind and along generated routes, for which the right findings are known. Random apps, with and without recursion, are compared with a plain model of the three calls, and with one of owners.
 - That all recursion is found, and that code which was taken to be recursive still is so by the calls of the last start. Which of it forgets, which calls count as one, and that the order of the files changes neither.
+- That unreached or unrelated code changes nothing. Drawn apps get the same report and details with unused functions, and beside other drawn apps and busy code.
 - That no file is taken for an option. The files of drawn apps get names with dashes.
 - Which of several shortest paths is shown, and the text of the report and of `--details`. For random apps in several files, the whole output is compared with that of the plain analysis.
 - That the analysis finishes without a crash, which is tried on damaged and large apps.

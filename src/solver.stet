@@ -33,6 +33,10 @@ pub fn solve(app: App, patience: Patience = Patience {}) -> Facts {
   claim has_trails(result)
   claim forgets_only_recursion(app, result.forgetful)
 
+  // However little work it takes, no recursion escapes the rule for forgetting.
+  claim result.edges.is_empty()
+    or result.forgetful.has_all(forgetting.choose(app, result.edges, patience))
+
   var solver = Solver(app, Forgetful {})
   var steps = 0, next_look: Int = patience.first_look
   proof start_is_justified(app, solver.known)
@@ -49,6 +53,9 @@ pub fn solve(app: App, patience: Patience = Patience {}) -> Facts {
     invariant has_receivers(app, solver.known)
     invariant has_trails(solver.known)
     invariant forgets_only_recursion(app, solver.known.forgetful)
+    invariant solver.known.edges.is_empty()
+      or not solver.is_done()
+      or solver.known.forgetful.has_all(forgetting.choose(app, solver.known.edges, patience))
 
     spec before = solver.known
     steps += solver.advance(app)

@@ -107,7 +107,7 @@ spec fn is_move(known: Facts, effect: Fact) -> Bool {
 
 proof fn start_is_justified(app: App, known: Facts) {
   require every fact: Fact { known.has(fact) == is_initial(app, fact) }
-  claim has_receivers(app, known) and has_trails(known) by {
+  claim known.edges.is_empty() and has_receivers(app, known) and has_trails(known) by {
     prove every edge in known.edges { false } by { prove known.has(:calls(edge)) }
   }
 
