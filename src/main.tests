@@ -114,6 +114,37 @@ test "an app that can't be read in full gets no verdict" with scenarios {
   })
 }
 
+test "an app whose comment or string could disguise code gets no verdict" with scenarios {
+  with_tool(() => {
+    write_file("main.app", "entry fn main() \{\n  // note\u{2028}use camera;\n}\n")
+    expect run_command("main.app") == no_verdict("main.app:2:10: unexpected character U+2028")
+
+    write_file("main.app", "entry fn main() \{}\n")
+    write_file("lib.app", "fn unused() \{\n  var s = \"é\\\u{202e}b\";\n}\n")
+    expect run_command("main.app lib.app")
+      == no_verdict("lib.app:2:14: unexpected character U+202E")
+
+    write_file("main.app", "declare camera;\nentry fn main() \{\n  use camera; // \u{1b}[2K\n}\n")
+    expect run_command("main.app") == no_verdict("main.app:3:18: unexpected character U+001B")
+  })
+}
+
+test "comments and strings may have the text that translations need" with scenarios {
+  comment = "// café\tκάμερα שלום\u{200f} \u{200e}👩\u{200d}💻"
+  app = "entry fn main() \{\n  {comment}\n  var s = \"é\tשלום\u{200f}\"; use camera;\n}\n"
+  report = """
+    undeclared: camera
+      main.app:1:10: entry point main
+      main.app:3:22: uses camera
+    The declaration doesn't match the code.
+
+    """
+  with_tool(() => {
+    write_file("main.app", app)
+    expect run_command("main.app") == CommandResult { exit_code: 1, stdout: report }
+  })
+}
+
 test "a file that's named like an option doesn't get its app passed" with scenarios {
   name = each("--help", "-h", "--details", "--")
   with_tool(() => {
