@@ -27,3 +27,29 @@ test mistake {
   "x = \"open\ny\""      => "1:5: this string isn't closed on its line"
   "\"open\\"             => "1:1: this string isn't closed on its line"
 }
+
+// README.md's list, without the line ends.
+fn is_listed(code: Int) -> Bool {
+  is_control = code <= 0x1f or 0x7f <= code <= 0x9f
+  (is_control and code != 0x09)
+    or code == 0x2028
+    or code == 0x2029
+    or 0x202a <= code <= 0x202e
+    or 0x2066 <= code <= 0x2069
+}
+
+test "of all characters, comments and strings refuse just those that could disguise code" {
+  set_time_limit(120s)
+  (before, after) = each(("//é", ""), ("\"é ", "x\""), ("\"é\\", "x\""))
+  for code in 0..=0x10ffff {
+    character = Char.of(u32(code)) else continue
+    if character is '\n' | '\r' | '"' { continue }
+
+    found = mistake("{before}{character}{after}")
+    if is_listed(code) {
+      expect found == "1:4: unexpected character U+{code.hex(4).upper_ascii()}"
+    } else {
+      expect found == "no mistake"
+    }
+  }
+}

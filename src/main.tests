@@ -129,6 +129,42 @@ test "an app whose comment or string could disguise code gets no verdict" with s
   })
 }
 
+type Disguise = Int
+  where it is 0..=8 | 0xb | 0xc | 0xe..=0x1f | 0x7f..=0x9f | 0x2028..=0x202e | 0x2066..=0x2069
+
+test "a disguising character is refused at its own place, anywhere in an app" (code: Disguise)
+    with scenarios {
+  lines: List<Text> = [
+    `// A "note", in κάμερα.`,
+    `fn unused() { return "é \" // \\"; "dead"; } //`,
+    "",
+    `entry fn main() { use camera; } // the end`,
+  ]
+
+  line_end = each("\n", "\r\n")
+  with_tool(() => {
+    write_file("manifest", "declare camera;")
+    write_file("app", lines.join(line_end))
+    expect run_command("manifest app").exit_code == 0
+
+    for i, line in lines {
+      for at in 0..=line.size {
+        if not line.is_boundary(at) { continue }
+
+        // Half of a `//` would be an earlier mistake.
+        if line[..at].ends_with("/") and line[at..].starts_with("/") { continue }
+
+        var changed = copy lines
+        changed[i].insert(at, "{Char.of(u32(code)) else panic("it's a character")}")
+        write_file("app", changed.join(line_end))
+        expect run_command("manifest app") == no_verdict(
+          "app:{i + 1}:{line[..at].char_count() + 1}: unexpected character U+{code.hex(4).upper_ascii()}"
+        )
+      }
+    }
+  })
+}
+
 test "comments and strings may have the text that translations need" with scenarios {
   comment = "// café\tκάμερα שלום\u{200f} \u{200e}👩\u{200d}💻"
   app = "entry fn main() \{\n  {comment}\n  var s = \"é\tשלום\u{200f}\"; use camera;\n}\n"
