@@ -1,7 +1,7 @@
 # Notes
 
 ## Open questions about the spec
-- **Should a comment be refused if it has U+2028, U+0085, a form feed or a mark that changes the direction of text?** Some editors then show part of the comment as code, as they do with a lone CR. It's accepted today, and all of it is a comment. That's only safe if the platform reads it so too.
+None.
 
 ## Rules that must always hold
 1. If a run of the app can use a feature, the feature counts as reached, whatever is forgotten. Storing a callback in a field or passing it through a helper never hides its calls, however far it travels.
@@ -13,6 +13,7 @@
 7. Within the limit that README.md states, a callback given to one use of a helper, factory or widget is never called through another. Only recursive code may forget the calls that led to it, and it keeps its receivers and owners, except that a function's recursive calls may count as one if there are more than ten.
 8. The order of an app's files never changes its verdict.
 9. Adding or removing code that isn't reached, or that shares no function, class or global with the rest, never changes what's found for the rest of a valid app. That includes `--details`.
+10. An app that has a character that could disguise code, as README.md lists them, anywhere in its files never gets a verdict.
 
 ## Other rules
 - Camera, contacts and location are the only features. Any other name is an error, so that a misspelling can't hide one.
@@ -25,7 +26,8 @@
 - A feature that's neither declared nor reached isn't mentioned.
 - Of several shortest paths, the one shown starts at the first entry point and takes the earliest calls, each to its first target in the source. Calls count in the order that they're made, so `g` is before `f` in `f(g())`. If only the receivers differ, the last call has the one whose `new` is first, then the call before it, and so on. The path ends at its routine's first `use` of the feature.
 - `--details` leaves out code that isn't reached, variables that hold no object and calls that have no target. It lists the functions and then the methods, variables by name, and calls in the order that they're made. A variable's objects and a target's receivers are in the order of their `new`s in the source, with files in the command line's order.
-- Files are UTF-8, with LF or CR LF line ends. A lone CR is an error, even in a comment, since it could make a comment look like code.
+- Files are UTF-8, with LF or CR LF line ends. A lone CR is an error, even in a comment, since it could make a comment look like code. In a string, it's reported as a string that isn't closed.
+- A character that could disguise code is reported at its own line and column, as `unexpected character U+2028`, even if it's in a string that isn't closed.
 - Blocks may nest 500 deep, and so may expressions. Deeper nesting is an error.
 - Control characters in a file's name are replaced in the report, so that a name can't forge a line.
 - A file that's named like an option can't be left out of a review. If `--details`, `--help`, `-h` or `--` is given, and the working folder has a file of that name that isn't also given after `--`, that's an error.

@@ -47,6 +47,7 @@ It exits with 0 if the declaration matches, with 1 if a feature is undeclared or
     }
 
 - An app's files share one set of names, in any order. Names are made of ASCII letters, digits and `_`, and don't start with a digit.
+- A comment or a string may have any text, except for characters that could disguise code. Those are an error anywhere in a file, even after a backslash: U+0000 to U+001F and U+007F to U+009F (bar tabs, and LF or CR LF at the end of a line), U+2028 to U+202E, and U+2066 to U+2069.
 - A value is an object, or else `null`, a whole number or a `"string"`. Variables have no types. Reading a field or calling a method of something that isn't an object gives `null`.
 - A local is declared by `var`, lasts to the end of its block, and can't hide another variable.
 - `x.m(…)` calls the method named `m` of x's class, and gives `null` if there's none.
@@ -143,7 +144,7 @@ Of the command:
 
 ## What's only tested
 
-- Reading the source. Random apps are written out again from what was parsed. Which apps are refused, and with what message, rests on examples.
+- Reading the source. Random apps are written out again from what was parsed. Every character is tried in a comment and in a string, and those that could disguise code are tried at each place of an app. Which other apps are refused, and with what message, rests on examples.
 - That the steps and the rules together cover all that a real run can do. An interpreter runs random apps, and every call and feature that it sees has to be in the analysis.
 - That the steps add nothing that the source doesn't say, such as a store after a `return`. A plain analysis works straight from the syntax of random apps, and has to find exactly the same calls and objects.
 - That keeping uses apart keeps their callbacks apart, and what receivers and owners add. Callbacks are sent through nested helpers of every kind and along generated routes, for which the right findings are known. Random apps, with and without recursion, are compared with a plain model of the three calls, and with one of owners.

@@ -10,7 +10,6 @@ pub data Token { kind: Kind, text: Str, at: Position }
 const digits = ascii_set("0123456789")
 const word_bytes = ascii_set_where(c => c is 'a'..='z' | 'A'..='Z' | '0'..='9' | '_')
 const blanks = ascii_set(" \t")
-const line_ends = ascii_set("\r\n")
 const symbols = ascii_set("\{}(),;.=")
 const byte_order_mark = "\u{feff}"
 
@@ -39,10 +38,8 @@ pub fn tokens(text: Str, file: Size) -> List<Token> {
 fn eat_piece(edit input: scan.Scanner, at: Position) -> Kind? {
   if not input.eat_while(blanks).is_empty() { return none }
 
-  // A lone CR stops a comment too, and is then refused. Some editors show it as a line break, so
-  // what follows would look like code without being analyzed.
   if input.eat("//") {
-    _ = input.eat_until_one_of(line_ends)
+    _ = input.eat_chars_while(is_plain)
     return none
   }
 
@@ -62,9 +59,25 @@ fn eat_piece(edit input: scan.Scanner, at: Position) -> Kind? {
 fn eat_rest_of_string(edit input: scan.Scanner, opened_at: Position) {
   while not input.eat("\"") {
     _ = input.eat("\\")
-    if input.next() is none | some('\n' | '\r') {
+    if input.peek() is none | some('\n' | '\r') {
       fail Mistake { at: opened_at, message: "this string isn't closed on its line" }
     }
+
+    if input.peek() is some(character) and not is_plain(character) { return }
+    _ = input.next()
+  }
+}
+
+// Whether a comment or a string may have this character. The others can break, erase or reorder the
+// line that a reviewer sees, and so disguise code. A comment or a string stops at one, and unless
+// it's a line end, it's then refused as it is anywhere else.
+fn is_plain(character: Char) -> Bool {
+  match character {
+    '\t' => true
+    '\u{0}'..='\u{1f}' | '\u{7f}'..='\u{9f}' => false           // control characters
+    '\u{2028}' | '\u{2029}' => false                            // line and paragraph separators
+    '\u{202a}'..='\u{202e}' | '\u{2066}'..='\u{2069}' => false  // changes of direction
+    else => true
   }
 }
 

@@ -25,6 +25,9 @@ test mistake {
   "\ncaméra"             => "2:4: unexpected character U+00E9"
   "// note\ruse camera;" => "1:8: unexpected character U+000D"
   "x = \"open\ny\""      => "1:5: this string isn't closed on its line"
+  "\"a\rb\""             => "1:1: this string isn't closed on its line"
+  "\"a\\\rb\""           => "1:1: this string isn't closed on its line"
+  "\"open\u{85}\n"       => "1:6: unexpected character U+0085"
   "\"open\\"             => "1:1: this string isn't closed on its line"
 }
 
