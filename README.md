@@ -99,6 +99,7 @@ Time and memory follow how widely objects are shared, and how many chains of thr
 | A recursive tree walker of 30 lines | 0.1 | 25 MB |
 | A recursive function that evaluates 25 operators | 0.2 | 50 MB |
 | 24 recursive passes over a tree of 12 classes | 0.3 | 110 MB |
+| A walk that's too small to forget, over four children of nodes that a factory makes for 60 places | 1 | 270 MB |
 | An interpreter of 40 classes, which each call a method that makes a new value | 20 | 2.2 GB |
 | 1,000 functions that each call six others and make an object | 7 | 1.7 GB |
 | Five layers of 20 functions, which each call all of the next layer | 6 | 2.5 GB |
@@ -111,6 +112,8 @@ Time and memory follow how widely objects are shared, and how many chains of thr
 | 2,000 such listeners that each call a method of every event | 10 | 4.4 GB |
 | One list that's added to in 1,000 places, by a method that walks to its end | 1 | 110 MB |
 | The same in 3,000 places | 18 | 1.2 GB |
+
+When the analysis finds recursion that has to forget, it starts again. If it finds that late, a large app takes about twice as long.
 
 A run that exhausts its memory gives no verdict and prints no report. It writes `The program ran out of memory.` to standard error, and exits with 102. If the system kills it first, as Linux may when the machine or a container is full, it ends by SIGKILL with no message, which a shell shows as 137.
 

@@ -95,6 +95,15 @@ awk 'BEGIN {
 expect_camera 'one recursive function that evaluates 25 operators' 5
 
 awk 'BEGIN {
+  print "class Node { field a, b, c, d; fn walk() { use camera; this.a.walk(); this.b.walk(); this.c.walk(); this.d.walk(); } }"
+  print "fn node(child) { var n = new Node(); n.a = child; n.b = child; n.c = child; n.d = child; return n; }"
+  print "entry fn main() { var tree = null; while tree {"
+  for (i = 0; i < 60; i++) print "if tree { tree = node(tree); }"
+  print "} tree.walk(); }"
+}' > app
+expect_camera 'a recursive walk that has too few chains of calls to forget' 5
+
+awk 'BEGIN {
   print "entry fn main() { f0(); } fn snap() { use camera; } fn f20000() { f0(); snap(); }"
   for (i = 0; i < 20000; i++) { call = "f" i + 1 "(); "; print "fn f" i "() { " call call call "}" }
 }' > app
