@@ -294,7 +294,7 @@ test "a layered app's paths, report and details are a plain analysis's" (seed: u
 }
 
 test "a random app's paths, report and details are a plain analysis's" (seed: u64) with scenarios {
-  set_time_limit(120s)  // The plain analysis is slow on a few of these.
+  set_time_limit(300s)  // The plain analysis is slow on a few of these.
   expect_plain_output(drawn_files.write(random_apps.write(seed, size: 2), seed))
 }
 

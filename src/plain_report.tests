@@ -92,6 +92,8 @@ fn Path.end(self) -> Use { @calls.last()?.callee else @entry }
 
 // Tries all the paths of each length that go to no use by a longer way than they need to.
 fn Review.path_to(self, feature: Feature) -> Path? {
+  if not @analysis.features.any(((_, used), _) => used == feature) { return none }
+
   calls_by = @analysis.calls.keys().group_by(call => call.caller)
   var paths = @analysis.uses.filter(use => use.call is none).map(entry => Path { entry })
   var nearer = Set<Use>()
