@@ -661,16 +661,19 @@ fn without_other_app(run: CommandResult) -> CommandResult {
 test "unreached or unrelated code changes nothing that's said of an app" (seed: u64)
     with scenarios {
   kind = each(Generator.all)
+
+  // Busy code is slow, so it goes with the apps in which forgetting shows most.
+  busy = if kind is :retries { busy_code() } else { "" }
+  all_files =
+    ["other.app ui unused.app lib main", "unused.app ui lib other.app main"][Int(seed % 2)]
   with_tool(() => {
     for file in drawn_files.write(kind.write(seed), seed) { write_file("./{file.name}", file.text) }
     write_file("unused.app", drawn_files.unreached(kind.write(seed +% 1)))
-    write_file("other.app", drawn_files.unrelated(kind.write(seed +% 2)) + busy_code())
+    write_file("other.app", drawn_files.unrelated(kind.write(seed +% 2)) + busy)
 
     alone = run_command("--details ui lib main")
     expect alone.exit_code <= 1
     expect run_command("--details ui unused.app lib main") == alone
-    for files in ["other.app ui lib main", "unused.app ui lib other.app main"] {
-      expect without_other_app(run_command("--details {files}")) == without_other_app(alone)
-    }
+    expect without_other_app(run_command("--details {all_files}")) == without_other_app(alone)
   })
 }
