@@ -38,6 +38,7 @@ pub data Routine {
   returned: VariableId,
   steps: List<Step> = [],
   uses: List<Use> = [],
+  uses_after_return: List<Use> = [],  // the others, which no run can come to
   bindings: List<Binding> = [],
 }
 

@@ -156,7 +156,7 @@ type Builder {
   routine: Routine,
   is_method: Bool,
   locals: Locals = Map(),  // the current value of each local that's in scope
-  is_live: Bool = true,    // false after a `return`, where nothing is recorded
+  is_live: Bool = true,    // false after a `return`, where only uses are recorded
 }
 
 fn Builder.block(edit self, statements: [Statement]) {
@@ -234,7 +234,11 @@ fn Builder.statement(edit self, statement: Statement) {
       @add_step(:assign(@routine.returned, @expression(value)))
       @is_live = false
     }
-    :use_feature(feature, at) => if @is_live { @routine.uses.push(Use { feature, at }) }
+    :use_feature(feature, at) => if @is_live {
+      @routine.uses.push(Use { feature, at })
+    } else {
+      @routine.uses_after_return.push(Use { feature, at })
+    }
     :register(callback, interface, at) => @register(@expression(callback), interface, at)
     :choose(branches, otherwise) => @choose(branches, otherwise)
     :repeat(branch) => @repeat(branch)

@@ -1,4 +1,4 @@
-// reach [--details] FILE...
+// reach [--details] [--uses] FILE...
 //
 // Reads an app, and reports where the device features that it reaches differ from its declaration.
 import cli
@@ -12,12 +12,15 @@ import ./report
 import ./review
 import ./solver
 import ./source { File }
+import ./use_list
+import ./use_report
 
 // Compares the device features that an app can reach with those that it declares. Exits with 0 if
 // they match, with 1 if they don't, and with 2 if there's no verdict.
 data Options {
   files: Files,   // the app's source files
   details: Bool,  // first list what each variable may hold, and the targets of each call
+  uses: Bool,     // list every use of a feature, and what sets it off
 }
 
 type Files = List<cli.File> where it.size > 0
@@ -25,7 +28,7 @@ type Files = List<cli.File> where it.size > 0
 Options is cli.Cli { files as "FILE" }
 
 // The limits in package.stet list these too, so that files with these names can be looked for.
-const option_names: List<Text> = ["--", "--details", "--help", "-h"]
+const option_names: List<Text> = ["--", "--details", "--help", "--uses", "-h"]
 
 const exit_match: u8 = 0
 const exit_mismatch: u8 = 1
@@ -83,6 +86,10 @@ fn main() -> u8 {
   facts = solver.solve(app)
   findings = review.review(app, facts)
   var output = if options.details { details.describe(app, files, facts) } else { "" }
+  if options.uses {
+    output.add(use_report.describe(app, files, use_list.list(app, facts)))
+  }
+
   output.add(report.findings(app, files, findings))
   io.write_stdout(output) catch e { return give_up("the report is incomplete: {e}") }
 

@@ -182,7 +182,7 @@ test "comments and strings may have the text that translations need" with scenar
 }
 
 test "a file that's named like an option doesn't get its app passed" with scenarios {
-  name = each("--help", "-h", "--details", "--")
+  name = each("--help", "-h", "--details", "--uses", "--")
   with_tool(() => {
     write_file("./{name}", "entry fn spy() \{ use camera; }")
     write_file("main.app", "entry fn main() \{}")
@@ -214,7 +214,7 @@ test "each option in the help is one that a file may not be taken for" with scen
 // Names that an app's author could choose, made of the pieces that a command line gives a meaning.
 fn draw_file_name(edit rng: random.Rng) -> Text {
   dashes = ["", "-", "--", "--"][rng.below(4)]
-  word = ["", "h", "hh", "help", "details", "version", "x"][rng.below(7)]
+  word = ["", "h", "hh", "help", "details", "uses", "version", "x"][rng.below(8)]
   value = if dashes.is_empty() { "" } else { "=1" }  // `run_command` takes x=1 for a variable.
   name = "{dashes}{word}{["", "", "", value, ".app"][rng.below(5)]}"
   if name is "" | "-" { "main" } else { name }
@@ -675,5 +675,63 @@ test "unreached or unrelated code changes nothing that's said of an app" (seed: 
     expect alone.exit_code <= 1
     expect run_command("--details ui unused.app lib main") == alone
     expect without_other_app(run_command("--details {all_files}")) == without_other_app(alone)
+  })
+}
+
+test "--uses gives the first reason that a use isn't reached" with scenarios {
+  code = `
+    declare camera;
+    class Idle { fn run() { use location; } }
+    class Unmade { fn run() { use contacts; } }
+    fn old() { use location; new Unmade().run(); older(); }
+    fn older() { use camera; return; use camera; }
+    fn pick(x) {
+      while x { return 0; }
+      use camera;
+      if x { return 1; } else { return 2; }
+      use contacts;
+      new Unmade();
+    }
+    entry fn main() { var idle = new Idle(); pick(idle); }
+    `
+  output = """
+    unreached use: camera in older at main.app:5:14
+      no reached code calls older
+    unreached use: camera in older at main.app:5:34
+      it comes after a return
+    reached use: camera in pick at main.app:8:3
+    unreached use: contacts in Unmade.run at main.app:3:27
+      no reached code makes a new Unmade
+    unreached use: contacts in pick at main.app:10:3
+      it comes after a return
+    unreached use: location in Idle.run at main.app:2:25
+      no reached code calls or registers Idle.run
+    unreached use: location in old at main.app:4:12
+      no reached code calls old
+
+    ok: camera is declared and reached
+    The declaration matches the code.
+
+    """
+  with_tool(() => {
+    write_file("main.app", code)
+    expect run_command("--uses main.app") == CommandResult { stdout: output }
+  })
+}
+
+test "an app with no `use` gets no list" with scenarios {
+  code = `
+    declare camera;
+    entry fn main() {}
+    `
+  output = """
+    unreached: camera
+      main.app:1:9: declared here, but no entry point leads to a use
+    The declaration doesn't match the code.
+
+    """
+  with_tool(() => {
+    write_file("main.app", code)
+    expect run_command("--uses main.app") == CommandResult { exit_code: 1, stdout: output }
   })
 }
