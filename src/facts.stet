@@ -107,7 +107,8 @@ pub type Fact =
 // What's known about one slot.
 pub data Cell { held: IdSet = IdSet(), successors: Set<Size> = Set() }
 
-// A set of facts. An object's position in `objects` is its id, and so is a slot's in `slots`.
+// A set of facts. An object's position in `objects` is its id, and so is a slot's in `slots`
+// and a frame's in `frames`.
 pub type Facts {
   pub readonly forgetful: Forgetful,
   pub readonly frames: Set<Frame> = Set(),
@@ -238,6 +239,10 @@ pub fn Facts.add_held(edit self, slot: Size, ids: IdSet) {
   claim identical(self, Facts { ..old self, cells: @cells }) and @continues(old self)
 
   @cells[slot].held.add_all(ids)
+}
+
+pub fn Facts.frame_id(self, frame: Frame) -> Size {
+  @frames.position(frame) else panic("each frame in a known fact runs")
 }
 
 pub fn Facts.slot_id(self, slot: Slot) -> Size {

@@ -700,6 +700,7 @@ test "--uses gives the first reason that a use isn't reached" with scenarios {
     unreached use: camera in older at main.app:5:34
       it comes after a return
     reached use: camera in pick at main.app:8:3
+      by way of main.app
     unreached use: contacts in Unmade.run at main.app:3:27
       no reached code makes a new Unmade
     unreached use: contacts in pick at main.app:10:3
@@ -733,5 +734,43 @@ test "an app with no `use` gets no list" with scenarios {
   with_tool(() => {
     write_file("main.app", code)
     expect run_command("--uses main.app") == CommandResult { exit_code: 1, stdout: output }
+  })
+}
+
+test "--uses names the files of longer paths, but not one with a harmless callback" with scenarios {
+  kit = `
+    fn perform(task) { relay(task); }
+    fn relay(task) { task.run(); }
+    `
+  ads = `
+    class Banner { fn run() {} }
+    entry fn on_boot() { perform(new Banner()); }
+    `
+  sync = `
+    fn sync() { perform(new Invite()); }
+    `
+  code = `
+    declare contacts;
+    class Invite { fn run() { use contacts; } }
+    entry fn on_share() { main(); }
+    entry fn main() { sync(); new Invite().run(); }
+    `
+  output = """
+    reached use: contacts in Invite.run at main.app:2:27
+      by way of kit.app
+      by way of sync.app
+      by way of main.app
+
+    ok: contacts is declared and reached
+    The declaration matches the code.
+
+    """
+  with_tool(() => {
+    write_file("kit.app", kit)
+    write_file("ads.app", ads)
+    write_file("sync.app", sync)
+    write_file("main.app", code)
+    expect run_command("--uses kit.app ads.app sync.app main.app")
+      == CommandResult { stdout: output }
   })
 }

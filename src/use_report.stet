@@ -11,7 +11,10 @@ pub fn describe(app: App, files: [File], listings: [Listing]) -> Text {
     routine = app.routines[listing.routine].name
     subject = "{listing.use.feature.name} in {routine} at {listing.use.at.describe(files)}"
     match listing.status {
-      :reached => out.add("reached use: {subject}\n")
+      :reached(ways) => {
+        out.add("reached use: {subject}\n")
+        for file in ways.files.keys().sorted() { out.add("  by way of {files[file].name}\n") }
+      }
       :unreached(reason) =>
         out.add("unreached use: {subject}\n  {describe_reason(app, routine, reason)}\n")
     }
