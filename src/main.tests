@@ -701,6 +701,10 @@ test "--uses gives the first reason that a use isn't reached" with scenarios {
       it comes after a return
     reached use: camera in pick at main.app:8:3
       by way of main.app
+      set off by entry point main
+        main.app:13:10: entry point main
+        main.app:13:42: calls pick
+        main.app:8:3: uses camera
     unreached use: contacts in Unmade.run at main.app:3:27
       no reached code makes a new Unmade
     unreached use: contacts in pick at main.app:10:3
@@ -760,6 +764,15 @@ test "--uses names the files of longer paths, but not one with a harmless callba
       by way of kit.app
       by way of sync.app
       by way of main.app
+      set off by entry point on_share
+        main.app:3:10: entry point on_share
+        main.app:3:23: calls main
+        main.app:4:40: calls Invite.run on the Invite from main.app:4:31
+        main.app:2:27: uses contacts
+      set off by entry point main
+        main.app:4:10: entry point main
+        main.app:4:40: calls Invite.run on the Invite from main.app:4:31
+        main.app:2:27: uses contacts
 
     ok: contacts is declared and reached
     The declaration matches the code.
@@ -772,5 +785,47 @@ test "--uses names the files of longer paths, but not one with a harmless callba
     write_file("main.app", code)
     expect run_command("--uses kit.app ads.app sync.app main.app")
       == CommandResult { stdout: output }
+  })
+}
+
+test "--uses comes after --details, and gives each use its own path" with scenarios {
+  code = `
+    class Map {
+      fn init(x) {
+        if x { use location; } else { use location; }
+      }
+    }
+    entry fn main() { var map = new Map(null); }
+    `
+  output = """
+    main at main.app:6:10
+      map may hold the Map from main.app:6:33
+      main.app:6:33: calls Map.init on the Map from main.app:6:33
+    Map.init at main.app:2:6
+
+    reached use: location in Map.init at main.app:3:12
+      by way of main.app
+      set off by entry point main
+        main.app:6:10: entry point main
+        main.app:6:33: calls Map.init on the Map from main.app:6:33
+        main.app:3:12: uses location
+    reached use: location in Map.init at main.app:3:35
+      by way of main.app
+      set off by entry point main
+        main.app:6:10: entry point main
+        main.app:6:33: calls Map.init on the Map from main.app:6:33
+        main.app:3:35: uses location
+
+    undeclared: location
+      main.app:6:10: entry point main
+      main.app:6:33: calls Map.init on the Map from main.app:6:33
+      main.app:3:12: uses location
+    The declaration doesn't match the code.
+
+    """
+  with_tool(() => {
+    write_file("main.app", code)
+    expect run_command("--uses --details main.app")
+      == CommandResult { exit_code: 1, stdout: output }
   })
 }

@@ -1,5 +1,5 @@
 // Words the findings for a reviewer.
-import ./app { AllocationId, App }
+import ./app { AllocationId, App, Use }
 import ./call_path { CallPath }
 import ./facts { Edge }
 import ./feature { Feature }
@@ -12,8 +12,7 @@ pub fn findings(app: App, files: [File], findings: [(Feature, Finding)]) -> Text
     match finding {
       :undeclared(path, used_at) => {
         out.add("undeclared: {feature.name}\n")
-        add_path(edit out, app, files, path)
-        out.add("  {used_at.describe(files)}: uses {feature.name}\n")
+        add_path(edit out, app, files, path, Use { feature, at: used_at }, indent: "  ")
       }
       :unreached(declared_at) => {
         out.add("unreached: {feature.name}\n")
@@ -30,10 +29,11 @@ pub fn findings(app: App, files: [File], findings: [(Feature, Finding)]) -> Text
   out + "The declaration {verdict} the code.\n"
 }
 
-fn add_path(edit out: Text, app: App, files: [File], path: CallPath) {
+pub fn add_path(edit out: Text, app: App, files: [File], path: CallPath, use: Use, indent: Str) {
   entry = app.routines[path.entry.routine]
-  out.add("  {entry.at.describe(files)}: entry point {entry.name}\n")
-  for edge in path.edges { out.add("  {describe_edge(app, files, edge)}\n") }
+  out.add("{indent}{entry.at.describe(files)}: entry point {entry.name}\n")
+  for edge in path.edges { out.add("{indent}{describe_edge(app, files, edge)}\n") }
+  out.add("{indent}{use.at.describe(files)}: uses {use.feature.name}\n")
 }
 
 pub fn describe_edge(app: App, files: [File], edge: Edge) -> Text {

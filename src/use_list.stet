@@ -1,14 +1,16 @@
 // Lists every `use` in an app, and whether it's reached.
 import ./app { App, ClassId, RoutineId, Use }
+import ./call_path { CallPath }
 import ./facts { Facts }
 import ./files_on_way
+import ./triggers { Finder, Trigger }
 
 pub data Listing { use: Use, routine: RoutineId, status: Status }
 
 pub type Status = reached(Frozen<Ways>) | unreached(Reason)
 
 // How a routine is reached, which is the same for all its uses.
-pub data Ways { files: Set<Size> }
+pub data Ways { files: Set<Size>, paths: Map<Trigger, CallPath> }
 
 pub type Reason = after_return | function_not_called | class_not_made(ClassId) | method_not_called
 
@@ -16,6 +18,7 @@ pub type Reason = after_return | function_not_called | class_not_made(ClassId) |
 pub fn list(app: App, facts: Facts) -> List<Listing> {
   running = Set.of(facts.frames.map(frame => frame.routine))
   files = files_on_way.find(app, facts)
+  finder = Finder(app, facts)
   made = Set.of(facts.objects.map(object => app.allocations[object.allocation].class))
   classes = classes_by_method(app)
 
@@ -28,7 +31,7 @@ pub fn list(app: App, facts: Facts) -> List<Listing> {
     if routine.uses.is_empty() { continue }
 
     status: Status = if running.has(id) {
-      :reached(Frozen.of(Ways { files: files[id] }))
+      :reached(Frozen.of(Ways { files: files[id], paths: finder.find(facts, id) }))
     } else {
       :unreached(why_not_run(classes.get(id), made))
     }

@@ -1,7 +1,9 @@
 // Words the list of uses for a reviewer.
-import ./app { App }
+import ./app { App, Use }
+import ./report
 import ./source { File }
-import ./use_list { Listing, Reason }
+import ./triggers { Trigger }
+import ./use_list { Listing, Reason, Ways }
 
 pub fn describe(app: App, files: [File], listings: [Listing]) -> Text {
   if listings.is_empty() { return "" }
@@ -13,7 +15,7 @@ pub fn describe(app: App, files: [File], listings: [Listing]) -> Text {
     match listing.status {
       :reached(ways) => {
         out.add("reached use: {subject}\n")
-        for file in ways.files.keys().sorted() { out.add("  by way of {files[file].name}\n") }
+        add_ways(edit out, app, files, listing.use, ways)
       }
       :unreached(reason) =>
         out.add("unreached use: {subject}\n  {describe_reason(app, routine, reason)}\n")
@@ -21,6 +23,20 @@ pub fn describe(app: App, files: [File], listings: [Listing]) -> Text {
   }
 
   out + "\n"
+}
+
+fn add_ways(edit out: Text, app: App, files: [File], use: Use, ways: Ways) {
+  for file in ways.files.keys().sorted() { out.add("  by way of {files[file].name}\n") }
+  for trigger in ways.paths.keys().sorted_by(trigger => trigger.source_order(app)) {
+    out.add("  set off by {describe_trigger(app, trigger)}\n")
+    report.add_path(edit out, app, files, ways.paths[trigger], use, indent: "    ")
+  }
+}
+
+fn describe_trigger(app: App, trigger: Trigger) -> Text {
+  match trigger {
+    :entry(routine) => "entry point {app.routines[routine].name}"
+  }
 }
 
 fn describe_reason(app: App, routine: Str, reason: Reason) -> Text {
