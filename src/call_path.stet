@@ -13,6 +13,16 @@ pub fn CallPath.end(self) -> Frame {
   @edges.last()?.callee else @entry
 }
 
+// Sorts equally long paths as the search does: by entry point, then by their calls, and then by
+// their receivers, last to first.
+pub fn CallPath.source_order(
+  self,
+  app: App,
+) -> (RoutineId, List<(CallId, RoutineId)>, List<Position>) {
+  orders = @edges.map(edge => edge.source_order(app))
+  (@entry.routine, orders.map(order => (order.0, order.1)), orders.reversed().map(order => order.2))
+}
+
 // Whether a path starts at an entry point, and goes on only by calls that the analysis found.
 pub spec fn is_call_path(app: App, facts: Facts, path: CallPath) -> Bool {
   rulebook.is_initial(app, :runs(path.entry)) and every i, edge in path.edges {
@@ -92,6 +102,28 @@ pub fn shortest(app: App, facts: Facts, is_goal: pure fn(Frame) -> Bool) -> Call
     every frame in facts.frames { not is_goal(frame) }
   }
 
+  (nodes, goal) = search(app, facts, is_goal)
+  path_to(app, facts, nodes, try goal)
+}
+
+// A shortest path to every frame that has one.
+pub type Tree { nodes: List<Node>, positions: Map<Frame, Size> }
+
+pub fn Tree.new(app: App, facts: Facts) -> Tree {
+  (nodes, _) = search(app, facts, _ => false)
+  var positions = Map<Frame, Size>()
+  for i, node in nodes { positions[node.frame()] = i }
+  Tree { nodes, positions }
+}
+
+pub fn Tree.length_to(self, frame: Frame) -> Size { @nodes[@positions[frame]].depth() }
+
+pub fn Tree.path_to(self, app: App, facts: Facts, frame: Frame) -> CallPath {
+  path_to(app, facts, @nodes, @positions[frame])
+}
+
+// Stops at the first frame that passes the test. Returns the nodes so far, and that frame's.
+fn search(app: App, facts: Facts, is_goal: pure fn(Frame) -> Bool) -> (List<Node>, Size?) {
   edges_from = edges_by_caller(facts.edges)
   var nodes = app.entry_points.map(routine => Node.entry(Frame { routine, context: :entry }))
   var seen = Set.of(nodes.map(node => node.frame())), next: Size = 0
@@ -131,7 +163,7 @@ pub fn shortest(app: App, facts: Facts, is_goal: pure fn(Frame) -> Bool) -> Call
     }
 
     frame = nodes[next].frame()
-    if is_goal(frame) { return path_to(app, facts, nodes, next) }
+    if is_goal(frame) { return (nodes, next) }
 
     if edges_from.get(frame) is some(edges) {
       for done, edge in edges {
@@ -146,7 +178,7 @@ pub fn shortest(app: App, facts: Facts, is_goal: pure fn(Frame) -> Bool) -> Call
   }
 
   prove is_closed_under_calls(app, facts, seen)
-  none
+  (nodes, none)
 }
 
 proof fn next_level_is_found(

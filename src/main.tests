@@ -829,3 +829,186 @@ test "--uses comes after --details, and gives each use its own path" with scenar
       == CommandResult { exit_code: 1, stdout: output }
   })
 }
+
+test "--uses shows the ad code that reads the location through the map's helper" with scenarios {
+  code = `
+    declare camera, contacts, location;
+
+    class ShowMap { fn run() { position(); } }
+    class ScanCode { fn run() { use camera; } }
+    class Invite { fn run() { use contacts; } }
+
+    entry fn main() {
+      new Button(new ShowMap());
+      new Button(new ScanCode());
+      var invite = new Invite();
+      start_ads();
+    }
+    `
+  kit = `
+    interface Clickable { fn on_click(); }
+    interface Timer { fn on_tick(); }
+
+    class Button implements Clickable {
+      field task;
+      fn init(task) { this.task = task; register this as Clickable; }
+      fn on_click() { this.task.run(); }
+    }
+
+    fn position() { use location; }
+    `
+  tracker = `
+    class Tracker implements Timer {
+      fn on_tick() { position(); }
+    }
+
+    fn start_ads() { register new Tracker() as Timer; }
+    `
+  output = """
+    reached use: camera in ScanCode.run at main.app:4:29
+      by way of main.app
+      by way of kit.app
+      set off by callback Button.on_click
+        main.app:7:10: entry point main
+        main.app:9:7: calls Button.init on the Button from main.app:9:7
+        kit.app:6:37: registers Button.on_click on the Button from main.app:9:7
+        kit.app:7:29: calls ScanCode.run on the ScanCode from main.app:9:18
+        main.app:4:29: uses camera
+    unreached use: contacts in Invite.run at main.app:5:27
+      no reached code calls or registers Invite.run
+    reached use: location in position at kit.app:10:17
+      by way of main.app
+      by way of kit.app
+      by way of ads/tracker.app
+      set off by callback Button.on_click
+        main.app:7:10: entry point main
+        main.app:8:7: calls Button.init on the Button from main.app:8:7
+        kit.app:6:37: registers Button.on_click on the Button from main.app:8:7
+        kit.app:7:29: calls ShowMap.run on the ShowMap from main.app:8:18
+        main.app:3:28: calls position
+        kit.app:10:17: uses location
+      set off by callback Tracker.on_tick
+        main.app:7:10: entry point main
+        main.app:11:3: calls start_ads
+        ads/tracker.app:5:18: registers Tracker.on_tick on the Tracker from ads/tracker.app:5:31
+        ads/tracker.app:2:18: calls position
+        kit.app:10:17: uses location
+
+    ok: camera is declared and reached
+    unreached: contacts
+      main.app:1:17: declared here, but no entry point leads to a use
+    ok: location is declared and reached
+    The declaration doesn't match the code.
+
+    """
+  with_tool(() => {
+    write_file("main.app", code)
+    write_file("kit.app", kit)
+    write_file("ads/tracker.app", tracker)
+    expect run_command("--uses main.app kit.app ads/tracker.app")
+      == CommandResult { exit_code: 1, stdout: output }
+  })
+}
+
+test "a callback that registers itself again is a second trigger" with scenarios {
+  code = `
+    declare location;
+    interface Timer { fn on_tick(); }
+    class Wait { fn on_tick() { register new Poll() as Timer; } }
+    class Poll {
+      fn on_tick() {
+        use location;
+        register this as Timer;
+      }
+    }
+    entry fn main() { register new Wait() as Timer; }
+    `
+  output = """
+    reached use: location in Poll.on_tick at main.app:6:5
+      by way of main.app
+      set off by callback Poll.on_tick
+        main.app:10:10: entry point main
+        main.app:10:19: registers Wait.on_tick on the Wait from main.app:10:32
+        main.app:3:29: registers Poll.on_tick on the Poll from main.app:3:42
+        main.app:6:5: uses location
+      set off by callback Poll.on_tick
+        main.app:10:10: entry point main
+        main.app:10:19: registers Wait.on_tick on the Wait from main.app:10:32
+        main.app:3:29: registers Poll.on_tick on the Poll from main.app:3:42
+        main.app:7:5: registers Poll.on_tick on the Poll from main.app:3:42
+        main.app:6:5: uses location
+
+    ok: location is declared and reached
+    The declaration matches the code.
+
+    """
+  with_tool(() => {
+    write_file("main.app", code)
+    expect run_command("--uses main.app") == CommandResult { stdout: output }
+  })
+}
+
+test "triggers are in the order of their `register`, their `new` and their method" with scenarios {
+  code = `
+    interface Watch { fn on_stop(); fn on_start(); }
+    class Lens {
+      fn on_start() { snap(); }
+      fn on_stop() { snap(); snap(); }
+    }
+    fn snap() { use camera; }
+    fn watch(x) { register x as Watch; }
+    entry fn main() {
+      var front = new Lens();
+      var back = new Lens();
+      watch(back);
+      watch(front);
+      watch(front);
+      back.on_stop();
+    }
+    `
+  output = """
+    reached use: camera in snap at main.app:6:13
+      by way of main.app
+      set off by entry point main
+        main.app:8:10: entry point main
+        main.app:14:8: calls Lens.on_stop on the Lens from main.app:10:18
+        main.app:4:18: calls snap
+        main.app:6:13: uses camera
+      set off by callback Lens.on_start
+        main.app:8:10: entry point main
+        main.app:12:3: calls watch
+        main.app:7:15: registers Lens.on_start on the Lens from main.app:9:19
+        main.app:3:19: calls snap
+        main.app:6:13: uses camera
+      set off by callback Lens.on_stop
+        main.app:8:10: entry point main
+        main.app:12:3: calls watch
+        main.app:7:15: registers Lens.on_stop on the Lens from main.app:9:19
+        main.app:4:18: calls snap
+        main.app:6:13: uses camera
+      set off by callback Lens.on_start
+        main.app:8:10: entry point main
+        main.app:11:3: calls watch
+        main.app:7:15: registers Lens.on_start on the Lens from main.app:10:18
+        main.app:3:19: calls snap
+        main.app:6:13: uses camera
+      set off by callback Lens.on_stop
+        main.app:8:10: entry point main
+        main.app:11:3: calls watch
+        main.app:7:15: registers Lens.on_stop on the Lens from main.app:10:18
+        main.app:4:18: calls snap
+        main.app:6:13: uses camera
+
+    undeclared: camera
+      main.app:8:10: entry point main
+      main.app:14:8: calls Lens.on_stop on the Lens from main.app:10:18
+      main.app:4:18: calls snap
+      main.app:6:13: uses camera
+    The declaration doesn't match the code.
+
+    """
+  with_tool(() => {
+    write_file("main.app", code)
+    expect run_command("--uses main.app") == CommandResult { exit_code: 1, stdout: output }
+  })
+}

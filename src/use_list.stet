@@ -31,7 +31,7 @@ pub fn list(app: App, facts: Facts) -> List<Listing> {
     if routine.uses.is_empty() { continue }
 
     status: Status = if running.has(id) {
-      :reached(Frozen.of(Ways { files: files[id], paths: finder.find(facts, id) }))
+      :reached(Frozen.of(Ways { files: files[id], paths: finder.find(app, facts, id) }))
     } else {
       :unreached(why_not_run(classes.get(id), made))
     }

@@ -36,6 +36,7 @@ fn add_ways(edit out: Text, app: App, files: [File], use: Use, ways: Ways) {
 fn describe_trigger(app: App, trigger: Trigger) -> Text {
   match trigger {
     :entry(routine) => "entry point {app.routines[routine].name}"
+    :registration(_, method, _) => "callback {app.routines[method].name}"
   }
 }
 
