@@ -285,6 +285,8 @@ fn expect_plain_output(files: List<File>) {
     expect run_command(names) == CommandResult { exit_code, stdout: plain.report() }
     expect run_command("--details {names}")
       == CommandResult { exit_code, stdout: plain.details() + plain.report() }
+    expect run_command("--uses {names}")
+      == CommandResult { exit_code, stdout: plain.use_list() + plain.report() }
   })
 }
 
@@ -300,6 +302,11 @@ test "a random app's paths, report and details are a plain analysis's" (seed: u6
 
 test "of many equally short paths, the one shown is a plain search's" (seed: u64) with scenarios {
   expect_plain_output(drawn_files.write(widget_trees.write(seed), seed))
+}
+
+test "of a trigger's equally short paths, the one shown is a plain search's" (seed: u64)
+    with scenarios {
+  expect_plain_output(drawn_files.write(widget_trees.write_with_callbacks(seed), seed))
 }
 
 const tasks = `
@@ -1011,4 +1018,68 @@ test "triggers are in the order of their `register`, their `new` and their metho
     write_file("main.app", code)
     expect run_command("--uses main.app") == CommandResult { exit_code: 1, stdout: output }
   })
+}
+
+const screens = `
+  interface Click { fn on_click(); }
+  class Scan { fn run() { use camera; } }
+  class Button { field task; fn on_click() { this.task.run(); } }
+  class Screen { field task; fn show() { show(this.task); } }
+  fn show(task) { var button = new Button(); button.task = task; register button as Click; }
+  declare camera;
+  `
+
+fn expect_button_path(code: Str, path: Str) {
+  heading = """
+    reached use: camera in Scan.run at ui:2:25
+      by way of ui
+      by way of main
+      set off by callback Button.on_click
+
+    """
+  with_tool(() => {
+    write_file("ui", screens)
+    write_file("main", code)
+    expect run_command("--uses ui main")
+      == CommandResult { stdout: "{heading}{path}\n    ui:2:25: uses camera\n\n{only_camera}" }
+  })
+}
+
+test "a trigger's path is the shortest as a whole, and not up to its registration" with scenarios {
+  code = `
+    class Slow { fn run() { new Slower().run(); } }
+    class Slower { fn run() { new Scan().run(); } }
+    fn later() { show(new Scan()); }
+    entry fn main() { show(new Slow()); later(); }
+    `
+  path = """
+        main:4:10: entry point main
+        main:4:37: calls later
+        main:3:14: calls show
+        ui:5:64: registers Button.on_click on the Button from ui:5:34
+        ui:3:54: calls Scan.run on the Scan from main:3:23
+    """
+  expect_button_path(code, path)
+}
+
+test "if a trigger's paths differ only in their receivers, the last call decides" with scenarios {
+  (first, second) = each(("a", "b"), ("b", "a"))
+  code = """
+    entry fn main() \{
+      var a = new Screen();
+      var b = new Screen();
+      {first}.task = new Scan();
+      {second}.task = new Scan();
+      if a \{ a = b; }
+      a.show();
+    }
+    """
+  path = """
+        main:1:10: entry point main
+        main:7:5: calls Screen.show on the Screen from main:{if first == "a" { 2 } else { 3 }}:15
+        ui:4:40: calls show
+        ui:5:64: registers Button.on_click on the Button from ui:5:34
+        ui:3:54: calls Scan.run on the Scan from main:4:16
+    """
+  expect_button_path(code, path)
 }

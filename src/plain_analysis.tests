@@ -26,6 +26,7 @@ pub type Objects = Set<Object>
 pub data Analysis {
   uses: Set<Use> = Set(),
   calls: Set<Call> = Set(),
+  made_classes: Set<Text> = Set(),
   globals: Map<Text, Objects> = Map(),
   locals: Map<(Name, Text), Objects> = Map(),        // by routine, all that a local is ever given
   features: Map<(Name, Feature), Position> = Map(),  // by routine, the first `use` of a feature
@@ -195,6 +196,7 @@ fn Model.operand(edit self, use: Use, locals: Locals, operand: Operand) -> Objec
     }
     :new(class, arguments) => {
       values = arguments.map(argument => @evaluate(use, locals, argument))
+      @found.made_classes.add(class.text)
       made = Set.of([
         Object { class: class.text, made_at: class.at, owner: use.owner(), trail: use.trail },
       ])

@@ -2,7 +2,7 @@
 import ./feature { Feature }
 import ./plain_analysis { Analysis, Call, Object, Objects, Use }
 import ./source { File, Position }
-import ./syntax { Program }
+import ./syntax { Name, Program, Statement }
 
 pub data Review { program: Program, files: List<File>, analysis: Analysis }
 
@@ -21,10 +21,8 @@ pub fn Review.report(self) -> Text {
       }
       (none, some(path)) => {
         out.add("undeclared: {feature.name}\n")
-        out.add("  {@place(path.entry.routine.at)}: entry point {path.entry.routine.text}\n")
-        for call in path.calls { out.add(@call_line(call)) }
         used_at = @analysis.features[(path.end().routine, feature)]
-        out.add("  {@place(used_at)}: uses {feature.name}\n")
+        out.add(@path_lines(path, feature, used_at).join(""))
       }
       (none, none) => {}
     }
@@ -67,6 +65,13 @@ fn Review.holding_lines(self, holdings: Map<Text, Objects>) -> Text {
 }
 
 fn distinct(lines: [Text]) -> Text { Set.of(lines).keys().join("") }
+
+fn Review.path_lines(self, path: Path, feature: Feature, used_at: Position) -> List<Text> {
+  entry = path.entry.routine
+  var lines: List<Text> = ["  {@place(entry.at)}: entry point {entry.text}\n"]
+  for call in path.calls { lines.push(@call_line(call)) }
+  lines + ["  {@place(used_at)}: uses {feature.name}\n"]
+}
 
 fn Review.call_line(self, call: Call) -> Text {
   verb = if call.is_callback { "registers" } else { "calls" }
@@ -130,3 +135,126 @@ fn path_order(path: Path) -> (Order, List<(Size, Order)>, List<Order>) {
 fn call_order(call: Call) -> (Size, Order) { (call.turn, order(call.callee.routine.at)) }
 
 fn receiver_order(call: Call) -> Order { order(call.callee.receiver?.made_at else call.at) }
+
+data UseStatement { feature: Feature, at: Position, routine: Name, is_after_return: Bool }
+
+pub fn Review.use_list(self) -> Text {
+  var statements = List<UseStatement>()
+  for function in plain_analysis.routines(@program) {
+    _ = add_statements(edit statements, function.signature.name, function.body, has_returned: false)
+  }
+
+  paths = @paths_by_trigger()
+  var out = ""
+  for found in statements.sorted_by(found => (found.feature.name, order(found.at))) {
+    subject = "{found.feature.name} in {found.routine.text} at {@place(found.at)}"
+    if @why_unreached(found) is some(reason) {
+      out.add("unreached use: {subject}\n  {reason}\n")
+      continue
+    }
+
+    out.add("reached use: {subject}\n")
+    on_way = @leading_to(Set.of([found.routine]))
+    for i, file in @files {
+      if on_way.any(use => use.routine.at.file == i) { out.add("  by way of {file.name}\n") }
+    }
+
+    by_trigger = paths[found.routine].group_by(path => @trigger(path)).values()
+    shortest =
+      by_trigger.filter_map(group => group.min_by(path => (path.calls.size, path_order(path))))
+    for path in shortest.sorted_by(trigger_order) {
+      out.add(match path.last_registration() {
+        some(call) => "  set off by callback {call.callee.routine.text}\n"
+        none => "  set off by entry point {path.entry.routine.text}\n"
+      })
+
+      for line in @path_lines(path, found.feature, found.at) { out.add("  {line}") }
+    }
+  }
+
+  if out.is_empty() { "" } else { "{out}\n" }
+}
+
+// Returns whether every run has returned by the end of the block.
+fn add_statements(
+  edit found: List<UseStatement>,
+  routine: Name,
+  block: [Statement],
+  has_returned: Bool,
+) -> Bool {
+  var is_after_return = has_returned
+  for statement in block {
+    match statement {
+      :use_feature(feature, at) =>
+        found.push(UseStatement { feature, at, routine, is_after_return })
+      :return_value(_) => is_after_return = true
+      :repeat(branch) => _ = add_statements(edit found, routine, branch.body, is_after_return)
+      :choose(branches, otherwise) => {
+        bodies = branches.map(branch => copy branch.body) + [otherwise]
+        ends = bodies.map(body => add_statements(edit found, routine, body, is_after_return))
+        is_after_return = not ends.has(false)
+      }
+      else => {}
+    }
+  }
+
+  is_after_return
+}
+
+fn Review.why_unreached(self, found: UseStatement) -> Text? {
+  if found.is_after_return { return "it comes after a return" }
+  if @analysis.uses.any(use => use.routine == found.routine) { return none }
+
+  name = found.routine.text
+  (class, some(_)) = name.cut('.') else return "no reached code calls {name}"
+  if not @analysis.made_classes.has(class) { return "no reached code makes a new {class}" }
+  "no reached code calls or registers {name}"
+}
+
+fn Review.leading_to(self, routines: Set<Name>) -> Set<Use> {
+  var leading = @analysis.uses.filter(use => routines.has(use.routine)), size = 0
+  while replace(edit size, leading.size) < leading.size {
+    for call in @analysis.calls {
+      if leading.has(call.callee) { leading.add(call.caller) }
+    }
+  }
+
+  leading
+}
+
+fn Path.last_registration(self) -> Call? { @calls.last_where(call => call.is_callback) }
+
+fn Review.trigger(self, path: Path) -> Text {
+  @call_line(path.last_registration() else return path.entry.routine.text)
+}
+
+fn trigger_order(path: Path) -> (Int, List<Order>) {
+  call = path.last_registration() else return (0, [order(path.entry.routine.at)])
+  (1, [order(call.at), receiver_order(call), order(call.callee.routine.at)])
+}
+
+// For each routine that leads to a feature, the best path to each use of it from each trigger.
+// Unlike the real search, this only goes forward, and compares whole paths.
+fn Review.paths_by_trigger(self) -> Map<Name, List<Path>> {
+  leading = @leading_to(Set.of(@analysis.features.keys().map(((routine, _)) => copy routine)))
+  calls = @analysis.calls.keys().filter(call => leading.has(call.callee))
+  calls_by = calls.group_by(call => call.caller)
+  var paths = @analysis.uses.filter(use => use.call is none).map(entry => Path { entry })
+  var best = Map<(Use, Text), Path>()
+  while not paths.is_empty() {
+    var longer = List<Path>()
+    for path in paths.sorted_by(path_order) {
+      key = (path.end(), @trigger(path))
+      if best.has(key) { continue }
+
+      best[key] = path
+      for call in calls_by.get(path.end()) else continue {
+        longer.push(Path { ..path, calls: path.calls + [call] })
+      }
+    }
+
+    paths = longer
+  }
+
+  best.values().group_by(path => path.end().routine)
+}
