@@ -7,11 +7,23 @@ import ./syntax { Expression, Function, Operand, Program, Statement }
 
 // `receiver` is where the receiver of a method was made.
 pub data ObservedCall { at: Position, target: Position, receiver: Position? }
-pub data Observed { features: Set<Feature> = Set(), calls: Set<ObservedCall> = Set() }
+
+// `trigger` has an entry point as its place and its target, or else is a registration.
+pub data ObservedUse { at: Position, trigger: ObservedCall }
+
+pub data Observed {
+  features: Set<Feature> = Set(),
+  calls: Set<ObservedCall> = Set(),
+  uses: Map<ObservedUse, Set<Size>> = Map(),  // with the files on the way to each
+}
 
 type Value = Size?  // an index into the heap, or none for anything that isn't an object
 data Instance { class: Size, made_at: Position, fields: Map<Text, Value> = Map() }
-type Event = start(function: Size) | callback(receiver: Value, method: Text, at: Position)
+
+type Event =
+  | start(function: Size)
+  | callback(receiver: Value, method: Text, at: Position, way: List<Size>)
+
 data Scope { this: Value, depth: Int, locals: Map<Text, Value> = Map(), result: Value = none }
 
 // Ends the current event, as a crash would, so that every run is short.
@@ -23,6 +35,8 @@ type Machine {
   heap: List<Instance> = [],
   globals: Map<Text, Value> = Map(),
   events: List<Event> = [],
+  trigger: ObservedCall? = none,  // the first call of the current event
+  way: List<Size> = [],           // the files of the running code, and of what registered it
   observed: Observed = Observed {},
 }
 
@@ -42,9 +56,18 @@ pub fn run(program: Program, seed: u64) -> Observed {
 }
 
 fn Machine.handle(edit self, program: Program, event: Event) {
-  _ = match event {
-    :start(index) => @enter(program, program.functions[index], none, [], 0)
-    :callback(receiver, method, at) => @invoke(program, receiver, method, [], at, 0)
+  match event {
+    :start(index) => {
+      at = program.functions[index].signature.name.at
+      @trigger = ObservedCall { at, target: at, receiver: none }
+      @way = []
+      _ = @enter(program, program.functions[index], none, [], 0)
+    }
+    :callback(receiver, method, at, way) => {
+      @trigger = none
+      @way = way
+      _ = @invoke(program, receiver, method, [], at, 0)
+    }
   }
 }
 
@@ -62,7 +85,9 @@ fn Machine.enter(
     scope.locals[parameter.text] = if i < arguments.size { arguments[i] } else { none }
   }
 
+  @way.push(function.signature.name.at.file)
   _ = @execute(program, edit scope, function.body)
+  _ = @way.pop()
   scope.result
 }
 
@@ -78,11 +103,9 @@ fn Machine.invoke(
   object = try receiver
   methods = program.classes[@heap[object].class].methods
   method = try methods.first_where(method => method.signature.name.text == name)
-  @observed.calls.add(ObservedCall {
-    at,
-    target: method.signature.name.at,
-    receiver: @heap[object].made_at,
-  })
+  call = ObservedCall { at, target: method.signature.name.at, receiver: @heap[object].made_at }
+  @observed.calls.add(call)
+  if @trigger is none { @trigger = call }
 
   @enter(program, method, receiver, arguments, depth)
 }
@@ -124,12 +147,18 @@ fn Machine.step(edit self, program: Program, edit scope: Scope, statement: State
       scope.result = @evaluate(program, scope, expression)
       return true
     }
-    :use_feature(feature, _) => @observed.features.add(feature)
+    :use_feature(feature, at) => {
+      @observed.features.add(feature)
+      trigger = @trigger else panic("code only runs in an event")
+      @observed.uses.get_or_insert(ObservedUse { at, trigger }, Set()).extend(@way)
+    }
     :register(callback, name, at) => {
       receiver = @evaluate(program, scope, callback)
       interface = program.interfaces.first_where(known => known.name.text == name.text)
         else panic("unknown interface")
-      for method in interface.methods { @events.push(:callback(receiver, method.name.text, at)) }
+      for method in interface.methods {
+        @events.push(:callback(receiver, method.name.text, at, @way))
+      }
     }
     :choose(branches, otherwise) => {
       for branch in branches {

@@ -685,6 +685,33 @@ test "unreached or unrelated code changes nothing that's said of an app" (seed: 
   })
 }
 
+// Leaves out the uses in unused.app, which have two lines each, and any empty line.
+fn without_unused(run: CommandResult) -> CommandResult {
+  var lines = run.stdout.lines().filter(line => not line.is_empty())
+  while lines.find_where(
+    line => line.starts_with("unreached use:") and line.contains(" unused.app:")
+  ) is some(at) {
+    lines.remove_range(at, at + 2)
+  }
+
+  CommandResult { ..run, stdout: lines.join("\n") }
+}
+
+test "unreached or unrelated code changes nothing that's said of an app's uses" (seed: u64)
+    with scenarios {
+  kind = each(Generator.retries, Generator.layered)
+  with_tool(() => {
+    for file in drawn_files.write(kind.write(seed), seed) { write_file("./{file.name}", file.text) }
+    write_file("unused.app", drawn_files.unreached(kind.write(seed +% 1)))
+    write_file("other.app", drawn_files.unrelated(kind.write(seed +% 2)))
+
+    alone = run_command("--uses ui lib main")
+    expect alone.exit_code <= 1
+    expect without_unused(run_command("--uses other.app ui unused.app lib main"))
+      == without_unused(alone)
+  })
+}
+
 test "--uses gives the first reason that a use isn't reached" with scenarios {
   code = `
     declare camera;

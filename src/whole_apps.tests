@@ -15,6 +15,8 @@ import ./retry_apps
 import ./review
 import ./solver
 import ./source { File, Position }
+import ./triggers { Trigger }
+import ./use_list
 
 fn lower_text(text: Str) -> App { lowering.lower(parser.parse([File { name: "app", text }])) }
 
@@ -50,6 +52,41 @@ test "every call and feature of a real run is found" (seed: u64) {
   expect observed.calls.difference(found).keys() == []
   for (feature, finding) in review.review(app, facts) {
     if observed.features.has(feature) { expect finding is :undeclared(_, _) }
+  }
+}
+
+fn trigger_as_observed(app: App, trigger: Trigger) -> ObservedCall {
+  match trigger {
+    :entry(id) => ObservedCall {
+      at: app.routines[id].at,
+      target: app.routines[id].at,
+      receiver: none,
+    }
+    :registration(call, method, receiver) => ObservedCall {
+      at: app.calls[call].at,
+      target: app.routines[method].at,
+      receiver: app.allocations[receiver].at,
+    }
+  }
+}
+
+test "every use of a real run is listed, with its trigger and the files on its way" (seed: u64) {
+  text = each(random_apps.write(seed), layered_apps.write_with_knot(seed))
+  program = parser.parse(drawn_files.write(text, seed))
+  app = lowering.lower(program)
+  facts = if seed % 4 == 0 {
+    solver.solve(app)
+  } else {
+    solve_impatiently(app, drawn_call_limit(seed))
+  }
+
+  listings = use_list.list(app, facts)
+
+  for use, files in interpreter.run(program, seed).uses {
+    [listing] = listings.filter(listing => listing.use.at == use.at) else panic("it's listed once")
+    expect listing.status is :reached(ways)
+      and ways.files.has_all(files)
+      and ways.paths.any((trigger, _) => trigger_as_observed(app, trigger) == use.trigger)
   }
 }
 
