@@ -83,8 +83,19 @@ spec fn has_all_within(app: App, facts: Facts, nodes: [Node], count: Int, depth:
   }
 }
 
-spec fn frame_after(path: CallPath, calls: Int) -> Frame {
+pub spec fn frame_after(path: CallPath, calls: Int) -> Frame {
   if path.edges.get(calls - 1) is some(edge) { edge.callee } else { path.entry }
+}
+
+// Whether no path gets to a frame in fewer calls than this.
+pub spec fn is_least(app: App, facts: Facts, frame: Frame, length: Int) -> Bool {
+  every path: CallPath {
+    if is_call_path(app, facts, path) {
+      every calls in 0..=path.edges.size {
+        if frame_after(path, calls) == frame { length <= calls }
+      }
+    }
+  }
 }
 
 // Returns a shortest path to a frame that passes the test, or none if no path leads to one.
@@ -109,7 +120,17 @@ pub fn shortest(app: App, facts: Facts, is_goal: pure fn(Frame) -> Bool) -> Call
 // A shortest path to every frame that has one.
 pub type Tree { nodes: List<Node>, positions: Map<Frame, Size> }
 
+pub spec fn Tree.is_for(self, app: App, facts: Facts) -> Bool {
+  is_tree(app, facts, @nodes) and every frame, i in @positions {
+    @nodes.get(i) is some(node)
+      and node.frame() == frame
+      and is_least(app, facts, frame, node.depth())
+  }
+}
+
 pub fn Tree.new(app: App, facts: Facts) -> Tree {
+  claim result.is_for(app, facts)
+
   (nodes, _) = search(app, facts, _ => false)
   var positions = Map<Frame, Size>()
   for i, node in nodes { positions[node.frame()] = i }
@@ -119,11 +140,29 @@ pub fn Tree.new(app: App, facts: Facts) -> Tree {
 pub fn Tree.length_to(self, frame: Frame) -> Size { @nodes[@positions[frame]].depth() }
 
 pub fn Tree.path_to(self, app: App, facts: Facts, frame: Frame) -> CallPath {
+  proved require @is_for(app, facts)
+  claim is_call_path(app, facts, result) and result.end() == frame
+  claim result.edges.size == @length_to(frame) and is_least(app, facts, frame, result.edges.size)
+
   path_to(app, facts, @nodes, @positions[frame])
 }
 
 // Stops at the first frame that passes the test. Returns the nodes so far, and that frame's.
 fn search(app: App, facts: Facts, is_goal: pure fn(Frame) -> Bool) -> (List<Node>, Size?) {
+  claim is_tree(app, facts, result.0)
+  claim every node in result.0 { is_least(app, facts, node.frame(), node.depth()) }
+  claim if result.1 is some(goal) {
+    result.0.get(goal) is some(node) and is_goal(node.frame()) and every other: CallPath {
+      if is_call_path(app, facts, other) and other.edges.size < node.depth() {
+        not is_goal(other.end())
+      }
+    }
+  }
+
+  claim if result.1 is none and runs_only_from_entry_points(app, facts) {
+    every frame in facts.frames { not is_goal(frame) }
+  }
+
   edges_from = edges_by_caller(facts.edges)
   var nodes = app.entry_points.map(routine => Node.entry(Frame { routine, context: :entry }))
   var seen = Set.of(nodes.map(node => node.frame())), next: Size = 0
@@ -143,6 +182,10 @@ fn search(app: App, facts: Facts, is_goal: pure fn(Frame) -> Bool) -> (List<Node
     }
 
     invariant has_all_within(app, facts, nodes, ranks.size, depth)
+    invariant every node in nodes {
+      seen.has(node.frame()) and is_least(app, facts, node.frame(), node.depth())
+    }
+
     invariant every other: CallPath {
       if is_call_path(app, facts, other) and other.edges.size < depth { not is_goal(other.end()) }
     }
@@ -169,7 +212,12 @@ fn search(app: App, facts: Facts, is_goal: pure fn(Frame) -> Bool) -> (List<Node
       for done, edge in edges {
         invariant is_explored(app, facts, nodes, seen, next)
         invariant every i in 0..done { seen.has(edges[i].callee) }
+        invariant has_all_within(app, facts, nodes, ranks.size, depth)
+        invariant every node in nodes {
+          seen.has(node.frame()) and is_least(app, facts, node.frame(), node.depth())
+        }
 
+        proof unseen_is_further(app, facts, nodes, seen, ranks.size, depth, edge.callee)
         if seen.add(edge.callee) { nodes.push(:called(edge, next, depth + 1)) }
       }
     }
@@ -179,6 +227,20 @@ fn search(app: App, facts: Facts, is_goal: pure fn(Frame) -> Bool) -> (List<Node
 
   prove is_closed_under_calls(app, facts, seen)
   (nodes, none)
+}
+
+proof fn unseen_is_further(
+  app: App,
+  facts: Facts,
+  nodes: [Node],
+  seen: Set<Frame>,
+  count: Int,
+  depth: Int,
+  frame: Frame,
+) {
+  require has_all_within(app, facts, nodes, count, depth),
+    every node in nodes { seen.has(node.frame()) }
+  claim seen.has(frame) or is_least(app, facts, frame, depth + 1)
 }
 
 proof fn next_level_is_found(
