@@ -63,6 +63,13 @@ fn main() -> u8 {
       }
   }
 
+  // The list of uses is for the same app and facts.
+  claim before use_list.list(listed, listed_facts) {
+    any review.review(reviewed, reviewed_facts) returned _ {
+      identical(listed, reviewed) and identical(listed_facts, reviewed_facts)
+    }
+  }
+
   // Each file on the command line is parsed.
   claim before parser.parse(given) {
     any cli.read<Options>(_, _, _, _, _) returned chosen { given.size == chosen.files.size }

@@ -18,12 +18,12 @@ pub fn is_match(findings: [(Feature, Finding)]) -> Bool {
   findings.all(((_, finding)) => finding is :declared_and_reached | :absent)
 }
 
-spec fn uses_in(app: App, frame: Frame) -> [Use] {
+pub spec fn uses_in(app: App, frame: Frame) -> [Use] {
   routine = app.routines.get(Int(frame.routine)) else return []
   routine.uses
 }
 
-spec fn is_reached(app: App, facts: Facts, feature: Feature) -> Bool {
+pub spec fn is_reached(app: App, facts: Facts, feature: Feature) -> Bool {
   any frame in facts.frames {
     any use in uses_in(app, frame) { use.feature == feature }
   }
