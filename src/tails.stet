@@ -156,18 +156,8 @@ fn first_links(calls: LinksByCallee, tails: Tails, level: [Size]) -> Map<Size, L
 
   var firsts = Map<Size, Link>()
   for done, callee in level {
-    invariant every caller, link in firsts {
-      link.caller == caller and is_new_link(calls, tails, level, link)
-    }
-
-    invariant every i in 0..done { has_all_callers(calls, tails, firsts, level[i]) }
-
     group = calls.get(callee) else continue
     for tried, link in group {
-      invariant every caller, first in firsts {
-        first.caller == caller and is_new_link(calls, tails, level, first)
-      }
-
       invariant every i in 0..done { has_all_callers(calls, tails, firsts, level[i]) }
       invariant every i in 0..tried { tails.has(group[i].caller) or firsts.has(group[i].caller) }
 
@@ -246,6 +236,7 @@ pub fn finish(
   var path = copy head, at = facts.frame_id(head.end())
   spec start = at
   while tails[at].first is some(link) {
+    // This is why the path is a real one, and keeps its trigger.
     invariant is_call_path(app, facts, path) and continues(app, path, head)
     invariant facts.frames.position(path.end()) == at
     invariant if tails.get(at) is some(rest) {

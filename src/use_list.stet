@@ -76,7 +76,6 @@ pub fn list(app: App, facts: Facts) -> List<Listing> {
   statuses = routine_statuses(app, facts)
   var listings = List<Listing>()
   for id, status in statuses {
-    invariant every listing in listings { is_justified(app, facts, listing) }
     invariant every done, its_status in statuses {
       _rest.has(done) or has_uses(app, listings, done, its_status)
     }
