@@ -233,8 +233,12 @@ pub fn finish(
     and tails.get(id) is some(tail)
     and result.edges.size == head.edges.size + tail.length
 
-  var path = copy head, at = facts.frame_id(head.end())
+  var path = CallPath { entry: head.entry, edges: [] }, at = facts.frame_id(head.end())
   spec start = at
+
+  // The paths are all kept until they're worded, so spare room in them would add up.
+  path.edges.reserve(head.edges.size + tails[at].length)
+  path.edges.extend(head.edges)
   while tails[at].first is some(link) {
     // This is why the path is a real one, and keeps its trigger.
     invariant is_call_path(app, facts, path) and continues(app, path, head)
