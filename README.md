@@ -22,6 +22,38 @@ Each undeclared feature comes with one shortest call path. With `--details`, the
 
 It exits with 0 if the declaration matches, with 1 if a feature is undeclared or unreached, and with 2 if there's no verdict, as when a file is missing or has a mistake in it. A run that exhausts its memory exits with 102.
 
+## Every use, and what sets it off
+
+`--uses` lists every `use` statement once, whether or not its feature is declared: camera first, then contacts, then location, each in source order. The list comes after any `--details` and before the report, and an empty line ends it. An app with no `use` gets neither. The report and the exit code stay the same.
+
+    $ tmp/main --uses examples/scanner.app
+    reached use: camera in Scan.run at examples/scanner.app:15:14
+      by way of examples/scanner.app
+      set off by callback Button.on_click
+        examples/scanner.app:30:10: entry point main
+        examples/scanner.app:32:3: calls show_button
+        examples/scanner.app:27:3: registers Button.on_click on the Button from examples/scanner.app:27:16
+        examples/scanner.app:11:29: calls Scan.run on the Scan from examples/scanner.app:32:19
+        examples/scanner.app:15:14: uses camera
+    unreached use: contacts in Share.run at examples/scanner.app:23:14
+      no reached code calls or registers Share.run
+    …
+
+`by way of` names each file that has a function or method on any call path from an entry point to the use, however long, in the command line's order.
+
+A trigger sets a use off if it leads to it with no further `register` on the way. **One trigger is one entry point, or one registration. Two registrations are the same trigger exactly when their `registers` lines read the same:** they have the same `register`, the same method and the same `new` of the receiver. So all the buttons that one factory makes and registers are one trigger, while buttons from two `new`s are two.
+
+Entry points come first, in source order. Registrations follow, in the source order of the `register`, then of the `new`, then of the method. Each trigger has one shortest path to the use. An entry point's starts there and has no `registers` line. A registration's starts at any entry point, and has that registration as its last.
+
+What the analysis keeps apart stays apart here, so a file or a trigger that only gives a harmless callback to a shared helper isn't listed for another's.
+
+A use that isn't reached gets the first of these reasons that applies:
+
+1. `it comes after a return`, if no run of its function or method could come to it, whatever the conditions.
+2. `no reached code calls NAME`, in a function.
+3. `no reached code makes a new CLASS`, in a method of a class with no reached `new`.
+4. `no reached code calls or registers CLASS.METHOD`.
+
 ## The language
 
     declare location;                      // the features that the app says it uses
@@ -115,6 +147,16 @@ Time and memory follow how widely objects are shared, and how many chains of thr
 
 When the analysis finds recursion that has to forget, it starts again. If it finds that late, a large app takes about twice as long.
 
+`--uses` searches back from each function or method that has a use, as far as its triggers. That adds little if each use has its own button, and much if many uses are each called by way of the same busy code:
+
+| App | Seconds | With `--uses` | Memory with it |
+|-|-:|-:|-:|
+| 20,000 uses, each behind its own button | 0.4 | 0.5 | 180 MB |
+| 5,000 such uses in 5,000 files, which all call one busy library | 1.4 | 3 | 640 MB |
+| 2,000 screens that each have a use and open the next, whose list has four million lines | 0.1 | 2 | 1.5 GB |
+| 1,000 uses in one list, which is run by a recursive method | 4 | 26 | 1 GB |
+| 1,000 functions that each have a use and call six others | 3 | 84 | 1 GB |
+
 A run that exhausts its memory gives no verdict and prints no report. It writes `The program ran out of memory.` to standard error, and exits with 102. If the system kills it first, as Linux may when the machine or a container is full, it ends by SIGKILL with no message, which a shell shows as 137.
 
 ## What's proved
@@ -139,20 +181,26 @@ From those steps:
 - A feature is found undeclared exactly when code that counts as running uses it and it isn't declared. It's found unreached exactly when it's declared and no such code uses it. The app matches exactly when there's neither.
 - Each undeclared feature has a path that starts at an entry point, follows calls that the analysis found, and ends at a use of that feature. No such path is shorter.
 
+Of the list that `--uses` words:
+
+- If calls that the analysis found lead from an entry point to a use, that use is listed as reached, with that path's trigger and every file on it. That no other file is named is only tested.
+- A use is listed as reached only if its code counts as running. A feature is reached exactly when one of its uses is listed so.
+- Each path starts at an entry point, follows calls that the analysis found, is set off by its trigger, and ends in the function or method that has the use. No such path is shorter.
+
 Of the command:
 
 - If reading a file, parsing or checking the names fails, it exits with 2 and prints no report.
-- It parses as many files as it accepted, and the findings are for that app, which has an entry point.
+- It parses as many files as it accepted, and the findings are for that app, which has an entry point. The list of uses is from the same analysis of it.
 - Unless the command line is just `--help` or `-h`, it exits with 0 or 1 only after writing its output, and then with 0 exactly when the app matches.
 
 ## What's only tested
 
 - Reading the source. Random apps are written out again from what was parsed. Every character is tried in a comment and in a string, and those that could disguise code are tried at each place of an app. Which other apps are refused, and with what message, rests on examples.
-- That the steps and the rules together cover all that a real run can do. An interpreter runs random apps, and every call and feature that it sees has to be in the analysis.
+- That the steps and the rules together cover all that a real run can do. An interpreter runs random apps, and every call and feature that it sees has to be in the analysis. Each use that it comes to has to be in the list, with its trigger and the files on its way.
 - That the steps add nothing that the source doesn't say, such as a store after a `return`. A plain analysis works straight from the syntax of random apps, and has to find exactly the same calls and objects.
 - That keeping uses apart keeps their callbacks apart, and what receivers and owners add. Callbacks are sent through nested helpers of every kind and along generated routes, for which the right findings are known. Random apps, with and without recursion, are compared with a plain model of the three calls, and with one of owners.
 - That all recursion is found, and that code which was taken to be recursive still is so by the calls of the last start. Which of it forgets, which calls count as one, and that the order of the files changes neither.
-- That unreached or unrelated code changes nothing. Drawn apps get the same report and details with unused functions, and beside other drawn apps and busy code.
+- That unreached or unrelated code changes nothing. Drawn apps get the same report and details with unused functions, and beside other drawn apps and busy code. Their uses are listed the same with unused functions and beside other apps.
 - That no file is taken for an option. The files of drawn apps get names with dashes.
-- Which of several shortest paths is shown, and the text of the report and of `--details`. For random apps in several files, the whole output is compared with that of the plain analysis.
+- Which of several shortest paths is shown, and the text of the report, of `--details` and of `--uses`. That includes the list's order, that it has each `use` once, its reasons, and that it leaves the report as it was. For random apps in several files, the whole output is compared with that of the plain analysis.
 - That the analysis finishes without a crash, which is tried on damaged and large apps.
