@@ -37,8 +37,8 @@ pub data Routine {
   parameters: List<VariableId>,
   returned: VariableId,
   steps: List<Step> = [],
-  uses: List<Use> = [],
-  uses_after_return: List<Use> = [],  // the others, which no run can come to
+  uses: List<Use> = [],               // those that a run can come to
+  uses_after_return: List<Use> = [],  // the others
   bindings: List<Binding> = [],
 }
 
