@@ -274,7 +274,7 @@ fn named_holdings(app: App, facts: Facts) -> Set<(Position, Text, Position)> {
 }
 
 test "the analysis finds just what a plain one finds from the source" (seed: u64) {
-  set_time_limit(120s)  // The plain analysis is slow on a few of these.
+  set_time_limit(480s)  // The plain analysis is slow on a few of these.
   text = each(random_apps.write(seed), layered_apps.write_with_knot(seed))
   program = parser.parse([File { name: "app", text }])
   app = lowering.lower(program)
