@@ -1,7 +1,7 @@
 # Notes
 
 ## Open questions about the spec
-None.
+- **What should happen to a file that has an earlier file's name, but other code?** The ticket on copies goes by the name alone. That would let an app's author hide a use of the camera in a second `kit.app`, and the order of the files would decide the verdict, against rules 1, 8 and 11. So such a file isn't left out: it's reviewed with the rest, and a name that both define is an error. Any difference in code counts, even one that turns out not to matter, since only a review of each version could tell. A bundle with two versions of one library therefore still gets no verdict.
 
 ## Rules that must always hold
 1. If a run of the app can use a feature, the feature counts as reached, whatever is forgotten. Storing a callback in a field or passing it through a helper never hides its calls, however far it travels.
@@ -17,8 +17,13 @@ None.
 11. `--uses` hides nothing. If a run can come to a use, that use is listed as reached, with the trigger that set it off and every file on its way.
 12. `--uses` agrees with the report: a feature is reached exactly when one of its uses is. It never changes the report or the exit code.
 13. Every path in `--uses` follows calls that the analysis found, and no path for that trigger and use is shorter.
+14. No report leaves a file out without a line that names it.
+15. Looking for copies changes neither the output nor the exit code of an app that has none, and doesn't slow it, even with thousands of files.
 
 ## Other rules
+- A file is left out as a copy only if an earlier one has both its name and its code. Comments, spacing and the values of numbers and strings may differ, since the analysis ignores them. If files of one name have different code, a copy's line names the first that has its code.
+- A copy is still read, for rules 6 and 10. If it's missing, isn't UTF-8 or has a character that could disguise code, there's no verdict.
+- Names are compared as they're given, before the report replaces any of their characters.
 - Camera, contacts and location are the only features. Any other name is an error, so that a misspelling can't hide one.
 - It's an error to name a variable, function, class or interface that the app doesn't define, or a field or method that no class or interface has, even in code that never runs. An app can't call a library that wasn't supplied.
 - An app with no entry point is an error, and an entry point takes no parameters.
