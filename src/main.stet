@@ -5,6 +5,7 @@ import cli
 import io
 import printf
 import system
+import ./copies { Given }
 import ./details
 import ./lowering
 import ./parser
@@ -70,9 +71,14 @@ fn main() -> u8 {
     }
   }
 
-  // Each file on the command line is parsed.
-  claim before parser.parse(given) {
-    any cli.read<Options>(_, _, _, _, _) returned chosen { given.size == chosen.files.size }
+  // Each file on the command line is parsed, or else left out as a copy.
+  claim before parser.parse(parsed_files) {
+    any cli.read<Options>(_, _, _, _, _) returned chosen {
+      any copies.leave_out(_) returned sorted {
+        identical(parsed_files, sorted.reviewed)
+          and parsed_files.size + sorted.left_out.size == chosen.files.size
+      }
+    }
   }
 
   arguments = Env.args().map(argument => copy Str(argument))
@@ -82,7 +88,9 @@ fn main() -> u8 {
     return give_up("for help, give --help or -h alone")
   }
 
-  files = options.files.map(read_file) catch e { return give_up("{e}") }
+  given = options.files.map(read_file) catch e { return give_up("{e}") }
+  bundle = copies.leave_out(given)
+  files = bundle.reviewed
   app = lowering.lower(parser.parse(files)) catch e {
     return give_up("{e.at.describe(files)}: {e.message}")
   }
@@ -92,7 +100,8 @@ fn main() -> u8 {
 
   facts = solver.solve(app)
   findings = review.review(app, facts)
-  var output = if options.details { details.describe(app, files, facts) } else { "" }
+  var output = copies.describe(bundle.left_out)
+  if options.details { output.add(details.describe(app, files, facts)) }
   if options.uses {
     output.add(use_report.describe(app, files, use_list.list(app, facts)))
   }
@@ -126,8 +135,9 @@ FileAsOption is Shown {
 }
 
 // An app's author chose its file names, so they mustn't be able to add lines to the report.
-fn read_file(file: cli.File) -> File {
-  File { name: printf.replace_control_chars(file.text()), text: io.read_text(file.path()) }
+fn read_file(file: cli.File) -> Given {
+  name = printf.replace_control_chars(file.text())
+  Given { path: file.text(), file: File { name, text: io.read_text(file.path()) } }
 }
 
 fn give_up(message: Str) -> u8 {
