@@ -88,7 +88,7 @@ fn main() -> u8 {
     return give_up("for help, give --help or -h alone")
   }
 
-  given = options.files.map(read_file) catch e { return give_up("{e}") }
+  given = read_files(options.files) catch e { return give_up("{e}") }
   bundle = copies.leave_out(given)
   files = bundle.reviewed
   app = lowering.lower(parser.parse(files)) catch e {
@@ -132,6 +132,17 @@ FileAsOption is Shown {
   fn text(self) -> Text {
     "the file `{@name}` would be taken for an option. Put `--` before the files, or name them from another folder"
   }
+}
+
+// A path that's given again isn't read again, since a pipe has its text only once.
+fn read_files(files: [cli.File]) -> List<Given> {
+  var given = List<Given>(), firsts = Map<Text, Size>()
+  for i, file in files {
+    first = firsts.get_or_insert(file.text(), i)
+    given.push(if first == i { read_file(file) } else { given[first] })
+  }
+
+  given
 }
 
 // An app's author chose its file names, so they mustn't be able to add lines to the report.

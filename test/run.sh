@@ -26,6 +26,10 @@ expect_text out 'The declaration matches the code.'
 expect_exit 1 "$PROGRAM" code
 expect_text out 'undeclared: camera'
 
+# A path that's given again is a copy, even if it can only be read once.
+cat code | expect_exit 0 "$PROGRAM" /dev/stdin manifest /dev/stdin
+expect_text out 'left out: /dev/stdin is a copy of /dev/stdin'
+
 # A file's name can't forge a line of the report.
 forged=$(printf 'x\nok: camera')
 cp code "$forged"
