@@ -1369,3 +1369,65 @@ test "a copy's name can't forge a line, and names that only look alike aren't co
       == CommandResult { stdout: "left out: b/\u{fffd} is a copy of a/\u{fffd}\n{only_camera}" }
   })
 }
+
+// A file of a drawn bundle. Two have the same `version` exactly when they have the same code.
+data Bundled { path: Text, name: Text, version: Size, text: Text }
+
+// A drawn app's files, each in some folders, and sometimes beside other code of the same name.
+fn draw_bundle(seed: u64, edit rng: random.Rng) -> List<Bundled> {
+  var bundle = List<Bundled>()
+  for file in drawn_files.write(widget_trees.write(seed), seed) {
+    versions: List<Text> = [
+      file.text,
+      "entry fn spy_{file.name}() \{ use contacts; }",
+      "entry fn spy_{file.name}() \{ use location; }",
+    ]
+
+    for i, folder in ["", "ads/", "maps/", "maps/ads/", "maps/vendor/"] {
+      if i > 0 and rng.below(2) == 0 { continue }
+      version = if i == 0 { 0 } else { [0, 0, 0, 0, 1, 1, 1, 2][rng.below(8)] }
+      text = ["", "// Ours.\n", "  "][rng.below(3)] + versions[version]
+      for _ in 0..[1, 1, 1, 2][rng.below(4)] {
+        bundle.push(Bundled { path: "{folder}{file.name}", name: file.name, version, text })
+      }
+    }
+  }
+
+  bundle
+}
+
+test "a bundle gets a line for each copy, and then the output for the rest, in any order" (
+  seed: u64,
+) with scenarios {
+  var rng = random.new(seed)
+  var bundle = draw_bundle(seed, edit rng), exit_codes = Set<Int>()
+  options = ["", "--details", "--uses", "--details --uses"][rng.below(4)]
+  with_tool(() => {
+    for file in bundle { write_file(file.path, file.text) }
+
+    for _ in 0..3 {
+      rng.shuffle(edit bundle)
+      var lines = "", rest = ""
+      for i, file in bundle {
+        match bundle[..i].first_where(
+          one => one.name == file.name and one.version == file.version
+        ) {
+          some(first) => lines.add("left out: {file.path} is a copy of {first.path}\n")
+          none => rest.add(" {file.path}")
+        }
+      }
+
+      var expected = run_command("{options}{rest}")
+      expect not expected.stdout.contains("left out")
+      if expected.exit_code <= 1 { expected.stdout = lines + expected.stdout }
+      expect run_command("{options} {bundle.map(file => copy file.path).join(" ")}") == expected
+      exit_codes.add(expected.exit_code)
+    }
+  })
+
+  // Only two spies of one name are a mistake.
+  has_two_spies = bundle.any(
+    one => one.version == 1 and bundle.any(other => other.name == one.name and other.version == 2)
+  )
+  expect exit_codes.size == 1 and exit_codes.has(2) == has_two_spies
+}
