@@ -12,8 +12,26 @@ pub data LeftOut { name: Text, original: Text }
 pub data Bundle { reviewed: List<File> = [], left_out: List<LeftOut> = [] }
 
 pub fn leave_out(given: [Given]) -> Bundle {
+  claim result.reviewed.size + result.left_out.size == given.size
+
+  // No code escapes review: each file is reviewed, or is named as a copy of one that is.
+  claim every one in given {
+    result.reviewed.has(one.file) or any original in given {
+      is_alike(one, original)
+        and result.reviewed.has(original.file)
+        and result.left_out.has(line_for(one, original))
+    }
+  }
+
+  firsts = originals(given)
   var bundle = Bundle {}
-  for i, original in originals(given) {
+  for i, original in firsts {
+    invariant bundle.reviewed.size + bundle.left_out.size == i
+    invariant every j in 0..i { bundle.reviewed.has(given[firsts[j]].file) }
+    invariant every j in 0..i {
+      firsts[j] == j or bundle.left_out.has(line_for(given[j], given[firsts[j]]))
+    }
+
     file = given[i].file
     if original == i {
       bundle.reviewed.push(file)
@@ -25,6 +43,16 @@ pub fn leave_out(given: [Given]) -> Bundle {
   bundle
 }
 
+spec fn line_for(one: Given, original: Given) -> LeftOut {
+  LeftOut { name: one.file.name, original: original.file.name }
+}
+
+spec fn is_alike(a: Given, b: Given) -> Bool {
+  base_name(a.path) == base_name(b.path)
+    and code_of(a.file.text) is not none
+    and code_of(a.file.text) == code_of(b.file.text)
+}
+
 pub fn describe(left_out: [LeftOut]) -> Text {
   left_out.map(file => "left out: {file.name} is a copy of {file.original}\n").join("")
 }
@@ -32,11 +60,28 @@ pub fn describe(left_out: [LeftOut]) -> Text {
 // For each file, the index of the first that has its name and its code, which may be its own. The
 // name isn't enough, since an app's author chose it, and could hide other code behind it.
 fn originals(given: [Given]) -> List<Size> {
+  claim result.size == given.size
+  claim every i, first in result {
+    first == i or (first < i and result[first] == first and is_alike(given[i], given[first]))
+  }
+
   var name_counts = Map<Text, Int>()
   for one in given { name_counts.increment(base_name(one.path)) }
 
   var firsts = Map<(Text, Text), Size>(), found = List<Size>()
   for i, one in given {
+    invariant found.size == i
+    invariant every j, first in found {
+      first == j or (first < j and found[first] == first and is_alike(given[j], given[first]))
+    }
+
+    invariant every key, first in firsts {
+      first < i
+        and found[first] == first
+        and base_name(given[first].path) == key.0
+        and code_of(given[first].file.text) == key.1
+    }
+
     name = base_name(one.path)
 
     // Most names are given once, and then there's no need to look at the code.

@@ -81,6 +81,13 @@ fn main() -> u8 {
     }
   }
 
+  // The output begins with the lines for those copies.
+  claim before io.write_stdout(written) {
+    any copies.leave_out(_) returned sorted {
+      written.starts_with(copies.describe(sorted.left_out))
+    }
+  }
+
   arguments = Env.args().map(argument => copy Str(argument))
   refuse_files_as_options(arguments) catch e { return give_up("{e}") }
   options = cli.read<Options>("reach", prints_help: false) catch e {
