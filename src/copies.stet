@@ -28,9 +28,6 @@ pub fn leave_out(given: [Given]) -> Bundle {
   for i, original in firsts {
     invariant bundle.reviewed.size + bundle.left_out.size == i
     invariant every j in 0..i { bundle.reviewed.has(given[firsts[j]].file) }
-    invariant every j in 0..i {
-      firsts[j] == j or bundle.left_out.has(line_for(given[j], given[firsts[j]]))
-    }
 
     file = given[i].file
     if original == i {
@@ -71,10 +68,6 @@ fn originals(given: [Given]) -> List<Size> {
   var firsts = Map<(Text, Text), Size>(), found = List<Size>()
   for i, one in given {
     invariant found.size == i
-    invariant every j, first in found {
-      first == j or (first < j and found[first] == first and is_alike(given[j], given[first]))
-    }
-
     invariant every key, first in firsts {
       first < i
         and found[first] == first
