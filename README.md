@@ -22,6 +22,18 @@ Each undeclared feature comes with one shortest call path. With `--details`, the
 
 It exits with 0 if the declaration matches, with 1 if a feature is undeclared or unreached, and with 2 if there's no verdict, as when a file is missing or has a mistake in it. A run that exhausts its memory exits with 102.
 
+## Which files are left out
+
+A bundle often has one library in several folders. **A file is left out as a copy when an earlier file on the command line has the same name, not counting folders, and the same code.** Names are compared exactly, so neither `Kit.app` nor `toolkit.app` is a copy of `kit.app`. Comments, spacing and the values of numbers and strings may differ. A path that's given again is a copy too.
+
+The first of those files is reviewed, and every place in the output refers to it. The output begins with one line for each copy, in the command line's order, before any `--details` or `--uses`:
+
+    left out: maps/kit.app is a copy of ads/kit.app
+
+A copy isn't a mismatch, and a run that gives no verdict doesn't list its copies.
+
+A file that has an earlier one's name but other code is reviewed with the rest, so that a name can't hide a use. If both define the same name, as two versions of a library do, that's an error. So is a copy that can't be read, or that has a character that could disguise code.
+
 ## Every use, and what sets it off
 
 `--uses` lists every `use` statement once, whether or not its feature is declared: camera first, then contacts, then location, each in source order. The list comes after any `--details` and before the report, and an empty line ends it. An app with no `use` gets neither. The report and the exit code stay the same.
@@ -145,6 +157,8 @@ Time and memory follow how widely objects are shared, and how many chains of thr
 | One list that's added to in 1,000 places, by a method that walks to its end | 1 | 110 MB |
 | The same in 3,000 places | 18 | 1.2 GB |
 
+Looking for copies adds about 0.01 seconds to an app of 20,000 files whose names all differ, and 0.05 if they all have one name. Leaving out 20,000 copies of a library of 100 lines takes 0.7.
+
 When the analysis finds recursion that has to forget, it starts again. If it finds that late, a large app takes about twice as long.
 
 `--uses` searches back from each function or method that has a use, as far as its triggers. That adds little if each use has its own button, and much if many uses are each called by way of the same busy code:
@@ -190,7 +204,8 @@ Of the list that `--uses` words:
 Of the command:
 
 - If reading a file, parsing or checking the names fails, it exits with 2 and prints no report.
-- It parses as many files as it accepted, and the findings are for that app, which has an entry point. The list of uses is from the same analysis of it.
+- It parses as many files as it accepted, less those that it leaves out, and the findings are for that app, which has an entry point. The list of uses is from the same analysis of it.
+- A file is left out only if one that's reviewed has its name and its code. Each such file is listed with that one, and the output begins with the text for that list. How names and code are compared, and the list's wording, are only tested.
 - Unless the command line is just `--help` or `-h`, it exits with 0 or 1 only after writing its output, and then with 0 exactly when the app matches.
 
 ## What's only tested
@@ -201,6 +216,7 @@ Of the command:
 - That keeping uses apart keeps their callbacks apart, and what receivers and owners add. Callbacks are sent through nested helpers of every kind and along generated routes, for which the right findings are known. Random apps, with and without recursion, are compared with a plain model of the three calls, and with one of owners.
 - That all recursion is found, and that code which was taken to be recursive still is so by the calls of the last start. Which of it forgets, which calls count as one, and that the order of the files changes neither.
 - That unreached or unrelated code changes nothing. Drawn apps get the same report and details with unused functions, and beside other drawn apps and busy code. Their uses are listed the same with unused functions and beside other apps.
+- That every copy is left out, and that the first file is the one reviewed. Drawn bundles, with copies and with other code of the same name, get the right lines and then the output for the remaining files. Shuffling them doesn't change the exit code.
 - That no file is taken for an option. The files of drawn apps get names with dashes.
 - Which of several shortest paths is shown, and the text of the report, of `--details` and of `--uses`. That includes the list's order, that it has each `use` once, its reasons, and that it leaves the report as it was. For random apps in several files, the whole output is compared with that of the plain analysis.
 - That the analysis finishes without a crash, which is tried on damaged and large apps.
