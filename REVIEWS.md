@@ -1,0 +1,96 @@
+# Reviews
+
+## 2027-01-07, at f2ea7b8
+
+I found no wrong verdict and no panic. Two kinds of small, ordinary app take minutes or exhaust the memory. The times are from a machine with 4 cores and 24 GB.
+
+### Bug 1: an app of 39 lines with a balanced tree takes two minutes and 8 GB
+
+The input is an address book in a textbook AVL tree, whose nodes are copied and not changed:
+
+    declare contacts;
+    class Node {
+      field key, left, right;
+      fn init(key, left, right) { this.key = key; this.left = left; this.right = right; }
+      fn with_left(left) { return new Node(this.key, left, this.right); }
+      fn with_right(right) { return new Node(this.key, this.left, right); }
+      fn rotate_left() { return this.right.with_left(this.with_right(this.right.left)); }
+      fn rotate_right() { return this.left.with_right(this.with_left(this.left.right)); }
+      fn balance() {
+        if taller(this.left, this.right) {
+          if taller(this.left.right, this.left.left) { return this.with_left(this.left.rotate_left()).rotate_right(); }
+          return this.rotate_right();
+        }
+        if taller(this.right, this.left) {
+          if taller(this.right.left, this.right.right) { return this.with_right(this.right.rotate_right()).rotate_left(); }
+          return this.rotate_left();
+        }
+        return this;
+      }
+    }
+    fn taller(a, b) { return 0; }
+    fn less(a, b) { return 0; }
+    fn put(node, key) {
+      if node {
+        if less(key, node.key) { return node.with_left(put(node.left, key)).balance(); }
+        return node.with_right(put(node.right, key)).balance();
+      }
+      return new Node(key, null, null);
+    }
+    fn first(node) { while node.left { node = node.left; } return node.key; }
+    fn remove(node, key) {
+      if less(key, node.key) { return node.with_left(remove(node.left, key)).balance(); }
+      if less(node.key, key) { return node.with_right(remove(node.right, key)).balance(); }
+      if node.right { return new Node(first(node.right), node.left, remove(node.right, first(node.right))).balance(); }
+      return node.left;
+    }
+    global book;
+    entry fn add() { use contacts; book = put(book, 1); }
+    entry fn drop() { book = remove(book, 1); }
+
+The right answer is `ok: contacts is declared and reached` and exit code 0, within seconds. The app has one class, one `use` and no callback, and any app could bring such a library. No app in README.md's table takes over 20 seconds without `--uses`, even with a million lines.
+
+| Entry points like `add` | Like `drop` | What `reach book.app` did |
+|-:|-:|-|
+| 1 | 1 | The right answer, after 116 s and 8.2 GB |
+| 5 | 3 | No verdict when I stopped it, at 355 s and 17 GB |
+| 50 | 50 | The right answer, after 58 s and 2.3 GB |
+
+### Bug 2: a menu of 300 buttons that's shown again after each task gets no verdict
+
+The input has 607 lines:
+
+    n=300
+    {
+      echo 'declare camera;'
+      echo 'interface Click { fn on_click(); }'
+      echo 'class Button implements Click { field task; fn init(task) { this.task = task; } fn on_click() { this.task.run(); } }'
+      echo 'fn button(task) { register new Button(task) as Click; }'
+      for i in $(seq 0 $((n - 1))); do echo "class Task$i { fn run() { use camera; menu(); } }"; done
+      echo 'fn menu() {'
+      for i in $(seq 0 $((n - 1))); do echo "  button(new Task$i());"; done
+      echo '}'
+      echo 'entry fn main() { menu(); }'
+    } > menu.app
+
+The right answer is `ok: camera is declared and reached` and exit code 0, within seconds. Going back to a menu is ordinary, and README.md gives 0.2 seconds for 6,000 buttons from a factory.
+
+`reach menu.app` had no verdict when I stopped it, at 150 s and 17 GB. With 200 buttons it gave the right answer after 55 s and 6 GB, and with 100 after 5 s and 0.8 GB. The author of `--uses` saw this with 1,000 buttons, but README.md and NOTES.md don't mention it.
+
+### For the owner to decide
+
+These are as README.md or NOTES.md describes them, but could hurt a user. I tried each.
+
+- **Two versions of one library get no verdict.** If `b/kit.app` is `a/kit.app` with one more unused function, the run exits with 2: `` `position` is already defined ``. The ticket asked for the second to be left out by its name alone. This is the open question in NOTES.md.
+- **A file that differs in its strings and numbers is called a copy.** Two `kit.app`s with different web addresses, and with `if 0` against `if 1` around a `use`, get the plain `is a copy of` line. The verdict is right, but a reviewer who then reads only the first file won't see the difference.
+- **A recursive helper that returns its argument mixes up just two callers.** With `fn retry(x) { if 1 { return retry(x); } return x; }`, an entry point that does `retry(new Scan()).run(); retry(new Invite());` is accused of what `Invite.run` uses. That follows from the rule of three calls, but README.md's "up to 42" callers suggests that it's safe.
+- **Mixing up can pass an app, as well as accuse one.** README.md's example with `four` exits with 0 if it also declares the contacts, which no run uses. Nothing in the report shows the doubt.
+
+### What I tried
+
+- The 23 examples and the ticket's 8 cases, which all pass.
+- 3,000 random apps against an interpreter of my own, each also with its files shuffled and with copies. No use that a run came to was missed, and the order changed nothing that was found. Ten of them, of 65 to 144 lines, ran past my limit of 5 s, so they weren't compared. Three of those had no verdict after 20 s alone.
+- Realistic apps at several sizes: promises, a stack of screens, a parser, a log and sums of money were quick. A store with 300 actions that copy its state took 19 s and 3 GB, and a game with vectors and 300 kinds of enemy took 31 s and 4 GB.
+- Files named like options, or with control characters, direction marks or invalid bytes in their names. Links, a folder, a pipe given twice, the program piped into itself, a file cut short, and a full or closed output.
+- Copies with other comments, line ends and a byte order mark, and 40,000 files of which half are copies, with only 64 file descriptors.
+- Code inside comments and strings, lines of 20 MB and more, the deepest nesting, chains of 200,000 calls, and an `else if` of 4,000 branches.
