@@ -175,27 +175,27 @@ A run that exhausts its memory gives no verdict and prints no report. It writes 
 
 ## What's proved
 
-The proofs start from the parsed app, and cover every analysis that finishes.
+The proofs cover the analysis, from the parsed app to the findings. **Reading the files and wording the output are only tested. So is that the analysis's rules cover all that a real run can do, and that a valid app gets a verdict at all.**
 
-Turning an accepted app into simple steps loses nothing. src/translation.stet states what that means.
+The app is first turned into simple steps, and that loses nothing. src/translation.stet states what that means. Here a run may take any condition as true or false.
 
 - The declarations and entry points are the app's, and each call of a function, `new` and `register` refers to the function, class or interface of that name.
-- Each function and method has exactly the `use`s that a run of it could come to, if any condition may be true or false.
-- Each store, read, call, `new`, `register` and `return` that such a run could come to has its step, on the right values. A local's value is carried through every `if` and `while`.
+- Each function and method has exactly the `use`s that a run of it could come to.
+- Each store, read, call, `new`, `register` and `return` that a run could come to has its step, on the right values. A local's value is carried through every `if` and `while`.
 
 From those steps:
 
 - The analysis finds everything that its rules give, and nothing else. The rules are in src/rulebook.stet.
 - A callback that's stored in a field is seen by each read of that field on that object. One that's passed to a helper or returned by it arrives. Wherever one is called or registered, its method counts as running.
-- Code counts as running only if a chain of calls leads to it from an entry point.
+- Code counts as running only if a chain of calls that the analysis found leads to it from an entry point.
 - A method is a call's target only if the analysis found an object with that method in the variable that the call is made on.
-- Two uses of shared code that differ in any of their three nearest calls share no variable, and make different objects, unless one of those calls is to code that was taken to be recursive. That's proved for uses that are both at least three calls from an entry point, or equally near to one.
-- Code is taken to be recursive only if calls that the analysis found lead from it back to it. The analysis then starts again, so those calls may be from an earlier start. Each cycle comes from a library that isn't proved, and is checked on every run.
-- However little work an app takes, the rule for forgetting is applied to all the calls that were found in the end, and all that it picks has been forgotten. That it picks the right code is only tested.
+- Two uses of shared code that differ in any of their three nearest calls share no variable, and make different objects, unless one of those calls is to code that forgets its calls. That's proved for uses that are both at least three calls from an entry point, or equally near to one.
+- Code forgets its calls only if the analysis found it to be recursive at some point. The search for recursion isn't proved, but each cycle that it finds is checked on every run.
+- All the code that the rule for forgetting picks does forget, however small the app is. That the rule picks the right code is only tested.
 - A feature is found undeclared exactly when code that counts as running uses it and it isn't declared. It's found unreached exactly when it's declared and no such code uses it. The app matches exactly when there's neither.
 - Each undeclared feature has a path that starts at an entry point, follows calls that the analysis found, and ends at a use of that feature. No such path is shorter.
 
-Of the list that `--uses` words:
+Of what `--uses` finds:
 
 - If calls that the analysis found lead from an entry point to a use, that use is listed as reached, with that path's trigger and every file on it. That no other file is named is only tested.
 - A use is listed as reached only if its code counts as running. A feature is reached exactly when one of its uses is listed so.
@@ -204,8 +204,9 @@ Of the list that `--uses` words:
 Of the command:
 
 - If reading a file, parsing or checking the names fails, it exits with 2 and prints no report.
-- It parses as many files as it accepted, less those that it leaves out, and the findings are for that app, which has an entry point. The list of uses is from the same analysis of it.
-- A file is left out only if one that's reviewed has its name and its code. Each such file is listed with that one, and the output begins with the text for that list. How names and code are compared, and the list's wording, are only tested.
+- The files that are reviewed and those that are left out add up to the number that were given. That they're the very files on the command line is only tested.
+- A file is left out only if one that's reviewed has its name and its code, and it then goes on the list of copies. How names and code are compared, and that each copy on the list gets its `left out:` line, are only tested.
+- The findings and the list of uses come from one analysis of the reviewed files, which have an entry point.
 - Unless the command line is just `--help` or `-h`, it exits with 0 or 1 only after writing its output, and then with 0 exactly when the app matches.
 
 ## What's only tested
