@@ -94,3 +94,84 @@ These are as README.md or NOTES.md describes them, but could hurt a user. I trie
 - Files named like options, or with control characters, direction marks or invalid bytes in their names. Links, a folder, a pipe given twice, the program piped into itself, a file cut short, and a full or closed output.
 - Copies with other comments, line ends and a byte order mark, and 40,000 files of which half are copies, with only 64 file descriptors.
 - Code inside comments and strings, lines of 20 MB and more, the deepest nesting, chains of 200,000 calls, and an `else if` of 4,000 branches.
+
+## 2027-01-07, at f98a4cb
+
+I found no wrong answer and no panic. Two more kinds of app take minutes or exhaust the memory. The code is the same as in the review above, whose bugs and questions still stand, and the machine is of the same size.
+
+### Bug 3: 200 classes that each call a method which they all have get no verdict
+
+The input is a state machine of 202 lines, in which each step hands over to the next:
+
+    n=200
+    {
+      echo 'declare camera; global current;'
+      for i in $(seq 0 $((n - 1))); do
+        echo "class Step$i { fn run() { use camera; current = new Step$(((i + 1) % n))(); current.run(); } }"
+      done
+      echo 'entry fn main() { current = new Step0(); current.run(); }'
+    } > steps.app
+
+The right answer is `ok: camera is declared and reached` and exit code 0, within seconds. The app has one global, and no factory or `register`. README.md gives 10 seconds for 2,000 listeners that each call a method of every event.
+
+A layout that's built from a description, with each box drawing its child, fares little better. It has the same right answer:
+
+    n=300
+    {
+      echo 'declare camera; class Photo { fn draw() { use camera; } }'
+      for i in $(seq $n); do
+        echo "class Box$i { field child; fn init(child) { this.child = child; } fn draw() { this.child.draw(); } }"
+      done
+      echo 'fn build(spec) {'
+      for i in $(seq $n); do echo "  if spec { return new Box$i(build(spec)); }"; done
+      echo '  return new Photo(); }'
+      echo 'entry fn main() { build("layout").draw(); }'
+    } > boxes.app
+
+| App | Lines | What `reach` did |
+|-|-:|-|
+| 50 steps | 52 | The right answer, after 3 s and 0.3 GB |
+| 100 steps | 102 | The right answer, after 54 s and 7.2 GB |
+| 200 steps | 202 | No verdict when I stopped it, at 141 s and 16 GB |
+| 200 boxes | 404 | The right answer, after 50 s and 7.5 GB |
+| 300 boxes | 604 | No verdict when I stopped it, at 74 s and 16 GB |
+
+### Bug 4: `--uses` takes 100 seconds to list one use, if the app is in many files
+
+The input has 5,000 screens in their own files, which share a library and each have a button that goes home. Its only `use` is in the entry point. In an empty folder:
+
+    n=5000
+    for i in $(seq $n); do
+      echo "class Back$i { fn on_click() { home(); } } fn open$i() { register new Back$i() as Click; l0_1(); }" > s$i.app
+    done
+    {
+      echo 'declare camera; interface Click { fn on_click(); } entry fn main() { use camera; home(); }'
+      echo 'fn home() { show(); } fn show() { lay_out(); } fn lay_out() { fill(); }'
+      echo "fn fill() { $(printf 'open%s(); ' $(seq $n))}"
+      for l in 0 1 2 3; do for i in $(seq 8); do
+        echo "fn l${l}_$i() { $(printf "l$((l + 1))_%s(); " $(seq 8))}"
+      done; done
+      printf 'fn l4_%s() {}\n' $(seq 8)
+    } > main.app
+
+The right answer is a list of that one use, by way of main.app, and then the report: eight lines, in about the 5 s that the report takes alone. README.md says that `--uses` searches back from each use, and is slow when there are many. It gives 3 seconds for 5,000 uses in 5,000 files that share a busy library.
+
+`reach --uses -- *.app` printed the eight lines after 102 s. With the same code joined into one file, it took 10 s. An app of 20,000 such files, with no busy library and no `use` at all, took 0.7 s without `--uses` and 24 s with it, for the same one line.
+
+### For the owner to decide
+
+- **An app just under the limit for forgetting costs far more than a larger one.** With 125 screens like the one below, a run takes 35 s and 7 GB. With 130, it takes 0.2 s and 70 MB. The limit of 128 is deliberate, but the worst that README.md's table shows for code under it is 1 s and 270 MB, and a laptop could run out of memory.
+
+      fn go(screen) { current = screen; current.show(); }
+      fn draw(screen) { use camera; }
+      class Screen0 { fn show() { draw(this); register this as Click; }
+        fn on_click() { draw(this); go(new Screen1()); } }
+
+### What I tried
+
+- The review above checked that nothing is missed, so I checked that nothing is added or misplaced. I wrote a model of the rules in README.md and NOTES.md, which gives the whole output of `--details --uses`, with owners, forgetting, triggers, reasons and the choice among shortest paths. It agreed byte for byte on 9,277 random apps of one to four files. Of those, 534 forget calls, but only one merges a function's recursive calls, so that rule was hardly tried. Another 723 apps were too large for the model, and weren't run.
+- Apps of other shapes, at several sizes: event buses, a map, iterators and filters, visitors, parser combinators, a merge sort, a tree of views, vectors and complex numbers. Those took at most 2 s. Text that's added to in 1,000 places took 17 s and 3 GB.
+- `--details` on a list of 20,000 items and on a function of 20,000 `if`s, which took at most 5 s.
+- Files named `-`, `--no-uses`, `--uses=false`, `--det`, `--version`, `@x` and the like, with and without `--`. Each was reviewed or refused.
+- Pairs of names that could be taken for one path, such as an invalid byte and its escape, or two spellings of `é`. Both files were always reviewed.
+- A limit of 2 GB on memory, which gave exit code 102 and README.md's message, with a stack trace.
