@@ -3,6 +3,7 @@ import random
 import server/scenarios { CommandResult, run_command, start_command, write_file }
 import ./drawn_files
 import ./layered_apps
+import ./ordinary_apps
 import ./plain_analysis
 import ./plain_report
 import ./random_apps
@@ -647,6 +648,93 @@ test "a task that's run after recursion has the same path beside busy code" with
     """
   code = retries.replace("wrap(new Invite());", "wrap(new Invite()).item.run();")
   expect_in_any_company(code, CommandResult { exit_code: 1, stdout: report })
+}
+
+fn expect_match(app: Str, feature: Str) {
+  with_tool(() => {
+    write_file("app", app)
+    expect run_command("app") == CommandResult {
+      stdout: "ok: {feature} is declared and reached\nThe declaration matches the code.\n",
+    }
+  })
+}
+
+test "an address book in a balanced tree gets its verdict" with scenarios {
+  expect_match(ordinary_apps.book(adds: each(1, 5, 50), drops: each(0, 1, 3, 50)), "contacts")
+}
+
+test "a menu whose tasks each show it again gets its verdict" with scenarios {
+  expect_match(ordinary_apps.menu(each(1, 2, 40, 200, 300)), "camera")
+}
+
+test "classes that each call a method which they all have get their verdict" with scenarios {
+  expect_match(ordinary_apps.steps(each(1, 2, 40, 200)), "camera")
+}
+
+test "boxes that each draw their child get their verdict" with scenarios {
+  expect_match(ordinary_apps.boxes(each(1, 2, 40, 300)), "camera")
+}
+
+test "screens that each open the next get their verdict" with scenarios {
+  expect_match(ordinary_apps.screens(each(1, 2, 40, 125, 130)), "camera")
+}
+
+test "a costly menu keeps two calls of a factory apart, with what they make" with scenarios {
+  kit = `
+    fn make(task) { return new Button(task); }
+    fn button(task) { register make(task) as Click; }
+    class Track { fn run() { use location; } }
+    class Invite { fn run() { use contacts; } }
+    `
+  first = "  button(new Track());\n  make(new Invite());\n"
+  report = """
+    ok: camera is declared and reached
+    undeclared: location
+      menu.app:612:10: entry point main
+      menu.app:612:19: calls menu
+      menu.app:309:3: calls button
+      menu.app:5:19: registers Button.on_click on the Button from menu.app:4:28
+      menu.app:3:107: calls Track.run on the Track from menu.app:309:14
+      menu.app:6:26: uses location
+    The declaration doesn't match the code.
+
+    """
+  with_tool(() => {
+    write_file("menu.app", ordinary_apps.menu(300, kit, first))
+    expect run_command("menu.app") == CommandResult { exit_code: 1, stdout: report }
+  })
+}
+
+test "beside a costly tree, other code keeps its three calls and nothing is lost" with scenarios {
+  code = `
+    class Track { fn run() { use location; } }
+    class Scan { fn run() { use camera; } }
+    class Idle { fn run() {} }
+    fn one(x) { return two(x); }
+    fn two(x) { return three(x); }
+    fn three(x) { return x; }
+    entry fn main() {
+      one(new Idle()).run();
+      one(new Scan());
+      book = put(book, new Track());
+      first(book).run();
+    }
+    `
+  report = """
+    ok: contacts is declared and reached
+    undeclared: location
+      tasks.app:7:10: entry point main
+      tasks.app:11:15: calls Track.run on the Track from tasks.app:10:24
+      tasks.app:1:26: uses location
+    The declaration doesn't match the code.
+
+    """
+  with_tool(() => {
+    write_file("book.app", ordinary_apps.book(adds: 1, drops: 1))
+    write_file("tasks.app", code)
+    expect run_command(each("book.app tasks.app", "tasks.app book.app"))
+      == CommandResult { exit_code: 1, stdout: report }
+  })
 }
 
 type Generator = retries | layered | random
