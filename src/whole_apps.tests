@@ -13,6 +13,7 @@ import ./random_apps
 import ./recursion
 import ./retry_apps
 import ./review
+import ./ring_apps
 import ./solver
 import ./source { File, Position }
 import ./triggers { Trigger }
@@ -227,6 +228,15 @@ test "most apps with a knot forget some trails" {
   })
 
   expect forgetting >= 50
+}
+
+test "however an app recurses, its work grows no faster than its calls times its `new`s" (
+  seed: u64,
+) {
+  app = lower_text(ring_apps.write(seed))
+  facts = solver.solve(app)
+  most = 5000 + 4 * app.calls.size * app.allocations.size
+  expect facts.edges.size <= most and facts.frames.size <= most and facts.objects.size <= most
 }
 
 // What the analysis finds, in words that don't depend on where anything is written.
