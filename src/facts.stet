@@ -87,14 +87,14 @@ pub fn Frame.callee(
 // A place that can hold objects.
 pub type Slot = local(Frame, VariableId) | field(Object, FieldId) | global(GlobalId)
 
-// A call, and one of its targets.
-pub data Edge { caller: Frame, call: CallId, callee: Frame }
+// A call, and one of its targets. For a method, it has the `new` that made the receiver.
+pub data Edge { caller: Frame, call: CallId, callee: Frame, receiver: AllocationId? = none }
 
 // Sorts edges as the source has them: by call, then by target, and then by the receiver's `new`.
 // An allocation's id wouldn't do, since all the functions are numbered before the methods.
 pub fn Edge.source_order(self, app: App) -> (CallId, RoutineId, Position) {
-  :method(_, receiver) = @callee.context else return (@call, @callee.routine, app.calls[@call].at)
-  (@call, @callee.routine, app.allocations[receiver.allocation].at)
+  receiver = @receiver else return (@call, @callee.routine, app.calls[@call].at)
+  (@call, @callee.routine, app.allocations[receiver].at)
 }
 
 // Each of these may happen in some run.

@@ -50,15 +50,7 @@ fn recursive_calls(app: App, edges: Set<Edge>) -> Map<RoutineId, Set<CallId>> {
 // method call counts once for each `new` of its receivers, since each of those multiplies the work.
 fn count_chains(app: App, edges: Set<Edge>, limit: Int) -> List<Int> {
   var calls = Set<(CallId, AllocationId?, Link)>()
-  for edge in edges {
-    made_by = if edge.callee.context is :method(_, receiver) {
-      some(receiver.allocation)
-    } else {
-      none
-    }
-
-    calls.add((edge.call, made_by, recursion.link(edge)))
-  }
+  for edge in edges { calls.add((edge.call, edge.receiver, recursion.link(edge))) }
 
   var chains = List.filled(app.routines.size, 1)
   for _ in 0..3 {

@@ -153,6 +153,7 @@ pub proof fn a_callback_that_arrives_is_run(
     caller: local.frame,
     call,
     callee: local.frame.callee(call, routine, :method(call, callback), facts.forgetful),
+    receiver: callback.allocation,
   }
 
   prove rulebook.follows(app, facts.forgetful, :calls(edge), :runs(edge.callee))

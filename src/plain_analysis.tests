@@ -9,6 +9,11 @@ type Places = List<Position>
 
 pub data Object { class: Text, made_at: Position, owner: Places, trail: Places }
 
+// All that the output says of an object.
+pub data Origin { class: Text, made_at: Position }
+
+pub fn Object.origin(self) -> Origin { Origin { class: @class, made_at: @made_at } }
+
 // One use of a routine. Its name has its class, if it's a method.
 pub data Use {
   routine: Name,
@@ -19,7 +24,14 @@ pub data Use {
 }
 
 // Of two calls in one routine, the one that's made first has the lower `turn`.
-pub data Call { caller: Use, at: Position, turn: Size, is_callback: Bool, callee: Use }
+pub data Call {
+  caller: Use,
+  at: Position,
+  turn: Size,
+  is_callback: Bool = false,
+  callee: Use,
+  receiver: Origin? = none,
+}
 
 pub type Objects = Set<Object>
 
@@ -189,10 +201,7 @@ fn Model.operand(edit self, use: Use, locals: Locals, operand: Operand) -> Objec
       routine =
         @program.functions.filter(known => known.signature.name.text == name.text)[0].signature.name
       callee = Use { routine, callers_owner: use.owner() }
-      @enter(
-        Call { caller: use, at: name.at, turn: @turn(name), is_callback: false, callee },
-        values,
-      )
+      @enter(Call { caller: use, at: name.at, turn: @turn(name), callee }, values)
     }
     :new(class, arguments) => {
       values = arguments.map(argument => @evaluate(use, locals, argument))
@@ -222,7 +231,8 @@ fn Model.invoke(
     method =
       class.methods.first_where(known => known.signature.name.text == name.text) else continue
     callee = Use { routine: method_name(receiver.class, method.signature.name), receiver }
-    results.add_all(@enter(Call { caller: use, at: name.at, turn, is_callback, callee }, values))
+    call = Call { caller: use, at: name.at, turn, is_callback, callee, receiver: receiver.origin() }
+    results.add_all(@enter(call, values))
   }
 
   results

@@ -1,6 +1,6 @@
 // What the command should print for a plain analysis, as README.md and NOTES.md describe it.
 import ./feature { Feature }
-import ./plain_analysis { Analysis, Call, Object, Objects, Use }
+import ./plain_analysis { Analysis, Call, Objects, Origin, Use }
 import ./source { File, Position }
 import ./syntax { Name, Program, Statement }
 
@@ -57,7 +57,7 @@ fn Review.holding_lines(self, holdings: Map<Text, Objects>) -> Text {
   var lines = List<Text>()
   for name in holdings.keys().sorted() {
     for object in holdings[name].keys().sorted_by(object => order(object.made_at)) {
-      lines.push("  {name} may hold {@describe(object)}\n")
+      lines.push("  {name} may hold {@describe(object.origin())}\n")
     }
   }
 
@@ -75,11 +75,11 @@ fn Review.path_lines(self, path: Path, feature: Feature, used_at: Position) -> L
 
 fn Review.call_line(self, call: Call) -> Text {
   verb = if call.is_callback { "registers" } else { "calls" }
-  receiver = if call.callee.receiver is some(object) { " on {@describe(object)}" } else { "" }
+  receiver = if call.receiver is some(object) { " on {@describe(object)}" } else { "" }
   "  {@place(call.at)}: {verb} {call.callee.routine.text}{receiver}\n"
 }
 
-fn Review.describe(self, object: Object) -> Text {
+fn Review.describe(self, object: Origin) -> Text {
   "the {object.class} from {@place(object.made_at)}"
 }
 
@@ -134,7 +134,7 @@ fn path_order(path: Path) -> (Order, List<(Size, Order)>, List<Order>) {
 
 fn call_order(call: Call) -> (Size, Order) { (call.turn, order(call.callee.routine.at)) }
 
-fn receiver_order(call: Call) -> Order { order(call.callee.receiver?.made_at else call.at) }
+fn receiver_order(call: Call) -> Order { order(call.receiver?.made_at else call.at) }
 
 data UseStatement { feature: Feature, at: Position, routine: Name, is_after_return: Bool }
 

@@ -44,8 +44,8 @@ pub fn describe_edge(app: App, files: [File], edge: Edge) -> Text {
   }
 
   line = "{call.at.describe(files)}: {verb} {app.routines[edge.callee.routine].name}"
-  :method(_, receiver) = edge.callee.context else return line
-  "{line} on {describe_allocation(app, files, receiver.allocation)}"
+  receiver = edge.receiver else return line
+  "{line} on {describe_allocation(app, files, receiver)}"
 }
 
 pub fn describe_allocation(app: App, files: [File], id: AllocationId) -> Text {

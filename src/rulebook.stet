@@ -65,6 +65,7 @@ pub spec fn step_gives(forgetful: Forgetful, frame: Frame, step: Step, effect: F
     :call(call, routine) => effect is :calls(edge)
       and edge.caller == frame
       and edge.call == call
+      and edge.receiver is none
       and edge.callee == frame.callee(
         call,
         routine,
@@ -88,6 +89,7 @@ pub spec fn access_gives(
     :invoke(call, method) => effect is :calls(edge)
       and edge.caller == frame
       and edge.call == call
+      and edge.receiver == object.allocation
       and edge.callee == frame.callee(call, edge.callee.routine, :method(call, object), forgetful)
       and method_of(app, object, method) == edge.callee.routine
   }

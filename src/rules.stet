@@ -65,7 +65,7 @@ fn access_effect(
       class = app.allocations[object.allocation].class
       routine = try app.classes[class].methods.get(method)
       callee = frame.callee(call, routine, :method(call, object), forgetful)
-      :calls(Edge { caller: frame, call, callee })
+      :calls(Edge { caller: frame, call, callee, receiver: object.allocation })
     }
   }
 }

@@ -43,8 +43,8 @@ spec fn is_last_registration(app: App, path: CallPath, i: Int, trigger: Trigger)
 }
 
 spec fn registers(edge: Edge, trigger: Trigger) -> Bool {
-  edge.callee.context is :method(_, receiver)
-    and trigger == :registration(edge.call, edge.callee.routine, receiver.allocation)
+  edge.receiver is some(receiver)
+    and trigger == :registration(edge.call, edge.callee.routine, receiver)
 }
 
 pub spec fn goes_to(app: App, facts: Facts, routine: RoutineId, path: CallPath) -> Bool {
@@ -63,8 +63,8 @@ spec fn has_within(paths: Paths, trigger: Trigger, length: Int) -> Bool {
 }
 
 fn trigger_of(registration: Edge) -> Trigger {
-  :method(_, receiver) = registration.callee.context else panic("a callback is a method")
-  :registration(registration.call, registration.callee.routine, receiver.allocation)
+  receiver = registration.receiver else panic("a callback is a method")
+  :registration(registration.call, registration.callee.routine, receiver)
 }
 
 type Groups = Map<Trigger, List<Link>>

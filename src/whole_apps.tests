@@ -30,11 +30,7 @@ fn as_observed(app: App, edge: Edge) -> ObservedCall {
   ObservedCall {
     at: app.calls[edge.call].at,
     target: app.routines[edge.callee.routine].at,
-    receiver: if edge.callee.context is :method(_, object) {
-      app.allocations[object.allocation].at
-    } else {
-      none
-    },
+    receiver: edge.receiver.map(id => app.allocations[id].at),
   }
 }
 
@@ -298,7 +294,7 @@ test "the analysis finds just what a plain one finds from the source" (seed: u64
     == Set.of(plain.calls.map(call => ObservedCall {
       at: call.at,
       target: call.callee.routine.at,
-      receiver: call.callee.receiver?.made_at,
+      receiver: call.receiver?.made_at,
     }))
 
   var held = Set<(Position, Text, Position)>()
