@@ -218,7 +218,14 @@ fn search(app: App, facts: Facts, is_goal: pure fn(Frame) -> Bool) -> (List<Node
         }
 
         proof unseen_is_further(app, facts, nodes, seen, ranks.size, depth, edge.callee)
-        if seen.add(edge.callee) { nodes.push(:called(edge, next, depth + 1)) }
+        called: Node = :called(edge, next, depth + 1)
+        if seen.position(edge.callee) is some(at) {
+          // Until the next level is sorted, its nodes are at their frames' positions in `seen`.
+          if at >= ranks.size { keep_better(app, edit nodes, ranks, at, called) }
+        } else {
+          seen.add(edge.callee)
+          nodes.push(called)
+        }
       }
     }
 
@@ -268,6 +275,15 @@ proof fn next_level_is_found(
   }
 }
 
+// Several calls, or one call on several receivers, can lead to the same frame.
+fn keep_better(app: App, edit nodes: List<Node>, ranks: [Size], at: Size, other: Node) {
+  require at < nodes.size, nodes[at].frame() == other.frame()
+  claim nodes.size == old nodes.size
+  claim every i, node in nodes { node == (old nodes)[i] or (i == at and node == other) }
+
+  if other.order(app, ranks) < nodes[at].order(app, ranks) { nodes[at] = other }
+}
+
 // Sorts and ranks the nodes that have no rank yet, so that the choice between equally short paths
 // follows the source. Nodes share a rank if their paths differ only in their receivers.
 fn order_level(app: App, edit nodes: List<Node>, edit ranks: List<Size>) {
@@ -287,10 +303,10 @@ fn order_level(app: App, edit nodes: List<Node>, edit ranks: List<Size>) {
   }
 }
 
-fn Node.order(self, app: App, ranks: [Size]) -> ((Size, CallId, RoutineId), Position) {
+fn Node.order(self, app: App, ranks: [Size]) -> ((Size, CallId, RoutineId), Position, Size) {
   :called(edge, parent, _) = self else panic("the entry points are ranked from the start")
   (call, target, receiver) = edge.source_order(app)
-  ((ranks[parent], call, target), receiver)
+  ((ranks[parent], call, target), receiver, parent)
 }
 
 fn edges_by_caller(edges: Set<Edge>) -> Map<Frame, List<Edge>> {
