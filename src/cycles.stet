@@ -27,20 +27,26 @@ pub fn links_on_cycles(routine_count: Size, links: [Link]) -> Set<Link> {
   component = calls.strongly_connected_components().labels
   proposed = links.filter(link => component[Int(link.from)] == component[Int(link.to)])
 
-  sources = roots(proposed, :forward)
-  sinks = roots(proposed, :backward)
+  starts = proposed.map(link => link.from)
+  sources = roots(proposed, starts, :forward)
+  sinks = roots(proposed, starts, :backward)
   Set.of(
     proposed.filter(link => sources.get(link.from) is some(root) and sinks.get(link.to) == root)
   )
 }
 
-type Direction = forward | backward
+pub type Direction = forward | backward
 
 fn Link.ends(self, direction: Direction) -> (RoutineId, RoutineId) {
   if direction is :forward { (@from, @to) } else { (@to, @from) }
 }
 
-spec fn finds(links: [Link], direction: Direction, root: RoutineId, routine: RoutineId) -> Bool {
+pub spec fn finds(
+  links: [Link],
+  direction: Direction,
+  root: RoutineId,
+  routine: RoutineId,
+) -> Bool {
   if direction is :forward {
     leads_to(links, root, routine)
   } else {
@@ -48,25 +54,29 @@ spec fn finds(links: [Link], direction: Direction, root: RoutineId, routine: Rou
   }
 }
 
-// Searches from each link's start that isn't found yet. Returns where each routine was found from.
-fn roots(links: [Link], direction: Direction) -> Map<RoutineId, RoutineId> {
+// Searches from each start that isn't found yet. Returns where each routine was found from.
+pub fn roots(
+  links: [Link],
+  starts: [RoutineId],
+  direction: Direction,
+) -> Map<RoutineId, RoutineId> {
   claim every routine, root in result { finds(links, direction, root, routine) }
 
   links_at = links.group_by(link => link.ends(direction).0)
   var found = Map<RoutineId, RoutineId>()
-  for first in links {
+  for first in starts {
     invariant every routine, root in found { finds(links, direction, root, routine) }
 
-    var waiting: List<RoutineId> = [first.from]
+    var waiting: List<RoutineId> = [first]
     while waiting.pop() is some(next) {
       invariant every routine, root in found { finds(links, direction, root, routine) }
-      invariant every routine in waiting { finds(links, direction, first.from, routine) }
+      invariant every routine in waiting { finds(links, direction, first, routine) }
 
       if found.has(next) { continue }
 
-      found[next] = first.from
+      found[next] = first
       for link in links_at.get(next) else continue {
-        invariant every routine in waiting { finds(links, direction, first.from, routine) }
+        invariant every routine in waiting { finds(links, direction, first, routine) }
 
         prove links.has(link) and link.ends(direction).0 == next
         waiting.push(link.ends(direction).1)

@@ -10,8 +10,7 @@ import ./source { Position }
 // The three nearest calls that led somewhere. Close to an entry point there are fewer.
 pub data Trail { nearest: CallId? = none, second: CallId? = none, third: CallId? = none }
 
-// `recursion` stands for all the merged calls of one function.
-pub type Site = entry | call(CallId) | recursion(RoutineId) | allocation(AllocationId)
+pub type Site = entry | call(CallId) | allocation(AllocationId) | forgotten
 
 // What a routine is working for. For a function, `site` is the call, and for a method it's the
 // `new` that made the receiver. `outer` is the `site` of the routine in which that happened.
@@ -24,48 +23,39 @@ pub data Object { allocation: AllocationId, owner: Owner, trail: Trail }
 // All the runs of a routine in one context, at the end of one trail.
 pub data Frame { routine: RoutineId, context: Context, trail: Trail = Trail {} }
 
+// A blurred routine has no owner, and keeps its receiver only as a constructor or a callback.
 pub type Context =
   | entry
-  | function(site: Site, callers_owner: Owner)
+  | function(call: CallId, callers_owner: Owner)
   | method(call: CallId, receiver: Object)
+  | blurred(receiver: Object?)
 
 pub fn Frame.owner(self) -> Owner {
   match @context {
     :entry => Owner { site: :entry, outer: :entry }
-    :function(site, callers_owner) => Owner { site, outer: callers_owner.site }
+    :function(call, callers_owner) => Owner { site: :call(call), outer: callers_owner.site }
     :method(_, receiver) => Owner {
       site: :allocation(receiver.allocation),
       outer: receiver.owner.site,
     }
+    :blurred(_) => Owner { site: :forgotten, outer: :forgotten }
   }
 }
 
-// What recursive code forgets, since too many calls can lead to it.
+// What's forgotten, since too much would have to be kept apart. A routine is blurred whoever calls
+// it. Blurring only some of its uses would tell them apart from the rest, and so lose calls that
+// had been found, which the choice of what to forget relies on.
 pub data Forgetful {
-  routines: Set<RoutineId> = Set(),   // those that start a new trail
-  merged_calls: Set<CallId> = Set(),  // calls of such functions that count as one, even in owners
-}
-
-// What a call of a function is known by.
-pub fn Forgetful.site(self, call: CallId, function: RoutineId) -> Site {
-  claim result == :call(call) or @routines.has(function)
-
-  if @routines.has(function) and @merged_calls.has(call) {
-    :recursion(function)
-  } else {
-    :call(call)
-  }
+  routines: Set<RoutineId> = Set(),  // costly recursion, which starts a new trail
+  blurred: Set<RoutineId> = Set(),   // that, and all that it leads to
 }
 
 pub fn Forgetful.has_all(self, other: Forgetful) -> Bool {
-  @routines.has_all(other.routines) and @merged_calls.has_all(other.merged_calls)
+  @routines.has_all(other.routines) and @blurred.has_all(other.blurred)
 }
 
 pub fn Forgetful.union(self, other: Forgetful) -> Forgetful {
-  Forgetful {
-    routines: @routines.union(other.routines),
-    merged_calls: @merged_calls.union(other.merged_calls),
-  }
+  Forgetful { routines: @routines.union(other.routines), blurred: @blurred.union(other.blurred) }
 }
 
 // The frame that one of this frame's calls enters.

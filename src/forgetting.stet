@@ -8,10 +8,9 @@ import ./cycles { Link }
 import ./facts { Edge, Forgetful }
 import ./recursion { is_recursive }
 
-// How much the analysis puts up with before it forgets anything. README.md states the two limits.
+// How much the analysis puts up with before it forgets anything. README.md states the limit.
 pub data Patience {
   chains: Size = 128,          // that may lead to a recursive routine
-  recursive_calls: Size = 10,  // of one function, before they count as one
   first_look: Size = 100_000,  // steps before the solver asks, which only affects its speed
 }
 
@@ -20,30 +19,7 @@ pub fn choose(app: App, edges: Set<Edge>, patience: Patience) -> Forgetful {
 
   chains = count_chains(app, edges, patience.chains + 1)
   routines = recursion.find(app, edges).filter(routine => chains[Int(routine)] > patience.chains)
-  if routines.is_empty() { return Forgetful {} }
-
-  // A function's context is made of calls too, so it multiplies just as a trail does.
-  var merged_calls = Set<CallId>()
-  for function, calls in recursive_calls(app, edges) {
-    if routines.has(function) and calls.size > patience.recursive_calls {
-      merged_calls.add_all(calls)
-    }
-  }
-
-  Forgetful { routines, merged_calls }
-}
-
-// For each function, the calls of it that it can lead to.
-fn recursive_calls(app: App, edges: Set<Edge>) -> Map<RoutineId, Set<CallId>> {
-  on_cycles = recursion.direct_cycles(app, edges)
-  var found = Map<RoutineId, Set<CallId>>()
-  for edge in edges {
-    if edge.callee.context is :function(_, _) and on_cycles.has(recursion.link(edge)) {
-      found.get_or_insert(edge.callee.routine, Set()).add(edge.call)
-    }
-  }
-
-  found
+  Forgetful { routines, blurred: recursion.led_to(edges, routines) }
 }
 
 // For each routine, in how many ways its three nearest calls can be chosen, up to a limit. A

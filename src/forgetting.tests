@@ -34,23 +34,6 @@ test "a method's chains are counted for each `new` of its receivers" {
   expect forgetful("{class} entry fn main() \{ {"g = new T();".repeat(4)} g.show(); }") == "T.show"
 }
 
-test "only more than ten recursive calls of a function count as one" {
-  // Only their second nearest calls keep the two uses of `pass` apart.
-  count = each(10, 11)
-  text = """
-    class A \{ fn run() \{} } class B \{ fn run() \{} }
-    fn pass(x) \{ return x; }
-    fn f(x) \{ f(new A()).run(); f(new B()); {"f(null);".repeat(count - 2)} return pass(x); }
-    fn g(x) \{ g(null); g(null); g(null); g(null); return x; }
-    entry fn main() \{ f(null); g(new A()).run(); {"g(new B());".repeat(20)} }
-    """
-  app = lowering.lower(parser.parse([File { name: "app", text }]))
-  facts = solver.solve(app)
-  expect facts.forgetful.routines.size == 2
-  expect facts.forgetful.merged_calls.size == if count > 10 { count } else { 0 }
-  expect facts.frames.any(frame => app.routines[frame.routine].name == "B.run") == (count > 10)
-}
-
 // The ways for the case of a recursive function to get back to it.
 table Detour | call: Str       | code: Str {
   straight   | "walk(x)"       | ""
@@ -61,7 +44,7 @@ table Detour | call: Str       | code: Str {
 
 type Cases = List<Detour> where it.size <= 6
 
-test "a recursive function's uses grow no faster than its calls" (more: Cases, first: Detour) {
+test "a function that leads back to itself in many ways has one use" (more: Cases, first: Detour) {
   cases = List.filled(11, first) + more
   var text = "global rules; class Made \{} entry fn main() \{ walk(rules); }", body = ""
   for i, detour in cases {
@@ -73,7 +56,5 @@ test "a recursive function's uses grow no faster than its calls" (more: Cases, f
   app = lowering.lower(parser.parse([File { name: "app", text }]))
   facts = solver.solve(app)
 
-  // A helper's call is in at most three of walk's contexts, and four have no helper's call.
-  uses = facts.frames.count(frame => app.routines[frame.routine].name == "walk")
-  expect uses <= 3 * cases.size + 4
+  expect facts.frames.count(frame => app.routines[frame.routine].name == "walk") == 1
 }

@@ -145,17 +145,13 @@ pub proof fn a_callback_that_arrives_is_run(
   require is_complete(app, facts), holds(facts, local, callback)
   require does(app, local, :invoke(call, method)), method_of(app, callback, method) == routine
   require Int(call) < app.calls.size, Int(routine) < app.routines.size
-  claim facts.frames.has(
-    local.frame.callee(call, routine, :method(call, callback), facts.forgetful)
-  )
 
-  spec edge = Edge {
-    caller: local.frame,
-    call,
-    callee: local.frame.callee(call, routine, :method(call, callback), facts.forgetful),
-    receiver: callback.allocation,
-  }
+  spec callee =
+    rulebook.method_frame(app, facts.forgetful, local.frame, callback, call, method, routine)
+  claim facts.frames.has(callee) and callee.routine == routine
+  claim holds(facts, Local { frame: callee, variable: app.routines[routine].this }, callback)
 
+  spec edge = Edge { caller: local.frame, call, callee, receiver: callback.allocation }
   prove rulebook.follows(app, facts.forgetful, :calls(edge), :runs(edge.callee))
 }
 

@@ -272,11 +272,11 @@ fn expect_plain_output(files: List<File>) {
   app = lowering.lower(program)
   forgetful = solver.solve(app).forgetful
   routines = Set.of(forgetful.routines.map(id => app.routines[id].at))
-  merged = Set.of(forgetful.merged_calls.map(id => app.calls[id].at))
+  blurred = Set.of(forgetful.blurred.map(id => app.routines[id].at))
   plain = plain_report.Review {
     program,
     files,
-    analysis: plain_analysis.analyze(program, routines, merged),
+    analysis: plain_analysis.analyze(program, routines, blurred),
   }
 
   exit_code: u8 = if plain.is_match() { 0 } else { 1 }
@@ -547,7 +547,7 @@ test "a `new` in a method comes before a later one in a function" with scenarios
   })
 }
 
-test "of a function's merged calls, the path takes the first" with scenarios {
+test "of many calls of a function that forgets them, the path takes the first" with scenarios {
   app =
     "entry fn main() \{ a(); }\nfn b() \{ a(); use camera; }\nfn a() \{\n{"b();\n".repeat(300)}}"
   report = """

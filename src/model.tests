@@ -2,9 +2,9 @@
 // real one follows both, so it may never find something that this doesn't.
 import ./app { Access, AllocationId, App, CallId, FieldId, GlobalId, RoutineId, Step, VariableId }
 
-// The calls that led to a `recursive` routine may be forgotten, and one function's `merged` calls
-// count as one.
-pub type Rule = nearest_calls(recursive: Set<RoutineId>) | owners(merged: Set<CallId>)
+// The calls that led to a `recursive` routine may be forgotten, and so may a `blurred` one's
+// receivers and owners.
+pub type Rule = nearest_calls(recursive: Set<RoutineId>) | owners(blurred: Set<RoutineId>)
 
 // Two uses, or two objects, are kept apart if their labels differ.
 type Label = List<Text>
@@ -50,15 +50,8 @@ pub fn holdings_by_use(app: App, rule: Rule) -> List<Holdings> {
   found.values()
 }
 
-fn Model.callee_label(
-  self,
-  caller: Use,
-  call: CallId,
-  routine: RoutineId,
-  receiver: Instance?,
-) -> Label {
-  is_merged = @rule is :owners(merged) and merged.has(call)
-  site: Label = [if is_merged { "recursion of {Int(routine)}" } else { "call {Int(call)}" }]
+fn Model.callee_label(self, caller: Use, call: CallId, receiver: Instance?) -> Label {
+  site: Label = ["call {Int(call)}"]
   if @rule is :owners(_) and receiver is some(object) {
     made_at: Label = ["new {Int(object.allocation)}"]
 
@@ -96,12 +89,11 @@ fn Model.access(edit self, app: App, use: Use, object: Instance, access: Access)
 }
 
 fn Model.call(edit self, app: App, caller: Use, id: CallId, routine: RoutineId, this: Instance?) {
-  is_forgotten = @rule is :nearest_calls(recursive) and recursive.has(routine)
-  callee = Use {
-    routine,
-    label: if is_forgotten { [] } else { @callee_label(caller, id, routine, this) },
+  is_forgotten = match @rule {
+    :nearest_calls(forgotten) | :owners(forgotten) => forgotten.has(routine)
   }
 
+  callee = Use { routine, label: if is_forgotten { [] } else { @callee_label(caller, id, this) } }
   if @uses.add(callee) { @has_grown = true }
 
   call = app.calls[id]

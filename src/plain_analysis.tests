@@ -14,9 +14,11 @@ pub data Origin { class: Text, made_at: Position }
 
 pub fn Object.origin(self) -> Origin { Origin { class: @class, made_at: @made_at } }
 
-// One use of a routine. Its name has its class, if it's a method.
+// One use of a routine. Its name has its class, if it's a method. An entry point's has no call, and
+// nor does a blurred one.
 pub data Use {
   routine: Name,
+  is_entry: Bool = false,
   call: Position? = none,
   receiver: Object? = none,
   callers_owner: Places = [],
@@ -44,26 +46,26 @@ pub data Analysis {
   features: Map<(Name, Feature), Position> = Map(),  // by routine, the first `use` of a feature
 }
 
-type Slot = parameter(Use, Size) | result(Use) | field(Object, Text)
+type Slot = this(Use) | parameter(Use, Size) | result(Use) | field(Object, Text)
 type Locals = Map<Text, Objects>
 
 type Model {
   program: Program,
   forgetful: Set<Position>,
-  merged: Set<Position>,
+  blurred: Set<Position>,
   found: Analysis = Analysis {},
   slots: Map<Slot, Objects> = Map(),
   turns: Set<(Position, Text)> = Set(),
   has_grown: Bool = true,
 }
 
-// The routines at `forgetful` forget the calls that led to them, and one function's calls at
-// `merged` count as one.
-pub fn analyze(program: Program, forgetful: Set<Position>, merged: Set<Position>) -> Analysis {
-  var model = Model { program, forgetful, merged }
+// The routines at `forgetful` forget the calls that led to them, and those at `blurred` their
+// receivers and owners.
+pub fn analyze(program: Program, forgetful: Set<Position>, blurred: Set<Position>) -> Analysis {
+  var model = Model { program, forgetful, blurred }
   for function in program.functions {
     if function.is_entry {
-      model.found.uses.add(Use { routine: function.signature.name })
+      model.found.uses.add(Use { routine: function.signature.name, is_entry: true })
     }
   }
 
@@ -92,8 +94,9 @@ pub fn routines(program: Program) -> List<Function> {
 fn method_name(class: Str, name: Name) -> Name { Name { ..name, text: "{class}.{name.text}" } }
 
 fn Use.owner(self) -> Places {
+  call = @call else return []
   if @receiver is some(object) { return nearest(2, object.made_at, object.owner) }
-  nearest(2, @call else return [], @callers_owner)
+  nearest(2, call, @callers_owner)
 }
 
 fn nearest(count: Size, first: Position, rest: [Position]) -> Places {
@@ -193,15 +196,20 @@ fn Model.evaluate(edit self, use: Use, locals: Locals, expression: Expression) -
 fn Model.operand(edit self, use: Use, locals: Locals, operand: Operand) -> Objects {
   match operand {
     :literal => Set()
-    :this(_) => Set.of([use.receiver else panic("only a method has a `this`")])
+    :this(_) => @read(:this(use))
     :variable(name) =>
       copy (locals.get(name.text) else @found.globals.get(name.text) else return Set())
     :call(name, arguments) => {
       values = arguments.map(argument => @evaluate(use, locals, argument))
       routine =
         @program.functions.filter(known => known.signature.name.text == name.text)[0].signature.name
-      callee = Use { routine, callers_owner: use.owner() }
-      @enter(Call { caller: use, at: name.at, turn: @turn(name), callee }, values)
+      callee = if @blurred.has(routine.at) {
+        Use { routine }
+      } else {
+        Use { routine, call: name.at, callers_owner: use.owner() }
+      }
+
+      @enter(Call { caller: use, at: name.at, turn: @turn(name), callee }, Set(), values)
     }
     :new(class, arguments) => {
       values = arguments.map(argument => @evaluate(use, locals, argument))
@@ -230,9 +238,17 @@ fn Model.invoke(
       else panic("unknown class")
     method =
       class.methods.first_where(known => known.signature.name.text == name.text) else continue
-    callee = Use { routine: method_name(receiver.class, method.signature.name), receiver }
+    routine = method_name(receiver.class, method.signature.name)
+    callee = if not @blurred.has(routine.at) {
+      Use { routine, call: name.at, receiver }
+    } else if is_callback or name.text == "init" {
+      Use { routine, receiver }
+    } else {
+      Use { routine }
+    }
+
     call = Call { caller: use, at: name.at, turn, is_callback, callee, receiver: receiver.origin() }
-    results.add_all(@enter(call, values))
+    results.add_all(@enter(call, Set.of([receiver]), values))
   }
 
   results
@@ -243,15 +259,15 @@ fn Model.turn(edit self, name: Name) -> Size {
   @turns.position((name.at, name.text)) else panic("it was just added")
 }
 
-// Adds the call's place and trail to its callee, and returns what that may return.
-fn Model.enter(edit self, call: Call, values: [Objects]) -> Objects {
+// Adds the call's trail to its callee, and returns what that may return.
+fn Model.enter(edit self, call: Call, this: Objects, values: [Objects]) -> Objects {
   is_forgetful = @forgetful.has(call.callee.routine.at)
   trail: Places = if is_forgetful { [] } else { nearest(3, call.at, call.caller.trail) }
-  known_by = if @merged.has(call.at) { call.callee.routine.at } else { call.at }
-  callee = Use { ..call.callee, call: known_by, trail }
+  callee = Use { ..call.callee, trail }
   @found.calls.add(Call { ..call, callee })
   if @found.uses.add(callee) { @has_grown = true }
 
+  @write(:this(callee), this)
   for i, objects in values { @write(:parameter(callee, i), objects) }
   @read(:result(callee))
 }

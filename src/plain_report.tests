@@ -100,7 +100,7 @@ fn Review.path_to(self, feature: Feature) -> Path? {
   if not @analysis.features.any(((_, used), _) => used == feature) { return none }
 
   calls_by = @analysis.calls.keys().group_by(call => call.caller)
-  var paths = @analysis.uses.filter(use => use.call is none).map(entry => Path { entry })
+  var paths = @analysis.uses.filter(use => use.is_entry).map(entry => Path { entry })
   var nearer = Set<Use>()
   while not paths.is_empty() {
     arrived = paths.filter(path => @analysis.features.has((path.end().routine, feature)))
@@ -239,7 +239,7 @@ fn Review.paths_by_trigger(self) -> Map<Name, List<Path>> {
   leading = @leading_to(Set.of(@analysis.features.keys().map(((routine, _)) => copy routine)))
   calls = @analysis.calls.keys().filter(call => leading.has(call.callee))
   calls_by = calls.group_by(call => call.caller)
-  var paths = @analysis.uses.filter(use => use.call is none).map(entry => Path { entry })
+  var paths = @analysis.uses.filter(use => use.is_entry).map(entry => Path { entry })
   var best = Map<(Use, Text), Path>()
   while not paths.is_empty() {
     var longer = List<Path>()

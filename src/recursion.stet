@@ -60,9 +60,11 @@ pub fn find(app: App, edges: Set<Edge>) -> Set<RoutineId> {
   recursive
 }
 
-// The links that are on a cycle with no registration in it.
-pub fn direct_cycles(app: App, edges: Set<Edge>) -> Set<Link> {
-  cycles.links_on_cycles(app.routines.size, links(app, edges, with_callbacks: false))
+// These routines, and all that they lead to.
+pub fn led_to(edges: Set<Edge>, starts: Set<RoutineId>) -> Set<RoutineId> {
+  if starts.is_empty() { return Set() }
+
+  Set.of(cycles.roots(Set.of(edges.map(link)).keys(), starts.keys(), :forward).keys())
 }
 
 fn links(app: App, edges: Set<Edge>, with_callbacks: Bool) -> List<Link> {

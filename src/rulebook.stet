@@ -1,6 +1,7 @@
 // The rules of the analysis, as the proofs state them. The code in rules.stet is proved to agree.
-import ./app { Access, App, MethodId, RoutineId, Step }
-import ./facts { Edge, Fact, Facts, Forgetful, Frame, Object, Slot }
+import ./app { Access, App, CallId, MethodId, RoutineId, Step }
+import ./facts { Context, Edge, Fact, Facts, Forgetful, Frame, Object, Slot }
+import ./names
 
 // Whether these facts leave out nothing that the rules give.
 pub spec fn is_complete(app: App, facts: Facts) -> Bool {
@@ -69,7 +70,11 @@ pub spec fn step_gives(forgetful: Forgetful, frame: Frame, step: Step, effect: F
       and edge.callee == frame.callee(
         call,
         routine,
-        :function(forgetful.site(call, routine), frame.owner()),
+        if forgetful.blurred.has(routine) {
+          :blurred(none)
+        } else {
+          :function(call, frame.owner())
+        },
         forgetful,
       )
   }
@@ -86,13 +91,46 @@ pub spec fn access_gives(
   match access {
     :load(into, field) => effect == :flows(:field(object, field), :local(frame, into))
     :store(field, from) => effect == :flows(:local(frame, from), :field(object, field))
-    :invoke(call, method) => effect is :calls(edge)
-      and edge.caller == frame
-      and edge.call == call
-      and edge.receiver == object.allocation
-      and edge.callee == frame.callee(call, edge.callee.routine, :method(call, object), forgetful)
-      and method_of(app, object, method) == edge.callee.routine
+    :invoke(call, method) => invoke_gives(app, forgetful, frame, object, call, method, effect)
   }
+}
+
+// The object's method is a target. If it's blurred, it's given the object at once.
+pub spec fn invoke_gives(
+  app: App,
+  forgetful: Forgetful,
+  frame: Frame,
+  object: Object,
+  call: CallId,
+  method: MethodId,
+  effect: Fact,
+) -> Bool {
+  routine = method_of(app, object, method) else return false
+  callee = method_frame(app, forgetful, frame, object, call, method, routine)
+  effect == :calls(Edge { caller: frame, call, callee, receiver: object.allocation })
+    or (forgetful.blurred.has(routine)
+      and app.routines.get(Int(routine)) is some(target)
+      and effect == :holds(:local(callee, target.this), object))
+}
+
+pub spec fn method_frame(
+  app: App,
+  forgetful: Forgetful,
+  caller: Frame,
+  object: Object,
+  call: CallId,
+  method: MethodId,
+  routine: RoutineId,
+) -> Frame {
+  is_callback = app.calls.get(Int(call)) is some(found) and found.kind is :callback
+  is_constructor = app.method_names.get(Int(method)) is some(name) and name == names.constructor
+  context: Context = if forgetful.blurred.has(routine) {
+    :blurred(if is_callback or is_constructor { some(object) } else { none })
+  } else {
+    :method(call, object)
+  }
+
+  caller.callee(call, routine, context, forgetful)
 }
 
 pub spec fn method_of(app: App, object: Object, method: MethodId) -> RoutineId? {

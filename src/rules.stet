@@ -1,6 +1,7 @@
 // The rules of the analysis: which facts follow from which.
-import ./app { Access, App, Step }
+import ./app { Access, App, CallId, MethodId, Step }
 import ./facts { Context, Edge, Fact, Forgetful, Frame, Object, Slot }
+import ./names
 import ./rulebook
 
 // The facts that need no reason: each entry point runs.
@@ -20,8 +21,8 @@ pub fn consequences(app: App, forgetful: Forgetful, cause: Fact) -> List<Fact> {
     :runs(frame) =>
       app.routines[frame.routine].steps.map(step => step_effect(forgetful, frame, step))
     :calls(edge) => call_effects(app, edge)
-    :holds(:local(frame, variable), object) => app.variables[variable].accesses.filter_map(
-      access => access_effect(app, forgetful, frame, object, access)
+    :holds(:local(frame, variable), object) => app.variables[variable].accesses.flat_map(
+      access => access_effects(app, forgetful, frame, object, access)
     )
     :holds(_, _) | :flows(_, _) => []
   }
@@ -39,35 +40,65 @@ fn step_effect(forgetful: Forgetful, frame: Frame, step: Step) -> Fact {
     :read_global(into, global) => :flows(:global(global), :local(frame, into))
     :write_global(global, from) => :flows(:local(frame, from), :global(global))
     :call(call, routine) => {
-      context: Context = :function(forgetful.site(call, routine), frame.owner())
+      context: Context = if forgetful.blurred.has(routine) {
+        :blurred(none)
+      } else {
+        :function(call, frame.owner())
+      }
+
       callee = frame.callee(call, routine, context, forgetful)
       :calls(Edge { caller: frame, call, callee })
     }
   }
 }
 
-// A call does nothing to an object whose class lacks the method.
-fn access_effect(
+fn access_effects(
   app: App,
   forgetful: Forgetful,
   frame: Frame,
   object: Object,
   access: Access,
-) -> Fact? {
+) -> List<Fact> {
   claim every effect: Fact {
-    (result == effect) == rulebook.access_gives(app, forgetful, frame, object, access, effect)
+    result.has(effect) == rulebook.access_gives(app, forgetful, frame, object, access, effect)
   }
 
   match access {
-    :load(into, field) => :flows(:field(object, field), :local(frame, into))
-    :store(field, from) => :flows(:local(frame, from), :field(object, field))
-    :invoke(call, method) => {
-      class = app.allocations[object.allocation].class
-      routine = try app.classes[class].methods.get(method)
-      callee = frame.callee(call, routine, :method(call, object), forgetful)
-      :calls(Edge { caller: frame, call, callee, receiver: object.allocation })
-    }
+    :load(into, field) => [:flows(:field(object, field), :local(frame, into))]
+    :store(field, from) => [:flows(:local(frame, from), :field(object, field))]
+    :invoke(call, method) => invoke_effects(app, forgetful, frame, object, call, method)
   }
+}
+
+// A call does nothing to an object whose class lacks the method.
+fn invoke_effects(
+  app: App,
+  forgetful: Forgetful,
+  frame: Frame,
+  object: Object,
+  call: CallId,
+  method: MethodId,
+) -> List<Fact> {
+  claim every effect: Fact {
+    result.has(effect) == rulebook.invoke_gives(app, forgetful, frame, object, call, method, effect)
+  }
+
+  class = app.allocations[object.allocation].class
+  routine = app.classes[class].methods.get(method) else return []
+  context: Context = if not forgetful.blurred.has(routine) {
+    :method(call, object)
+  } else if app.calls[call].kind is :callback or app.method_names[method] == names.constructor {
+    :blurred(object)
+  } else {
+    :blurred(none)
+  }
+
+  callee = frame.callee(call, routine, context, forgetful)
+  called: Fact = :calls(Edge { caller: frame, call, callee, receiver: object.allocation })
+  if context is :method(_, _) { return [called] }
+
+  // One edge stands for all the receivers from a `new`, so it can't hand them over itself.
+  [called, :holds(:local(callee, app.routines[routine].this), object)]
 }
 
 fn call_effects(app: App, edge: Edge) -> List<Fact> {

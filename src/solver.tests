@@ -144,27 +144,48 @@ test "three nested helpers of any kinds keep their uses apart, and the objects t
   expect tasks_run(body, more: more.join("\n")) == "A"
 }
 
-test "recursion that forgets its trails leaves other code and its own owners apart" {
-  tangle = `
-    class Tangle {
-      fn spin(x, y) { this.spin(x, y); this.spin(x, y); this.spin(x, y); this.spin(x, y); this.run(x, y); }
-      fn run(x, y) { this.twice(x).run(); this.twice(y); }
-      fn twice(x) { return pass_twice(x); }
-    }
-    entry fn main() {
-      new Tangle().spin(new A(), new B());
-      new Tangle().spin(null, null);
-      last(new Node(new A(), null)).run();
-      last(new Node(new B(), null));
-    }
-    `
-  app = lowering.lower(parser.parse([File { name: "app", text: "{library} {tangle}" }]))
-  facts = solve(app, Patience { chains: 0 })
-  expect facts.forgetful.routines.map(id => copy app.routines[id].name).sorted()
-    == ["Tangle.spin", "last"]
+// Which of A.run and B.run are reached if costly recursion has this body.
+fn tasks_run_in_recursion(body: Str, more: Str = "") -> Text {
+  tangle = "fn tangle(a, b) \{ {"tangle(a, b);".repeat(12)} {body} }"
+  tasks_run("tangle(a, b);", more: "{more} {tangle}")
+}
 
-  reached = facts.frames.map(frame => app.routines[frame.routine].name)
-  expect reached.has("A.run") and not reached.has("B.run")
+test "costly recursion keeps its uses of three nested helpers apart, and what they make" {
+  (outer, middle, inner) = (each(Helper.all), each(Helper.all), each(Helper.all))
+  more = [
+    outer.define("Outer", middle.call("Middle", "x")),
+    middle.define("Middle", inner.call("Inner", "x")),
+    inner.define("Inner", each("x", "new Node(x, null).item")),
+  ]
+
+  body = "{outer.call("Outer", "a")}.run(); {outer.call("Outer", "b")};"
+  expect tasks_run_in_recursion(body, more: more.join("\n")) == "A"
+}
+
+test "a constructor keeps its objects apart, even if it's costly recursion itself" {
+  more = `
+    class Chain { fn init(item) { this.item = item; tangle(null, null); } }
+    class Tree { fn init(item) { this.item = item; this.next = new Tree(null); new Tree(null); } }
+    fn tree(item) { return new Tree(item); }
+    `
+  body = each("new Chain(a).item.run(); new Chain(b);", "tree(a).item.run(); tree(b);")
+  expect tasks_run_in_recursion(body, more) == "A"
+}
+
+test "in costly recursion, only a callback tells two receivers of one call apart" {
+  // Each box is given its own item again, and only the first box's is run.
+  more = `class Turner { fn run() { this.next = this.item; } }`
+  boxes = "var x = new Turner(); x.item = a; var y = new Turner(); y.item = b; var both = x;"
+    + "if x \{ both = y; }"
+  expect tasks_run("{boxes} both.run(); x.next.run();", more) == "A"
+  expect tasks_run_in_recursion("{boxes} both.run(); x.next.run();", more) == "AB"
+  expect tasks_run_in_recursion("{boxes} register both as Task; x.next.run();", more) == "A"
+}
+
+test "costly recursion mixes up its own uses, and not those of cheap recursion beside it" {
+  more = "fn spin(x) \{ {"spin(x);".repeat(12)} return x; }"
+  expect tasks_run("spin(a).run(); spin(b);", more) == "AB"
+  expect tasks_run("spin(a); last(new Node(a, null)).run(); last(new Node(b, null));", more) == "A"
 }
 
 // Each new start is given twice as many steps, so finding the pieces one by one would take ages.

@@ -1,5 +1,5 @@
 // Compares the analysis of generated apps with what those apps can really do.
-import ./app { App, CallId, RoutineId }
+import ./app { App, RoutineId }
 import ./drawn_files
 import ./facts { Edge, Facts, Frame }
 import ./forgetting { Patience }
@@ -21,11 +21,6 @@ import ./use_list
 
 fn lower_text(text: Str) -> App { lowering.lower(parser.parse([File { name: "app", text }])) }
 
-// Few drawn apps have ten recursive calls of a function, so half of them get a lower limit.
-fn drawn_call_limit(seed: u64) -> Size {
-  if seed % 2 == 0 { 10 } else { 1 }
-}
-
 fn as_observed(app: App, edge: Edge) -> ObservedCall {
   ObservedCall {
     at: app.calls[edge.call].at,
@@ -37,11 +32,7 @@ fn as_observed(app: App, edge: Edge) -> ObservedCall {
 test "every call and feature of a real run is found" (seed: u64) {
   program = parser.parse([File { name: "app", text: random_apps.write(seed) }])
   app = lowering.lower(program)
-  facts = solver.solve(app, Patience {
-    chains: each(0, Patience {}.chains),
-    recursive_calls: drawn_call_limit(seed),
-    first_look: 10_000,
-  })
+  facts = solver.solve(app, Patience { chains: each(0, Patience {}.chains), first_look: 10_000 })
 
   observed = interpreter.run(program, seed)
 
@@ -71,11 +62,7 @@ test "every use of a real run is listed, with its trigger and the files on its w
   text = each(random_apps.write(seed), layered_apps.write_with_knot(seed))
   program = parser.parse(drawn_files.write(text, seed))
   app = lowering.lower(program)
-  facts = if seed % 4 == 0 {
-    solver.solve(app)
-  } else {
-    solve_impatiently(app, drawn_call_limit(seed))
-  }
+  facts = if seed % 4 == 0 { solver.solve(app) } else { solve_impatiently(app) }
 
   listings = use_list.list(app, facts)
 
@@ -118,9 +105,7 @@ test "an app with no recursion forgets no trail, however many steps it takes" (s
 }
 
 // Has all recursion forget its trails, and looks for it from the first step.
-fn solve_impatiently(app: App, recursive_calls: Size = 10) -> Facts {
-  solver.solve(app, Patience { chains: 0, recursive_calls, first_look: 1 })
-}
+fn solve_impatiently(app: App) -> Facts { solver.solve(app, Patience { chains: 0, first_look: 1 }) }
 
 // README.md's definition: the targets that lead back to their callers. Only a callback may do so
 // by way of registrations.
@@ -197,26 +182,28 @@ test "beside recursion, the rest of the code keeps its three calls" (seed: u64) 
   expect mixed_up(app, facts, :nearest_calls(recursive_routines(app, facts))) == []
 }
 
-test "recursive code keeps its receivers and owners" (seed: u64) {
-  app = lower_text(layered_apps.write_with_knot(seed))
-  expect mixed_up(app, solve_impatiently(app), :owners(Set())) == []
-}
-
-test "merging a function's recursive calls leaves all other owners apart" (seed: u64) {
-  app = lower_text(layered_apps.write_with_knot(seed))
-  facts = solve_impatiently(app, recursive_calls: 0)
-  recursive = recursive_routines(app, facts)
-  var merged = Set<CallId>()
-  for edge in facts.edges {
-    is_in_recursion = recursive.has(edge.caller.routine) and recursive.has(edge.callee.routine)
-    if is_in_recursion and edge.callee.context is :function(_, _) { merged.add(edge.call) }
+// These routines, and all that they lead to.
+fn led_to(facts: Facts, starts: Set<RoutineId>) -> Set<RoutineId> {
+  links = Set.of(facts.edges.map(edge => (edge.caller.routine, edge.callee.routine)))
+  var reached = copy starts, size = 0
+  while replace(edit size, reached.size) < reached.size {
+    for (caller, target) in links {
+      if reached.has(caller) { reached.add(target) }
+    }
   }
 
-  expect merged.has_all(facts.forgetful.merged_calls)
-  expect mixed_up(app, facts, :owners(facts.forgetful.merged_calls)) == []
+  reached
 }
 
-// The four tests above would show little if their apps never made the solver forget.
+test "code that no costly recursion leads to keeps its receivers and owners" (seed: u64) {
+  app = lower_text(layered_apps.write_with_knot(seed))
+  facts = each(solve_impatiently(app), solver.solve(app))
+  blurred = led_to(facts, facts.forgetful.routines)
+  expect facts.forgetful.blurred == blurred
+  expect mixed_up(app, facts, :owners(blurred)) == []
+}
+
+// The tests above would show little if their apps never made the solver forget.
 test "most apps with a knot forget some trails" {
   forgetting = List.filled_by(100, i => u64(i)).count(seed => {
     app = lower_text(layered_apps.write_with_knot(seed))
@@ -255,11 +242,7 @@ fn outline(files: [File], patience: Patience) -> (Set<Text>, Set<(Text, Text)>, 
 
 test "what's forgotten and found doesn't depend on the order of the files" (seed: u64) {
   files = drawn_files.write(each(random_apps.write(seed), layered_apps.write_with_knot(seed)), seed)
-  patience = Patience {
-    chains: each(0, 8),
-    recursive_calls: drawn_call_limit(seed),
-    first_look: Size(1 + seed % 1000),
-  }
+  patience = Patience { chains: each(0, 8), first_look: Size(1 + seed % 1000) }
 
   expect outline(files, patience) == outline(files.reversed(), patience)
 }
@@ -284,10 +267,10 @@ test "the analysis finds just what a plain one finds from the source" (seed: u64
   text = each(random_apps.write(seed), layered_apps.write_with_knot(seed))
   program = parser.parse([File { name: "app", text }])
   app = lowering.lower(program)
-  facts = solve_impatiently(app, drawn_call_limit(seed))
+  facts = solve_impatiently(app)
   routines = Set.of(facts.forgetful.routines.map(id => app.routines[id].at))
-  merged = Set.of(facts.forgetful.merged_calls.map(id => app.calls[id].at))
-  plain = plain_analysis.analyze(program, routines, merged)
+  blurred = Set.of(facts.forgetful.blurred.map(id => app.routines[id].at))
+  plain = plain_analysis.analyze(program, routines, blurred)
 
   expect facts.frames.size == plain.uses.size and facts.edges.size == plain.calls.size
   expect Set.of(facts.edges.map(edge => as_observed(app, edge)))
