@@ -60,16 +60,23 @@ pub fn roots(
   starts: [RoutineId],
   direction: Direction,
 ) -> Map<RoutineId, RoutineId> {
-  claim every routine, root in result { finds(links, direction, root, routine) }
+  claim every routine, root in result {
+    starts.has(root) and finds(links, direction, root, routine)
+  }
 
   links_at = links.group_by(link => link.ends(direction).0)
   var found = Map<RoutineId, RoutineId>()
   for first in starts {
-    invariant every routine, root in found { finds(links, direction, root, routine) }
+    invariant every routine, root in found {
+      starts.has(root) and finds(links, direction, root, routine)
+    }
 
     var waiting: List<RoutineId> = [first]
     while waiting.pop() is some(next) {
-      invariant every routine, root in found { finds(links, direction, root, routine) }
+      invariant every routine, root in found {
+        starts.has(root) and finds(links, direction, root, routine)
+      }
+
       invariant every routine in waiting { finds(links, direction, first, routine) }
 
       if found.has(next) { continue }

@@ -10,28 +10,43 @@ fn forgetful(text: Str) -> Text {
   facts.forgetful.routines.map(id => copy app.routines[id].name).sorted().join(" ")
 }
 
-test "recursive code forgets only if more than 128 chains of calls lead to it" {
-  // Each call in main is followed by none, one or two of f's own, and f's own make one more chain.
-  calls = "fn f() \{ f(); } entry fn main() \{ {"f();".repeat(42)} }"
+test "recursion is costly only if it has more than 1,000 chains" {
+  // Three chains start with f's own call, and three with each call in main.
+  calls = "fn f() \{ f(); } entry fn main() \{ {"f();".repeat(332)} }"
   expect forgetful(calls) == ""
   expect forgetful("{calls} entry fn other() \{ f(); }") == "f"
   expect forgetful("{calls} fn dead() \{ f(); }") == ""
 
-  // Here f's own calls make one chain, the call in g makes two, and each call of h makes one.
-  through_g = "fn f() \{ f(); } fn g() \{ f(); } fn h() \{ g(); }"
-  expect forgetful("{through_g} entry fn main() \{ {"h();".repeat(125)} }") == ""
-  expect forgetful("{through_g} entry fn main() \{ {"h();".repeat(126)} }") == "f"
-
-  // These have 1 + 4 + 16 + 64 and 1 + 5 + 25 + 125 chains. Over 128 lead to g too, but it isn't
-  // recursive.
-  expect forgetful("entry fn f() \{ {"f();".repeat(4)} }") == ""
-  expect forgetful("entry fn f() \{ {"f(); g();".repeat(5)} } fn g() \{}") == "f"
+  // These have 9 + 81 + 729 and 10 + 100 + 1,000 chains.
+  expect forgetful("entry fn f() \{ {"f();".repeat(9)} }") == ""
+  expect forgetful("entry fn f() \{ {"f();".repeat(10)} }") == "f"
 }
 
-test "a method's chains are counted for each `new` of its receivers" {
-  class = "class T \{ fn show() \{ g.show(); } } global g;"
-  expect forgetful("{class} entry fn main() \{ {"g = new T();".repeat(3)} g.show(); }") == ""
-  expect forgetful("{class} entry fn main() \{ {"g = new T();".repeat(4)} g.show(); }") == "T.show"
+test "the chains of the code that recursion leads to count, however far away it is" {
+  // Twelve chains start before `far`, and each of its calls ends three.
+  code = "entry fn f() \{ f(); a(); } fn a() \{ b(); } fn b() \{ far(); } fn leaf() \{}"
+  expect forgetful("{code} fn far() \{ {"leaf();".repeat(329)} }") == ""
+  expect forgetful("{code} fn far() \{ {"leaf();".repeat(330)} }") == "f"
+}
+
+test "other code's calls of a shared helper don't make recursion costly" {
+  code = "entry fn f() \{ f(); log(); } fn log() \{ write(); } fn write() \{}"
+  expect forgetful("{code} entry fn busy() \{ {"log();".repeat(2000)} }") == ""
+}
+
+test "a method call counts for each of its receivers, even if a factory makes them" {
+  code = "class T \{ fn show() \{ g.show(); } } global g; fn make() \{ return new T(); }"
+  made = each("g = new T();", "g = make();")
+
+  // With n receivers, each call starts n + n * n + n * n * n chains.
+  expect forgetful("{code} entry fn main() \{ {made.repeat(7)} g.show(); }") == ""
+  expect forgetful("{code} entry fn main() \{ {made.repeat(8)} g.show(); }") == "T.show"
+}
+
+test "a `new` ends a chain for each object that it stands for" {
+  // These `new`s stand for 40 and 85 objects, and end 13 and 21 chains of calls.
+  expect forgetful("class A \{} entry fn f() \{ {"f();".repeat(3)} new A(); }") == ""
+  expect forgetful("class A \{} entry fn f() \{ {"f();".repeat(4)} new A(); }") == "f"
 }
 
 // The ways for the case of a recursive function to get back to it.

@@ -68,7 +68,7 @@ pub spec fn forgets_only_recursion(app: App, forgetful: Forgetful) -> Bool {
   every routine in forgetful.routines {
     any earlier: Facts {
       is_justified(app, earlier)
-        and is_recursive(app, earlier.edges, routine)
+        and is_recursive(earlier.edges, routine)
         and not earlier.forgetful.routines.has(routine)
         and every other in earlier.forgetful.routines { forgetful.routines.has(other) }
     }

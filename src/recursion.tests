@@ -32,12 +32,12 @@ test "methods that only share a name aren't recursive" {
   expect recursive(code, "new Outer().add(null);") == ""
 }
 
-test "of the code that leads from a callback to its own registration, only it is recursive" {
+test "code that leads back to itself by way of a registration is recursive" {
   code = `
     interface Click { fn on_click(); }
     class Back { fn on_click() { show(); } }
     class Quit { fn on_click() {} }
     fn show() { register new Back() as Click; register new Quit() as Click; }
     `
-  expect recursive(code, "show();") == "Back.on_click"
+  expect recursive(code, "show();") == "Back.on_click show"
 }

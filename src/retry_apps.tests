@@ -23,7 +23,7 @@ pub fn write(seed: u64) -> Text {
 
 fn retries(edit rng: random.Rng) -> Text {
   var text = ""
-  for _ in 0..rng.below(8) {
+  for _ in 0..rng.below(12) {
     text.add("{["retry", "retry", "again", "tools.retry"][rng.below(4)]}(null); ")
   }
 

@@ -118,7 +118,7 @@ proof fn restart_forgets_only_recursion(app: App, known: Facts, forgetful: Forge
   require is_justified(app, known), forgets_only_recursion(app, known.forgetful)
   require every routine in known.forgetful.routines { forgetful.routines.has(routine) }
   require every routine in forgetful.routines {
-    known.forgetful.routines.has(routine) or recursion.is_recursive(app, known.edges, routine)
+    known.forgetful.routines.has(routine) or recursion.is_recursive(known.edges, routine)
   }
 
   claim forgets_only_recursion(app, forgetful)

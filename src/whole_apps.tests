@@ -1,5 +1,5 @@
 // Compares the analysis of generated apps with what those apps can really do.
-import ./app { App, RoutineId }
+import ./app { AllocationId, App, CallId, RoutineId }
 import ./drawn_files
 import ./facts { Edge, Facts, Frame }
 import ./forgetting { Patience }
@@ -107,62 +107,102 @@ test "an app with no recursion forgets no trail, however many steps it takes" (s
 // Has all recursion forget its trails, and looks for it from the first step.
 fn solve_impatiently(app: App) -> Facts { solver.solve(app, Patience { chains: 0, first_look: 1 }) }
 
-// README.md's definition: the targets that lead back to their callers. Only a callback may do so
-// by way of registrations.
-fn recursive_routines(app: App, facts: Facts) -> Set<RoutineId> {
-  links = Set.of(
-    facts.edges.map(edge => (edge.caller.routine, app.calls[edge.call].kind, edge.callee.routine))
-  )
-  var recursive = Set<RoutineId>()
-  for (caller, kind, target) in links {
-    var reached = Set.of([target])
-    for _ in app.routines {
-      for (from, by, into) in links {
-        if reached.has(from) and (by is :direct or kind is :callback) { reached.add(into) }
-      }
-    }
-
-    if reached.has(caller) { recursive.add(target) }
-  }
-
-  recursive
+// README.md's definition: the routines that their own targets lead to.
+fn recursive_routines(facts: Facts) -> Set<RoutineId> {
+  Set.of(facts.frames.map(frame => frame.routine)).filter(routine => {
+    made = facts.edges.filter(edge => edge.caller.routine == routine)
+    led_to(facts, Set.of(made.map(edge => edge.callee.routine))).has(routine)
+  })
 }
 
 test "recursive code, and no other, forgets the calls that led to it" (seed: u64) {
   app = lower_text(each(layered_apps.write_with_knot(seed), random_apps.write(seed)))
   facts = solve_impatiently(app)
-  recursive = recursive_routines(app, facts)
+  recursive = recursive_routines(facts)
   expect recursion.find(app, facts.edges) == recursive
   expect facts.forgetful.routines == recursive
 }
 
-// README.md's count: every way to choose a routine's nearest calls, of which there are fewer than
-// three only from an entry point. A method call is listed once for each `new` of its receivers.
-fn chains_to(app: App, facts: Facts, routine: RoutineId) -> Size {
-  calls = Set.of(facts.edges.map(edge => (edge.caller.routine, edge.call, as_observed(app, edge))))
-    .keys()
-    .group_by(call => call.2.target)
+// A call and one of its targets. A method call is listed once for each `new` of its receivers.
+data Found { caller: RoutineId, call: CallId, target: RoutineId, receiver: AllocationId? }
 
-  var starts: List<RoutineId> = [routine], short: Size = 0
-  for _ in 0..3 {
-    short += starts.count(start => app.entry_points.has(start))
-    var callers = List<RoutineId>()
-    for start in starts {
-      for call in calls.get(app.routines[start].at) else continue { callers.push(call.0) }
+// README.md's count of chains, with no shortcut but that it stops once it's over the limit.
+type Tally { app: App, calls: List<Found>, objects: Map<AllocationId, Int> = Map() }
+
+fn Tally.new(app: App, facts: Facts) -> Tally {
+  calls = facts.edges.map(edge => Found {
+    caller: edge.caller.routine,
+    call: edge.call,
+    target: edge.callee.routine,
+    receiver: edge.receiver,
+  })
+
+  var tally = Tally { app, calls: Set.of(calls).keys() }
+  for id: RoutineId, routine in app.routines {
+    ways = tally.ways_to(id, 3)
+    for step in routine.steps {
+      if step is :allocate(_, allocation) { tally.objects[allocation] = ways }
     }
-
-    starts = callers
   }
 
-  short + starts.size
+  tally
+}
+
+// A routine has fewer nearest calls than this only from an entry point.
+fn Tally.ways_to(self, routine: RoutineId, calls: Int) -> Int {
+  if calls == 0 { return 1 }
+
+  var ways = @app.entry_points.count(entry => entry == routine)
+  for call in @calls {
+    if call.target == routine and ways <= 1000 { ways += @ways_to(call.caller, calls - 1) }
+  }
+
+  ways
+}
+
+fn Tally.chains_in(self, routine: RoutineId, length: Int) -> Int {
+  if length == 0 { return 0 }
+
+  var chains = 0
+  for step in @app.routines[routine].steps {
+    if step is :allocate(_, allocation) { chains += @objects[allocation] }
+  }
+
+  for call in @calls {
+    if call.caller == routine and chains <= 1000 { chains += @chains_from(call, length) }
+  }
+
+  chains
+}
+
+fn Tally.chains_from(self, call: Found, length: Int) -> Int {
+  (call.receiver.map(id => @objects[id]) else 1) * (1 + @chains_in(call.target, length - 1))
+}
+
+fn costly_routines(app: App, facts: Facts) -> Set<RoutineId> {
+  tally = Tally(app, facts)
+  recursive = recursive_routines(facts)
+  after = Map.of(recursive.keys(), routine => (routine, led_to(facts, Set.of([routine]))))
+  recursive.filter(routine => {
+    recursion = recursive.filter(other => after[routine].has(other) and after[other].has(routine))
+    into = tally.calls.filter(call => recursion.has(call.target) and not recursion.has(call.caller))
+    into.sum(call => tally.chains_from(call, 3))
+        + after[routine].keys().sum(start => tally.chains_in(start, 3))
+      > 1000
+  })
 }
 
 test "just the recursion that's over the limit forgets, whenever the solver looks" (seed: u64) {
-  text = each(retry_apps.write(seed), layered_apps.write_with_knot(seed), random_apps.write(seed))
+  text = each(
+    retry_apps.write(seed),
+    layered_apps.write_with_knot(seed),
+    random_apps.write(seed),
+    ring_apps.write(seed, most_stages: 6),
+  )
+
   app = lower_text(text)
   facts = solver.solve(app)
-  expect facts.forgetful.routines
-    == recursive_routines(app, facts).filter(routine => chains_to(app, facts, routine) > 128)
+  expect facts.forgetful.routines == costly_routines(app, facts)
 
   hasty = solver.solve(app, Patience { first_look: Size(seed % 100) })
   expect hasty.forgetful == facts.forgetful and hasty.edges == facts.edges
@@ -179,7 +219,7 @@ test "the drawn retries fall on both sides of the limit" {
 test "beside recursion, the rest of the code keeps its three calls" (seed: u64) {
   app = lower_text(layered_apps.write_with_knot(seed))
   facts = solve_impatiently(app)
-  expect mixed_up(app, facts, :nearest_calls(recursive_routines(app, facts))) == []
+  expect mixed_up(app, facts, :nearest_calls(recursive_routines(facts))) == []
 }
 
 // These routines, and all that they lead to.
@@ -242,7 +282,7 @@ fn outline(files: [File], patience: Patience) -> (Set<Text>, Set<(Text, Text)>, 
 
 test "what's forgotten and found doesn't depend on the order of the files" (seed: u64) {
   files = drawn_files.write(each(random_apps.write(seed), layered_apps.write_with_knot(seed)), seed)
-  patience = Patience { chains: each(0, 8), first_look: Size(1 + seed % 1000) }
+  patience = Patience { chains: each(0, 8, Patience {}.chains), first_look: Size(1 + seed % 1000) }
 
   expect outline(files, patience) == outline(files.reversed(), patience)
 }
