@@ -1,4 +1,6 @@
+import ./facts { Edge }
 import ./lowering
+import ./ordinary_apps
 import ./parser
 import ./pipelines
 import ./recursion
@@ -192,10 +194,25 @@ test "costly recursion mixes up its own uses, and not those of cheap recursion b
 test "no piece of recursion keeps the solver's first look from finding the others" (seed: u64) {
   stages = 16
   app = lowering.lower(parser.parse([File { name: "app", text: pipelines.write(seed, stages) }]))
-  first_look = Patience {}.first_look
-  var solver = Solver(app, Forgetful {}), steps = 0
-  while steps < first_look and not solver.is_done() { steps += solver.advance(app) }
+  edges = edges_after(Patience {}.first_look, app, Forgetful {})
 
-  found = Set.of(recursion.find(app, solver.known.edges).map(id => copy app.routines[id].name))
+  found = Set.of(recursion.find(app, edges).map(id => copy app.routines[id].name))
   for stage in 0..stages { expect found.has("N0.stage{stage}") }
+}
+
+test "the solver's second look finds all of a long state machine, even one with helpers" {
+  plain = ordinary_apps.steps(150)
+  helpers = "fn set(step) \{ keep(step); } fn keep(step) \{ current = step; }"
+  text = each(plain, plain.replace("current = ", "set(").replace("(); cur", "()); cur") + helpers)
+  app = lowering.lower(parser.parse([File { name: "app", text }]))
+
+  first_look = Patience {}.first_look
+  forgetful = forgetting.choose(app, edges_after(first_look, app, Forgetful {}), Patience {})
+  expect recursion.find(app, edges_after(first_look, app, forgetful)).size == 150
+}
+
+fn edges_after(most_steps: Int, app: App, forgetful: Forgetful) -> Set<Edge> {
+  var solver = Solver(app, forgetful), steps = 0
+  while steps < most_steps and not solver.is_done() { steps += solver.advance(app) }
+  solver.known.edges
 }

@@ -101,7 +101,7 @@ awk 'BEGIN {
   for (i = 0; i < 60; i++) print "if tree { tree = node(tree); }"
   print "} tree.walk(); }"
 }' > app
-expect_camera 'a recursive walk that has too few chains of calls to forget' 5
+expect_camera 'a recursive walk over nodes that a factory makes for 60 places' 5
 
 awk 'BEGIN {
   print "entry fn main() { f0(); } fn snap() { use camera; } fn f20000() { f0(); snap(); }"
