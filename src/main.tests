@@ -910,6 +910,38 @@ test "--uses names the files of longer paths, but not one with a harmless callba
   })
 }
 
+test "--uses names no screen's file for a use that's before them all" with scenarios {
+  main = `
+    declare camera; interface Click { fn on_click(); } entry fn main() { use camera; home(); }
+    fn home() { show(); } fn show() { lay_out(); } fn lay_out() { fill(); }
+    fn fill() { open0(); open1(); open2(); }
+    `
+  var library = ""
+  for layer in 0..=4 {
+    calls = if layer < 4 { List.filled_by(8, i => "l{layer + 1}_{i + 1}();").join(" ") } else { "" }
+    for i in 1..=8 { library.add("\nfn l{layer}_{i}() \{ {calls} }") }
+  }
+
+  list = """
+    reached use: camera in main at main.app:1:70
+      by way of main.app
+      set off by entry point main
+        main.app:1:61: entry point main
+        main.app:1:70: uses camera
+
+    """
+  with_tool(() => {
+    write_file("main.app", "{main}{library}")
+    for i in 0..3 {
+      open = "fn open{i}() \{ register new Back{i}() as Click; l0_1(); }"
+      write_file("./s{i}.app", "class Back{i} \{ fn on_click() \{ home(); } } {open}")
+    }
+
+    expect run_command("--uses main.app s0.app s1.app s2.app")
+      == CommandResult { stdout: "{list}\n{only_camera}" }
+  })
+}
+
 test "--uses comes after --details, and gives each use its own path" with scenarios {
   code = `
     class Map {
