@@ -51,3 +51,12 @@ expect_quick() {
 
 write_app 2500 'l0_1();' main
 expect_quick 'a use in the entry point, beside screens that share a busy library' 1
+
+write_app 2500 'l0_1();' l4_1
+expect_quick 'a use in that library' 2501
+
+write_app 2500 'l0_1();' ''
+expect_quick 'no use, and the same screens' 0
+
+write_app 30000 '' open7
+expect_quick 'a use in one of 30,000 small screens' 30001
