@@ -218,15 +218,12 @@ fn search(app: App, facts: Facts, is_goal: pure fn(Frame) -> Bool) -> (List<Node
         }
 
         proof unseen_is_further(app, facts, nodes, seen, ranks.size, depth, edge.callee)
-        called: Node = :called(edge, next, depth + 1)
-        if seen.position(edge.callee) is some(at) {
-          // Until the next level is sorted, its nodes are at their frames' positions in `seen`.
-          if at >= ranks.size { keep_better(app, edit nodes, ranks, at, called) }
-        } else {
-          seen.add(edge.callee)
-          nodes.push(called)
-        }
+        if seen.add(edge.callee) { nodes.push(:called(edge, next, depth + 1)) }
       }
+
+      spec found = nodes
+      keep_best(app, facts, edit nodes, ranks, seen, next, edges)
+      proof same_frames_are_found(app, facts, found, seen, next + 1, ranks.size, depth, nodes)
     }
 
     next += 1
@@ -275,13 +272,64 @@ proof fn next_level_is_found(
   }
 }
 
-// Several calls, or one call on several receivers, can lead to the same frame.
-fn keep_better(app: App, edit nodes: List<Node>, ranks: [Size], at: Size, other: Node) {
-  require at < nodes.size, nodes[at].frame() == other.frame()
-  claim nodes.size == old nodes.size
-  claim every i, node in nodes { node == (old nodes)[i] or (i == at and node == other) }
+// Whether only the calls that led to the nodes differ.
+spec fn are_alike(nodes: [Node], others: [Node]) -> Bool {
+  nodes.size == others.size and every i in 0..nodes.size {
+    nodes[i].frame() == others[i].frame() and nodes[i].depth() == others[i].depth()
+  }
+}
 
-  if other.order(app, ranks) < nodes[at].order(app, ranks) { nodes[at] = other }
+// Several calls, or one call on several receivers, can lead to the same frame. So each of a node's
+// edges replaces any worse one in the next level, whose nodes are still in the order of `seen`.
+fn keep_best(
+  app: App,
+  facts: Facts,
+  edit nodes: List<Node>,
+  ranks: [Size],
+  seen: Set<Frame>,
+  parent: Size,
+  edges: [Edge],
+) {
+  proved require is_tree(app, facts, nodes), parent < ranks.size <= nodes.size
+  proved require every edge in edges {
+    facts.edges.has(edge) and edge.caller == nodes[parent].frame()
+  }
+
+  proved require every i in ranks.size..nodes.size { nodes[i].depth() == nodes[parent].depth() + 1 }
+  claim is_tree(app, facts, nodes) and are_alike(nodes, old nodes)
+  claim every i, node in nodes {
+    node == (old nodes)[i] or (node is :called(_, caller, _) and caller == parent)
+  }
+
+  for edge in edges {
+    invariant is_tree(app, facts, nodes) and are_alike(nodes, old nodes)
+    invariant every i, node in nodes {
+      node == (old nodes)[i] or (node is :called(_, caller, _) and caller == parent)
+    }
+
+    at = seen.position(edge.callee) else panic("each target has been seen")
+    if at < ranks.size { continue }
+    if nodes[at].frame() != edge.callee { panic("the next level is in the order of `seen`") }
+
+    other: Node = :called(edge, parent, nodes[at].depth())
+    if other.order(app, ranks) < nodes[at].order(app, ranks) { nodes[at] = other }
+  }
+}
+
+proof fn same_frames_are_found(
+  app: App,
+  facts: Facts,
+  nodes: [Node],
+  seen: Set<Frame>,
+  explored: Int,
+  ranked: Int,
+  depth: Int,
+  alike: [Node],
+) {
+  require are_alike(alike, nodes), is_explored(app, facts, nodes, seen, explored)
+  require has_all_within(app, facts, nodes, ranked, depth)
+  claim is_explored(app, facts, alike, seen, explored)
+  claim has_all_within(app, facts, alike, ranked, depth)
 }
 
 // Sorts and ranks the nodes that have no rank yet, so that the choice between equally short paths

@@ -157,12 +157,13 @@ fn frames_by_file(app: App, facts: Facts) -> FramesByFile {
   ids.group_by(id => app.routines[facts.frames.key_at(id).routine].at.file)
 }
 
+// Whether each routine that runs and has a use is there, and each that's there has all its frames.
 spec fn has_uses(app: App, facts: Facts, by_routine: FramesByRoutine) -> Bool {
   every frame in facts.frames {
-    uses_in(app, frame).size == 0
-      or (facts.frames.position(frame) is some(id)
-        and by_routine.get(frame.routine) is some(ids)
-        and ids.has(id))
+    match by_routine.get(frame.routine) {
+      some(ids) => facts.frames.position(frame) is some(id) and ids.has(id)
+      none => uses_in(app, frame).size == 0
+    }
   }
 }
 

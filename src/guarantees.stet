@@ -2,7 +2,7 @@
 // rulebook.stet and rules.stet, these are what would catch it.
 import ./app { Access, AllocationId, App, CallId, FieldId, MethodId, RoutineId, VariableId }
 import ./facts { Edge, Facts, Forgetful, Frame, Object, Trail }
-import ./recursion { is_recursive }
+import ./recursion { is_recursive, leads_to }
 import ./rulebook { is_complete, is_justified, method_of }
 
 // Whether entry points lead to every frame that runs: any set that has them, and all that its
@@ -27,12 +27,23 @@ pub spec fn has_receivers(app: App, facts: Facts) -> Bool {
   every edge in facts.edges { has_receiver(app, facts, edge) }
 }
 
+// Only a call of a function has none.
 pub spec fn has_receiver(app: App, facts: Facts, edge: Edge) -> Bool {
-  :method(_, receiver) = edge.callee.context else return true
+  allocation = edge.receiver else return calls_function(app, edge)
   any variable: VariableId {
-    facts.has(:holds(:local(edge.caller, variable), receiver))
-      and dispatches(app, variable, edge.call, receiver, edge.callee.routine)
+    any receiver: Object {
+      receiver.allocation == allocation
+        and (if edge.callee.context is :method(_, own) { own == receiver })
+        and facts.has(:holds(:local(edge.caller, variable), receiver))
+        and dispatches(app, variable, edge.call, receiver, edge.callee.routine)
+    }
   }
+}
+
+spec fn calls_function(app: App, edge: Edge) -> Bool {
+  edge.callee.context is not :method(_, _)
+    and app.routines.get(Int(edge.caller.routine)) is some(caller)
+    and caller.steps.has(:call(edge.call, edge.callee.routine))
 }
 
 // Whether this call is made on this variable, and names this method of the receiver's class.
@@ -71,6 +82,27 @@ pub spec fn forgets_only_recursion(app: App, forgetful: Forgetful) -> Bool {
         and is_recursive(earlier.edges, routine)
         and not earlier.forgetful.routines.has(routine)
         and every other in earlier.forgetful.routines { forgetful.routines.has(other) }
+    }
+  }
+}
+
+// Whether each target that isn't blurred has its call, and its receiver or its caller's owner.
+pub spec fn has_owners(facts: Facts) -> Bool {
+  every edge in facts.edges {
+    facts.forgetful.blurred.has(edge.callee.routine)
+      or edge.callee.context == :function(edge.call, edge.caller.owner())
+      or (edge.callee.context is :method(call, _) and call == edge.call)
+  }
+}
+
+// Whether a forgetful routine was found to lead to each blurred one, by calls that the rules give,
+// in a start of the analysis that didn't yet blur it.
+pub spec fn blurs_only_after_recursion(app: App, forgetful: Forgetful) -> Bool {
+  every routine in forgetful.blurred {
+    any earlier: Facts {
+      is_justified(app, earlier)
+        and not earlier.forgetful.blurred.has(routine)
+        and any costly in forgetful.routines { leads_to(earlier.edges, costly, routine) }
     }
   }
 }

@@ -2,12 +2,12 @@
 part solver_proof
 
 import ./agenda { Agenda }
-import ./app { App }
-import ./facts { Fact, Facts, Forgetful, Frame, Object, Slot }
+import ./app { App, CallId, MethodId }
+import ./facts { Edge, Fact, Facts, Forgetful, Frame, Object, Slot }
 import ./forgetting { Patience }
 import ./guarantees {
-  forgets_only_recursion, has_receivers, has_trails, is_closed_under_calls,
-  runs_only_from_entry_points,
+  blurs_only_after_recursion, forgets_only_recursion, has_owners, has_receivers, has_trails,
+  is_closed_under_calls, runs_only_from_entry_points,
 }
 import ./id_set { IdSet }
 import ./recursion
@@ -33,6 +33,10 @@ pub fn solve(app: App, patience: Patience = Patience {}) -> Facts {
   claim has_trails(result)
   claim forgets_only_recursion(app, result.forgetful)
 
+  // They're kept apart by their receivers and owners too, unless such code leads to them.
+  claim has_owners(result)
+  claim blurs_only_after_recursion(app, result.forgetful)
+
   // However little work it takes, no recursion escapes the rule for forgetting.
   claim result.edges.is_empty()
     or result.forgetful.has_all(forgetting.choose(app, result.edges, patience))
@@ -48,10 +52,11 @@ pub fn solve(app: App, patience: Patience = Patience {}) -> Facts {
 
     invariant is_justified(app, solver.known)
 
-    // These give the last four claims.
+    // These give the other claims.
     invariant is_grounded(app, solver.known)
     invariant has_receivers(app, solver.known)
-    invariant has_trails(solver.known)
+    invariant has_trails(solver.known) and has_owners(solver.known)
+    invariant blurs_only_after_recursion(app, solver.known.forgetful)
     invariant forgets_only_recursion(app, solver.known.forgetful)
     invariant solver.known.edges.is_empty()
       or not solver.is_done()
@@ -70,6 +75,7 @@ pub fn solve(app: App, patience: Patience = Patience {}) -> Facts {
     if not solver.known.forgetful.has_all(chosen) {
       forgetful = chosen.union(solver.known.forgetful)
       proof restart_forgets_only_recursion(app, solver.known, forgetful)
+      proof restart_blurs_only_after_recursion(app, solver.known, forgetful)
       solver = Solver(app, forgetful)
       proof start_is_justified(app, solver.known)
     }

@@ -1,4 +1,3 @@
-import ./facts { Edge }
 import ./lowering
 import ./ordinary_apps
 import ./parser

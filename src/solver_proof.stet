@@ -88,14 +88,23 @@ spec fn is_grounded(app: App, known: Facts) -> Bool {
 spec fn is_step(app: App, before: Facts, after: Facts) -> Bool {
   identical(after.forgetful, before.forgetful) and after.has_all(before) and every fact: Fact {
     if after.has(fact) {
-      before.has(fact) or is_effect(app, before, fact) or is_move(before, fact)
+      before.has(fact) or is_effect(app, before, after, fact) or is_move(before, fact)
     }
   }
 }
 
-spec fn is_effect(app: App, known: Facts, effect: Fact) -> Bool {
+spec fn is_effect(app: App, before: Facts, after: Facts, effect: Fact) -> Bool {
   any cause: Fact {
-    known.has(cause) and follows(app, known.forgetful, cause, effect)
+    before.has(cause)
+      and follows(app, before.forgetful, cause, effect)
+      and has_effects(app, before, after, cause)
+  }
+}
+
+// A cause's effects are all drawn at once, so a blurred method gets no receiver without its edge.
+spec fn has_effects(app: App, before: Facts, after: Facts, cause: Fact) -> Bool {
+  every effect: Fact {
+    if follows(app, before.forgetful, cause, effect) { after.has(effect) }
   }
 }
 
@@ -124,6 +133,17 @@ proof fn restart_forgets_only_recursion(app: App, known: Facts, forgetful: Forge
   claim forgets_only_recursion(app, forgetful)
 }
 
+proof fn restart_blurs_only_after_recursion(app: App, known: Facts, forgetful: Forgetful) {
+  require is_justified(app, known), blurs_only_after_recursion(app, known.forgetful)
+  require every routine in known.forgetful.routines { forgetful.routines.has(routine) }
+  require every routine in forgetful.blurred {
+    known.forgetful.blurred.has(routine)
+      or any costly in forgetful.routines { recursion.leads_to(known.edges, costly, routine) }
+  }
+
+  claim blurs_only_after_recursion(app, forgetful)
+}
+
 proof fn step_keeps_receivers(app: App, before: Facts, after: Facts) {
   require is_step(app, before, after), has_receivers(app, before)
   claim has_receivers(app, after)
@@ -134,8 +154,8 @@ proof fn step_keeps_receivers(app: App, before: Facts, after: Facts) {
 }
 
 proof fn step_keeps_trails(app: App, before: Facts, after: Facts) {
-  require is_step(app, before, after), has_trails(before)
-  claim has_trails(after)
+  require is_step(app, before, after), has_trails(before), has_owners(before)
+  claim has_trails(after) and has_owners(after)
 
   prove every edge in after.edges { after.has(:calls(edge)) }
 }
@@ -152,6 +172,45 @@ proof fn step_stays_grounded(app: App, before: Facts, after: Facts) {
     }
   } by {
     prove every edge in before.edges { after.edges.has(edge) } by { prove after.has(:calls(edge)) }
+    prove every cause: Fact {
+      every effect: Fact {
+        if before.has(cause)
+            and has_effects(app, before, after, cause)
+            and follows(app, before.forgetful, cause, effect) {
+          is_within(live, effect)
+        }
+      }
+    } by {
+      effect_is_within(app, before, after, live, cause, effect)
+    }
+  }
+}
+
+proof fn effect_is_within(
+  app: App,
+  before: Facts,
+  after: Facts,
+  live: Set<Frame>,
+  cause: Fact,
+  effect: Fact,
+) {
+  require is_closed_under_calls(app, after, live), is_within(live, cause), after.has(cause)
+  require has_effects(app, before, after, cause), follows(app, before.forgetful, cause, effect)
+  claim is_within(live, effect)
+
+  if cause is :holds(:local(frame, _), object) and effect is :holds(:local(callee, _), _) {
+    prove every call: CallId {
+      every method: MethodId {
+        if rulebook.invoke_gives(app, before.forgetful, frame, object, call, method, effect) {
+          rulebook.invoke_gives(app, before.forgetful, frame, object, call, method, :calls(Edge {
+            caller: frame,
+            call,
+            callee,
+            receiver: object.allocation,
+          }))
+        }
+      }
+    }
   }
 }
 
