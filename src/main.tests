@@ -8,6 +8,7 @@ import ./plain_analysis
 import ./plain_report
 import ./random_apps
 import ./retry_apps
+import ./ring_apps
 import ./widget_trees
 
 const scanner: [u8] = embed "../examples/scanner.app"
@@ -301,6 +302,11 @@ test "a random app's paths, report and details are a plain analysis's" (seed: u6
   expect_plain_output(drawn_files.write(random_apps.write(seed, size: 2), seed))
 }
 
+test "a ring's paths, report and details are a plain analysis's" (seed: u64) with scenarios {
+  set_time_limit(300s)  // The plain analysis is slow on a few of these.
+  expect_plain_output(drawn_files.write(ring_apps.write(seed, most_stages: 6), seed))
+}
+
 test "of many equally short paths, the one shown is a plain search's" (seed: u64) with scenarios {
   expect_plain_output(drawn_files.write(widget_trees.write(seed), seed))
 }
@@ -565,6 +571,28 @@ test "of many calls of a function that forgets them, the path takes the first" w
   })
 }
 
+test "of the receivers that share a use of a method, the path takes the first" with scenarios {
+  app = """
+    class Page \{ fn show() \{ use camera; {"page.show();".repeat(10)} } }
+    global page;
+    entry fn a() \{ page = make(); }
+    fn make() \{ return new Page(); }
+    entry fn b() \{ page = new Page(); page.show(); }
+    """
+  report = """
+    undeclared: camera
+      app:5:10: entry point b
+      app:5:40: calls Page.show on the Page from app:4:24
+      app:1:26: uses camera
+    The declaration doesn't match the code.
+
+    """
+  with_tool(() => {
+    write_file("app", app)
+    expect run_command("app") == CommandResult { exit_code: 1, stdout: report }
+  })
+}
+
 // This has nothing to do with the tasks, but takes much work for its size.
 fn busy_code() -> Text {
   var code = "entry fn busy() \{ busy0(); } fn busy4() \{}"
@@ -737,13 +765,14 @@ test "beside a costly tree, other code keeps its three calls and nothing is lost
   })
 }
 
-type Generator = retries | layered | random
+type Generator = retries | layered | random | ring
 
 fn Generator.write(self, seed: u64) -> Text {
   match self {
     :retries => retry_apps.write(seed)
     :layered => layered_apps.write_with_knot(seed)
     :random => random_apps.write(seed, size: 2)
+    :ring => ring_apps.write(seed, most_stages: 6)
   }
 }
 

@@ -59,7 +59,11 @@ fn trigger_as_observed(app: App, trigger: Trigger) -> ObservedCall {
 }
 
 test "every use of a real run is listed, with its trigger and the files on its way" (seed: u64) {
-  text = each(random_apps.write(seed), layered_apps.write_with_knot(seed))
+  text = each(
+    random_apps.write(seed),
+    layered_apps.write_with_knot(seed),
+    ring_apps.write(seed, most_stages: 6),
+  )
   program = parser.parse(drawn_files.write(text, seed))
   app = lowering.lower(program)
   facts = if seed % 4 == 0 { solver.solve(app) } else { solve_impatiently(app) }
@@ -281,7 +285,12 @@ fn outline(files: [File], patience: Patience) -> (Set<Text>, Set<(Text, Text)>, 
 }
 
 test "what's forgotten and found doesn't depend on the order of the files" (seed: u64) {
-  files = drawn_files.write(each(random_apps.write(seed), layered_apps.write_with_knot(seed)), seed)
+  text = each(
+    random_apps.write(seed),
+    layered_apps.write_with_knot(seed),
+    ring_apps.write(seed, most_stages: 6),
+  )
+  files = drawn_files.write(text, seed)
   patience = Patience { chains: each(0, 8, Patience {}.chains), first_look: Size(1 + seed % 1000) }
 
   expect outline(files, patience) == outline(files.reversed(), patience)
