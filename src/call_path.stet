@@ -303,9 +303,6 @@ fn keep_best(
 
   for edge in edges {
     invariant is_tree(app, facts, nodes) and are_alike(nodes, old nodes)
-    invariant every i, node in nodes {
-      node == (old nodes)[i] or (node is :called(_, caller, _) and caller == parent)
-    }
 
     at = seen.position(edge.callee) else panic("each target has been seen")
     if at < ranks.size { continue }

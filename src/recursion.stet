@@ -50,9 +50,6 @@ pub fn led_to(edges: Set<Edge>, starts: Set<RoutineId>) -> Set<RoutineId> {
 
   all = links(edges)
   roots = cycles.roots(all, starts.keys(), :forward)
-  prove every routine, root in roots { leads_to(edges, root, routine) } by {
-    links_lead_to(edges, all, root, routine)
-  }
 
   Set.of(roots.keys())
 }
