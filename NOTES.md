@@ -1,7 +1,7 @@
 # Notes
 
 ## Open questions about the spec
-- **What should happen to a file that has an earlier file's name, but other code?** The ticket on copies goes by the name alone. That would let an app's author hide a use of the camera in a second `kit.app`, and the order of the files would decide the verdict, against rules 1, 8 and 11. So such a file isn't left out: it's reviewed with the rest, and a name that both define is an error. Any difference in code counts, even one that turns out not to matter, since only a review of each version could tell. A bundle with two versions of one library therefore still gets no verdict.
+None.
 
 ## Rules that must always hold
 1. If a run of the app can use a feature, the feature counts as reached, whatever is forgotten. Storing a callback in a field or passing it through a helper never hides its calls, however far it travels.
@@ -10,18 +10,19 @@
 4. A feature is listed as undeclared exactly when it's reached and not declared, and as unreached exactly when it's declared and not reached.
 5. Every undeclared feature comes with a call path that starts at an entry point, follows calls that the analysis found, and ends at a use of that feature. No such path is shorter.
 6. An app that can't be read in full gets an error, and never a verdict.
-7. Within the limit that README.md states, a callback given to one use of a helper, factory or widget is never called through another. Only recursive code may forget the calls that led to it, and it keeps its receivers and owners, except that a function's recursive calls may count as one if there are more than ten.
+7. Within the limit that README.md states, a callback given to one use of a helper, factory or widget is never called through another. Only costly recursion, and the code that it leads to, may forget anything. Two calls that it makes to a helper that isn't recursive stay apart, and so do the objects that the helper makes for each, with what their constructors store.
 8. The order of an app's files never changes its verdict.
-9. Adding or removing code that isn't reached, or that shares no function, class or global with the rest, never changes what's found for the rest of a valid app. That includes `--details`, and what `--uses` says of the rest's uses.
+9. Adding or removing code that isn't reached, or that shares no function, class or global with the rest, never changes what's found for the rest of a valid app. That includes `--details`, and what `--uses` says of the rest's uses. Nor does what's forgotten depend on the clock or the machine.
 10. An app that has a character that could disguise code, as README.md lists them, anywhere in its files never gets a verdict.
 11. `--uses` hides nothing. If a run can come to a use, that use is listed as reached, with the trigger that set it off and every file on its way.
 12. `--uses` agrees with the report: a feature is reached exactly when one of its uses is. It never changes the report or the exit code.
 13. Every path in `--uses` follows calls that the analysis found, and no path for that trigger and use is shorter.
 14. No report leaves a file out without a line that names it.
 15. Looking for copies changes neither the output nor the exit code of an app that has none, and doesn't slow it, even with thousands of files.
+16. With one use or none, `--uses` takes at most about twice as long as the report alone, however many files the app is in.
 
 ## Other rules
-- A file is left out as a copy only if an earlier one has both its name and its code. Comments, spacing and the values of numbers and strings may differ, since the analysis ignores them. If files of one name have different code, a copy's line names the first that has its code.
+- A file is left out as a copy only if an earlier one has both its name and its code, so two versions of one library get no verdict. Comments, spacing and the values of numbers and strings may differ, since the analysis ignores them. If files of one name have different code, a copy's line names the first that has its code.
 - A copy is still read, for rules 6 and 10. If it's missing, isn't UTF-8 or has a character that could disguise code, there's no verdict.
 - Names are compared as they're given, before the report replaces any of their characters.
 - Camera, contacts and location are the only features. Any other name is an error, so that a misspelling can't hide one.

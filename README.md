@@ -126,11 +126,21 @@ Anything else may be mixed up. This app gets `undeclared: contacts`, because the
     fn four(x) { return x; }
     entry fn main() { one(new Scan()).run(); one(new Invite()); }
 
-Recursion is the exception to the three calls. **A recursive function or method forgets the calls that led to it exactly when its three nearest calls can be chosen in more than 128 ways.** Only calls that the analysis finds count, and a method call counts once for each `new` of its receivers. So a function that an entry point calls once still keeps its calls if it calls itself in four places, and forgets them with five. One that calls itself in one place keeps them if an entry point calls it in up to 42.
+### What costly recursion forgets
 
-Those calls are forgotten in it and in what it calls. The calls that it makes to other code still count, and so do receivers and owners, with one exception: if such a function leads back to itself by more than ten different calls of it, not counting by way of a `register`, those count as one call, even as owners. Calls of it from other code stay apart.
+This is the one exception to all of the above. Code is recursive if the calls that the analysis finds lead from it back to it, even by way of a `register`. The functions and methods that lead to each other are one recursion. **A recursion is costly exactly when it has more than 1,000 chains.**
 
-Code is recursive if the calls that the analysis finds lead from it back to it. A callback that can lead to its own registration is recursive too, but that doesn't make the code in between so.
+- A chain is one, two or three steps in a row. A step is a call that the analysis finds, or else a `new`, which ends the chain. A constructor's call is another step beside its `new`.
+- A recursion has the chains that start in it or in any code that it leads to, and those that start with a call of it.
+- A `new` is as many different steps as it has objects, and a method call as many as its receivers' `new`s have between them. For this, a `new` has one object for each way to choose the three nearest calls that lead to it, where a method call is one choice for each `new` of its receivers.
+
+So a function that only calls itself, and that an entry point calls once, is costly if it does so in ten places, and not in nine. One that calls itself in one place is costly if an entry point calls it in more than 332.
+
+**A costly recursion forgets the calls that led to it. It and all the code that it leads to also forget their receivers and owners, whoever calls them.** Only a constructor, which is any method named `init`, and a callback that's run by a `register` still keep their uses on different objects apart.
+
+- Each other function or method of the recursion has one use, and each `new` in the recursion makes one object. An entry point has a second use, for when the platform runs it.
+- The code that it leads to keeps its three nearest calls, as far back as the last call that a costly recursion makes. So two calls of a helper stay apart, and so do the objects that it makes for each, with what their constructors store.
+- Code that no costly recursion leads to forgets nothing.
 
 What's found for a part of an app doesn't depend on code that isn't reached, or on code that shares no function, class or global with that part.
 
@@ -140,16 +150,27 @@ Time and memory follow how widely objects are shared, and how many chains of thr
 
 | App | Seconds | Memory |
 |-|-:|-:|
+| An address book in a balanced tree, with 100 entry points | 0.1 | 25 MB |
+| A menu of 300 buttons, whose tasks each show it again | 0.1 | 50 MB |
+| 125 screens that each open the next | 0.1 | 35 MB |
+| A state machine of 200 steps, which each call a method that they all have | 0.1 | 40 MB |
+| The same with 1,000 steps | 3 | 500 MB |
+| 300 kinds of box that each draw their child | 0.3 | 90 MB |
+| The same with 1,000 kinds | 4 | 900 MB |
+| A state machine of 100 steps that each balance that tree themselves | 2 | 200 MB |
+| The same with 200 steps | 14 | 800 MB |
 | A recursive tree walker of 30 lines | 0.1 | 25 MB |
-| A recursive function that evaluates 25 operators | 0.2 | 50 MB |
-| 24 recursive passes over a tree of 12 classes | 0.3 | 110 MB |
-| A walk that's too small to forget, over four children of nodes that a factory makes for 60 places | 1 | 270 MB |
-| An interpreter of 40 classes, which each call a method that makes a new value | 20 | 2.2 GB |
-| 1,000 functions that each call six others and make an object | 7 | 1.7 GB |
-| Five layers of 20 functions, which each call all of the next layer | 6 | 2.5 GB |
-| A cycle of 20,000 functions that each call the next four times | 12 | 3.6 GB |
+| A recursive function that evaluates 25 operators | 0.1 | 50 MB |
+| 24 recursive passes over a tree of 12 classes | 0.1 | 30 MB |
+| A walk over four children of nodes that a factory makes for 60 places | 0.1 | 30 MB |
+| A function that's just too small to be costly, and walks nodes from 1,000 places | 2 | 280 MB |
+| An interpreter of 40 classes, which each call a method that makes a new value | 0.1 | 70 MB |
+| A cycle of 20,000 functions that each call the next four times | 0.2 | 110 MB |
+| An entry point that balances that tree 10 times, with no recursion | 6 | 1.4 GB |
+| 1,000 functions that each call six others and make an object, with no recursion | 2 | 830 MB |
+| Five layers of 20 functions, which each call all of the next layer | 4 | 2.1 GB |
 | 6,000 buttons from a factory, each with a task of its own class | 0.2 | 100 MB |
-| The same buttons, all added to one list | 0.5 | 270 MB |
+| The same buttons, all added to one list | 0.7 | 230 MB |
 | 80,000 lines of separate screens | 0.5 | 150 MB |
 | A million lines of them | 7 | 1.9 GB |
 | 7,000 listeners that each receive the events of all the others | 0.1 | 60 MB |
@@ -157,19 +178,23 @@ Time and memory follow how widely objects are shared, and how many chains of thr
 | One list that's added to in 1,000 places, by a method that walks to its end | 1 | 110 MB |
 | The same in 3,000 places | 18 | 1.2 GB |
 
+**The worst small recursive app that's known is the state machine whose steps each balance the tree,** which has 237 lines with 200 steps. Its time grows about as the cube of the steps, since each step has its own uses of the tree's methods and its own nodes, and they all meet. Code that no recursion leads to forgets nothing, and can be worse: an app of 37 lines that balances the tree 20 times in its entry point takes 52 seconds and 10 GB.
+
 Looking for copies adds about 0.01 seconds to an app of 20,000 files whose names all differ, and 0.05 if they all have one name. Leaving out 20,000 copies of a library of 100 lines takes 0.7.
 
-When the analysis finds recursion that has to forget, it starts again. If it finds that late, a large app takes about twice as long.
+The analysis starts again whenever it finds more that has to be forgotten. If it finds that late, a large app takes two or three times as long.
 
-`--uses` searches back from each function or method that has a use, as far as its triggers. That adds little if each use has its own button, and much if many uses are each called by way of the same busy code:
+`--uses` searches back from each function or method that has a use, as far as its triggers. With one use or none, it takes at most about twice as long as the report alone, however many files there are, unless the list itself is huge. More uses add little if each use has its own button, and much if many uses are each called by way of the same busy code:
 
 | App | Seconds | With `--uses` | Memory with it |
 |-|-:|-:|-:|
+| One use, and 5,000 screens in their own files, which all call one busy library | 3 | 5 | 2.5 GB |
 | 20,000 uses, each behind its own button | 0.4 | 0.5 | 180 MB |
 | 5,000 such uses in 5,000 files, which all call one busy library | 1.4 | 3 | 640 MB |
 | 2,000 screens that each have a use and open the next, whose list has four million lines | 0.1 | 2 | 1.5 GB |
-| 1,000 uses in one list, which is run by a recursive method | 4 | 26 | 1 GB |
-| 1,000 functions that each have a use and call six others | 3 | 84 | 1 GB |
+| 1,000 uses in one list, which is run by a recursive method | 0.1 | 0.1 | 60 MB |
+| A costly menu of 1,000 buttons whose lists of tasks are mixed up, so that each use has 1,000 triggers | 0.1 | 2 | 1.5 GB |
+| 1,000 functions that each have a use and call six others, with no recursion | 2 | 53 | 1.2 GB |
 
 A run that exhausts its memory gives no verdict and prints no report. It writes `The program ran out of memory.` to standard error, and exits with 102. If the system kills it first, as Linux may when the machine or a container is full, it ends by SIGKILL with no message, which a shell shows as 137.
 
@@ -186,11 +211,12 @@ The app is first turned into simple steps, and that loses nothing. src/translati
 From those steps:
 
 - The analysis finds everything that its rules give, and nothing else. The rules are in src/rulebook.stet.
-- A callback that's stored in a field is seen by each read of that field on that object. One that's passed to a helper or returned by it arrives. Wherever one is called or registered, its method counts as running.
+- A callback that's stored in a field is seen by each read of that field on that object. One that's passed to a helper or returned by it arrives. Wherever one is called or registered, its method counts as running on it. All that holds whatever is forgotten.
 - Code counts as running only if a chain of calls that the analysis found leads to it from an entry point.
 - A method is a call's target only if the analysis found an object with that method in the variable that the call is made on.
 - Two uses of shared code that differ in any of their three nearest calls share no variable, and make different objects, unless one of those calls is to code that forgets its calls. That's proved for uses that are both at least three calls from an entry point, or equally near to one.
 - Code forgets its calls only if the analysis found it to be recursive at some point. The search for recursion isn't proved, but each cycle that it finds is checked on every run.
+- Code forgets its receivers and owners only if the analysis found, at some point, that it's such code or that such code leads to it.
 - All the code that the rule for forgetting picks does forget, however small the app is. That the rule picks the right code is only tested.
 - A feature is found undeclared exactly when code that counts as running uses it and it isn't declared. It's found unreached exactly when it's declared and no such code uses it. The app matches exactly when there's neither.
 - Each undeclared feature has a path that starts at an entry point, follows calls that the analysis found, and ends at a use of that feature. No such path is shorter.
@@ -215,7 +241,8 @@ Of the command:
 - That the steps and the rules together cover all that a real run can do. An interpreter runs random apps, and every call and feature that it sees has to be in the analysis. Each use that it comes to has to be in the list, with its trigger and the files on its way.
 - That the steps add nothing that the source doesn't say, such as a store after a `return`. A plain analysis works straight from the syntax of random apps, and has to find exactly the same calls and objects.
 - That keeping uses apart keeps their callbacks apart, and what receivers and owners add. Callbacks are sent through nested helpers of every kind and along generated routes, for which the right findings are known. Random apps, with and without recursion, are compared with a plain model of the three calls, and with one of owners.
-- That all recursion is found, and that code which was taken to be recursive still is so by the calls of the last start. Which of it forgets, which calls count as one, and that the order of the files changes neither.
+- That all recursion is found, and that code which was taken to be recursive still is so by the calls of the last start. Which of it is costly, against a plain count of chains, and that the order of the files doesn't change that. That what it leads to keeps helpers, constructors and callbacks apart as described.
+- How much work recursion takes. Drawn rings of up to 30 stages may have no more uses, calls or objects than a few times their calls times their `new`s. Scripts time larger recursive apps, and `--uses` on thousands of files.
 - That unreached or unrelated code changes nothing. Drawn apps get the same report and details with unused functions, and beside other drawn apps and busy code. Their uses are listed the same with unused functions and beside other apps.
 - That every copy is left out, and that the first file is the one reviewed. Drawn bundles, with copies and with other code of the same name, get the right lines and then the output for the remaining files. Shuffling them doesn't change the exit code.
 - That no file is taken for an option. The files of drawn apps get names with dashes.
