@@ -142,6 +142,8 @@ So a function that only calls itself, and that an entry point calls once, is cos
 - The code that it leads to keeps its three nearest calls, as far back as the last call that a costly recursion makes. So two calls of a helper stay apart, and so do the objects that it makes for each, with what their constructors store.
 - Code that no costly recursion leads to forgets nothing.
 
+A path through such code may go on with a call that the method makes for another of its receivers, so it can be shorter than any that a run takes.
+
 What's found for a part of an app doesn't depend on code that isn't reached, or on code that shares no function, class or global with that part.
 
 ## What it costs

@@ -69,9 +69,23 @@ fn write_app(routes: [Route; 3]) -> Text {
   "{items}entry fn main() \{ {main} }"
 }
 
-test "a feature is reached exactly when its callback is run" (routes: [Route; 3]) {
+fn Route.relays(self) -> Int { @hops.count(hop => hop is :relay) }
+
+// Only relays are recursive. If they're costly, all those that are called share one use, so a path
+// needs just one of them. A registered relay keeps its own use, which adds a second if there's no
+// other way in.
+fn relays_on_path(route: Route, routes: [Route], is_costly: Bool) -> Int {
+  if not is_costly { return route.relays() }
+
+  is_called = routes.any(other => other.relays() > 0 and other.ending is :called | :performed)
+  min(route.relays(), if is_called { 1 } else { 2 })
+}
+
+fn expect_findings(routes: [Route; 3]) {
   app = lowering.lower(parser.parse([File { name: "app", text: write_app(routes) }]))
-  for index, (feature, finding) in review.review(app, solver.solve(app)) {
+  facts = solver.solve(app)
+  is_costly = not facts.forgetful.routines.is_empty()
+  for index, (feature, finding) in review.review(app, facts) {
     match (routes[index].ending.is_run, routes[index].is_declared) {
       (true, true) => expect finding is :declared_and_reached
       (false, true) => expect finding is :unreached(_)
@@ -80,8 +94,18 @@ test "a feature is reached exactly when its callback is run" (routes: [Route; 3]
         expect finding is :undeclared(path, _)
           and app.routines[path.end().routine].name == "Uses_{feature.name}.run"
           and path.edges.count(edge => app.routines[edge.callee.routine].name == "Relay.run")
-            == routes[index].hops.count(hop => hop is :relay)
+            == relays_on_path(routes[index], routes, is_costly)
       }
     }
   }
+}
+
+test "a feature is reached exactly when its callback is run" (routes: [Route; 3]) {
+  expect_findings(routes)
+}
+
+test "that holds with enough relays to be costly, and with fewer" {
+  hops = List.filled(each(1, 3, 5, 8), Hop.relay)
+  route = Route { hops, ending: each(Ending.all), is_declared: false }
+  expect_findings([route, route, Route { ..route, ending: each(Ending.all) }])
 }
