@@ -161,6 +161,9 @@ Time and memory follow how widely objects are shared, and how many chains of thr
 | The same with 1,000 kinds | 4 | 900 MB |
 | A state machine of 100 steps that each balance that tree themselves | 2 | 200 MB |
 | The same with 200 steps | 14 | 800 MB |
+| A state machine of 100 steps that each make nine widgets, whose constructor registers all the widgets | 4 | 410 MB |
+| The same with 200 steps | 17 | 1.6 GB |
+| Five visitors that each rebuild a tree of 200 classes, in 1,400 lines | 13 | 860 MB |
 | A recursive tree walker of 30 lines | 0.1 | 25 MB |
 | A recursive function that evaluates 25 operators | 0.1 | 50 MB |
 | 24 recursive passes over a tree of 12 classes | 0.1 | 30 MB |
@@ -180,7 +183,7 @@ Time and memory follow how widely objects are shared, and how many chains of thr
 | One list that's added to in 1,000 places, by a method that walks to its end | 1 | 110 MB |
 | The same in 3,000 places | 18 | 1.2 GB |
 
-**The worst small recursive app that's known is the state machine whose steps each balance the tree,** which has 237 lines with 200 steps. Its time grows about as the cube of the steps, since each step has its own uses of the tree's methods and its own nodes, and they all meet. Code that no recursion leads to forgets nothing, and can be worse: an app of 37 lines that balances the tree 20 times in its entry point takes 52 seconds and 10 GB.
+**The worst small recursive app that's known is the state machine whose widgets each register all the widgets,** which has about 200 lines with 200 steps. Its time and memory grow as the square of the steps, since a constructor and a callback keep their receivers. The one whose steps each balance the tree is close behind, and its time grows about as the cube, since each step has its own uses of the tree's methods and its own nodes, and they all meet. Code that no recursion leads to forgets nothing, and can be worse: an app of 37 lines that balances the tree 20 times in its entry point takes 52 seconds and 10 GB.
 
 Looking for copies adds about 0.01 seconds to an app of 20,000 files whose names all differ, and 0.05 if they all have one name. Leaving out 20,000 copies of a library of 100 lines takes 0.7.
 
