@@ -3,7 +3,7 @@
 import random
 import ./feature { Feature }
 import ./lexer
-import ./parser
+import ./parser { parse_text }
 import ./source { File }
 
 pub fn write(code: Str, seed: u64) -> List<File> {
@@ -28,7 +28,7 @@ pub fn unreached(code: Str) -> Text {
 // Another app, with no use of a feature, and with new names for its functions, classes and globals.
 // Its fields, methods and interfaces keep theirs, and it leaves out the interfaces' definitions.
 pub fn unrelated(code: Str) -> Text {
-  program = parser.parse([File { name: "app", text: code }])
+  program = parse_text(code)
   names = program.globals
     + program.functions.map(function => function.signature.name)
     + program.classes.map(class => class.name)

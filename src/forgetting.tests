@@ -1,13 +1,11 @@
-import ./lowering
-import ./parser
+import ./lowering { lower_text, names_of }
 import ./solver
-import ./source { File }
 
 // The names of the routines that forget.
 fn forgetful(text: Str) -> Text {
-  app = lowering.lower(parser.parse([File { name: "app", text }]))
+  app = lower_text(text)
   facts = solver.solve(app)
-  facts.forgetful.routines.map(id => copy app.routines[id].name).sorted().join(" ")
+  names_of(app, facts.forgetful.routines).keys().sorted().join(" ")
 }
 
 test "recursion is costly only if it has more than 1,000 chains" {
@@ -68,7 +66,7 @@ test "a function that leads back to itself in many ways has one use" (more: Case
   }
 
   text.add("fn walk(x) \{ {body} return new Made(); }")
-  app = lowering.lower(parser.parse([File { name: "app", text }]))
+  app = lower_text(text)
   facts = solver.solve(app)
 
   expect facts.frames.count(frame => app.routines[frame.routine].name == "walk") == 1

@@ -1,7 +1,10 @@
-import ./parser
-import ./source { File }
+import ./parser { parse_text }
 
-fn lower_text(text: Str) -> App { lower(parser.parse([File { name: "app", text }])) }
+pub fn lower_text(text: Str) -> App { lower(parse_text(text)) }
+
+pub fn names_of(app: App, routines: Set<RoutineId>) -> Set<Text> {
+  Set.of(routines.map(id => copy app.routines[id].name))
+}
 
 // Returns the mistake as "COLUMN: message".
 fn mistake(text: Str) -> Text {

@@ -1,7 +1,7 @@
-import ./parser
-import ./source { File, Position }
+import ./parser { parse_text }
+import ./source { Position }
 
-fn names_of(text: Str) -> Names { Names(parser.parse([File { name: "app", text }])) }
+fn names_of(text: Str) -> Names { Names(parse_text(text)) }
 
 fn named(text: Str) -> Name { Name { text, at: Position { file: 0, line: 1, column: 1 } } }
 

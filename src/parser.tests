@@ -1,6 +1,6 @@
 import ./random_apps
 
-fn parse_text(text: Str) -> Program { parse([File { name: "app", text }]) }
+pub fn parse_text(text: Str) -> Program { parse([File { name: "app", text }]) }
 
 fn body_of(statements: Str) -> List<Statement> {
   parse_text("fn f() \{ {statements} }").functions[0].body

@@ -1,14 +1,10 @@
-import ./lowering
-import ./parser
+import ./lowering { lower_text, names_of }
 import ./solver
-import ./source { File }
 
 // The names of the recursive routines, in an app that has this code and a `main` with this body.
 fn recursive(code: Str, body: Str) -> Text {
-  app = lowering.lower(parser.parse([
-    File { name: "app", text: "{code} entry fn main() \{ {body} }" },
-  ]))
-  find(app, solver.solve(app).edges).map(id => copy app.routines[id].name).sorted().join(" ")
+  app = lower_text("{code} entry fn main() \{ {body} }")
+  names_of(app, find(app, solver.solve(app).edges)).keys().sorted().join(" ")
 }
 
 test "code is recursive if its calls lead back to it" {

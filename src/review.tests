@@ -1,11 +1,9 @@
-import ./lowering
-import ./parser
+import ./lowering { lower_text }
 import ./solver
-import ./source { File }
 
 // Describes the findings for camera, contacts and location, in that order.
 fn findings(text: Str) -> Text {
-  app = lowering.lower(parser.parse([File { name: "app", text }]))
+  app = lower_text(text)
   review(app, solver.solve(app)).map(((_, finding)) => describe(app, finding)).join(", ")
 }
 

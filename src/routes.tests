@@ -1,11 +1,9 @@
 // Sends a callback for each feature along a generated route, through code that they all share. The
 // right findings are known from how each route ends, so these catch false alarms too.
 import ./feature { Feature }
-import ./lowering
-import ./parser
+import ./lowering { lower_text }
 import ./review
 import ./solver
-import ./source { File }
 
 const shared_code = `
   interface Task { fn run(); }
@@ -82,7 +80,7 @@ fn relays_on_path(route: Route, routes: [Route], is_costly: Bool) -> Int {
 }
 
 fn expect_findings(routes: [Route; 3]) {
-  app = lowering.lower(parser.parse([File { name: "app", text: write_app(routes) }]))
+  app = lower_text(write_app(routes))
   facts = solver.solve(app)
   is_costly = not facts.forgetful.routines.is_empty()
   for index, (feature, finding) in review.review(app, facts) {

@@ -1,9 +1,7 @@
-import ./lowering
+import ./lowering { lower_text, names_of }
 import ./ordinary_apps
-import ./parser
 import ./pipelines
 import ./recursion
-import ./source { File }
 
 const library = `
   interface Task { fn run(); }
@@ -35,7 +33,7 @@ const library = `
 // Which of A.run and B.run are reached from an entry point with this body, as in "AB".
 fn tasks_run(body: Str, more: Str = "") -> Text {
   text = "{library} {more} entry fn main() \{ var a = new A(); var b = new B(); {body} }"
-  app = lowering.lower(parser.parse([File { name: "app", text }]))
+  app = lower_text(text)
   reached = solve(app).frames.map(frame => app.routines[frame.routine].name)
   ["A", "B"].filter(class => reached.has("{class}.run")).join("")
 }
@@ -192,10 +190,10 @@ test "costly recursion mixes up its own uses, and not those of cheap recursion b
 // Each new start is given twice as many steps, so finding the pieces one by one would take ages.
 test "no piece of recursion keeps the solver's first look from finding the others" (seed: u64) {
   stages = 16
-  app = lowering.lower(parser.parse([File { name: "app", text: pipelines.write(seed, stages) }]))
+  app = lower_text(pipelines.write(seed, stages))
   edges = edges_after(Patience {}.first_look, app, Forgetful {})
 
-  found = Set.of(recursion.find(app, edges).map(id => copy app.routines[id].name))
+  found = names_of(app, recursion.find(app, edges))
   for stage in 0..stages { expect found.has("N0.stage{stage}") }
 }
 
@@ -203,7 +201,7 @@ test "the solver's second look finds all of a long state machine, even one with 
   plain = ordinary_apps.steps(150)
   helpers = "fn set(step) \{ keep(step); } fn keep(step) \{ current = step; }"
   text = each(plain, plain.replace("current = ", "set(").replace("(); cur", "()); cur") + helpers)
-  app = lowering.lower(parser.parse([File { name: "app", text }]))
+  app = lower_text(text)
 
   first_look = Patience {}.first_look
   forgetful = forgetting.choose(app, edges_after(first_look, app, Forgetful {}), Patience {})

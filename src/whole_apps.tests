@@ -5,9 +5,9 @@ import ./facts { Edge, Facts, Frame }
 import ./forgetting { Patience }
 import ./interpreter { ObservedCall }
 import ./layered_apps
-import ./lowering
+import ./lowering { lower_text, names_of }
 import ./model
-import ./parser
+import ./parser { parse_text }
 import ./plain_analysis
 import ./random_apps
 import ./recursion
@@ -19,8 +19,6 @@ import ./source { File, Position }
 import ./triggers { Trigger }
 import ./use_list
 
-fn lower_text(text: Str) -> App { lowering.lower(parser.parse([File { name: "app", text }])) }
-
 fn as_observed(app: App, edge: Edge) -> ObservedCall {
   ObservedCall {
     at: app.calls[edge.call].at,
@@ -30,7 +28,7 @@ fn as_observed(app: App, edge: Edge) -> ObservedCall {
 }
 
 test "every call and feature of a real run is found" (seed: u64) {
-  program = parser.parse([File { name: "app", text: random_apps.write(seed) }])
+  program = parse_text(random_apps.write(seed))
   app = lowering.lower(program)
   facts = solver.solve(app, Patience { chains: each(0, Patience {}.chains), first_look: 10_000 })
 
@@ -271,7 +269,7 @@ fn outline(files: [File], patience: Patience) -> (Set<Text>, Set<(Text, Text)>, 
   app = lowering.lower(parser.parse(files))
   facts = solver.solve(app, patience)
   (
-    Set.of(facts.forgetful.routines.map(id => copy app.routines[id].name)),
+    names_of(app, facts.forgetful.routines),
     Set.of(
       facts.edges.map(
         edge => (
@@ -314,7 +312,7 @@ fn named_holdings(app: App, facts: Facts) -> Set<(Position, Text, Position)> {
 test "the analysis finds just what a plain one finds from the source" (seed: u64) {
   set_time_limit(480s)  // The plain analysis is slow on a few of these.
   text = each(random_apps.write(seed), layered_apps.write_with_knot(seed))
-  program = parser.parse([File { name: "app", text }])
+  program = parse_text(text)
   app = lowering.lower(program)
   facts = solve_impatiently(app)
   routines = Set.of(facts.forgetful.routines.map(id => app.routines[id].at))
