@@ -1,15 +1,15 @@
 // These tests run the real main on a simulated machine.
 import random
 import server/scenarios { CommandResult, run_command, start_command, write_file }
-import ./drawn_files
-import ./layered_apps
-import ./ordinary_apps
-import ./plain_analysis
-import ./plain_report
-import ./random_apps
-import ./retry_apps
-import ./ring_apps
-import ./widget_trees
+import ./generators/drawn_files
+import ./generators/layered_apps
+import ./generators/ordinary_recursive_apps
+import ./generators/random_apps
+import ./generators/retry_apps
+import ./generators/ring_apps
+import ./generators/tied_path_apps
+import ./models/plain_analysis
+import ./models/plain_report
 
 const scanner: [u8] = embed "../examples/scanner.app"
 
@@ -308,12 +308,12 @@ test "a ring's paths, report and details are a plain analysis's" (seed: u64) wit
 }
 
 test "of many equally short paths, the one shown is a plain search's" (seed: u64) with scenarios {
-  expect_plain_output(drawn_files.write(widget_trees.write(seed), seed))
+  expect_plain_output(drawn_files.write(tied_path_apps.write(seed), seed))
 }
 
 test "of a trigger's equally short paths, the one shown is a plain search's" (seed: u64)
     with scenarios {
-  expect_plain_output(drawn_files.write(widget_trees.write_with_callbacks(seed), seed))
+  expect_plain_output(drawn_files.write(tied_path_apps.write_with_callbacks(seed), seed))
 }
 
 const tasks = `
@@ -688,23 +688,26 @@ fn expect_match(app: Str, feature: Str) {
 }
 
 test "an address book in a balanced tree gets its verdict" with scenarios {
-  expect_match(ordinary_apps.book(adds: each(1, 5, 50), drops: each(0, 1, 3, 50)), "contacts")
+  expect_match(
+    ordinary_recursive_apps.book(adds: each(1, 5, 50), drops: each(0, 1, 3, 50)),
+    "contacts",
+  )
 }
 
 test "a menu whose tasks each show it again gets its verdict" with scenarios {
-  expect_match(ordinary_apps.menu(each(1, 2, 40, 200, 300)), "camera")
+  expect_match(ordinary_recursive_apps.menu(each(1, 2, 40, 200, 300)), "camera")
 }
 
 test "classes that each call a method which they all have get their verdict" with scenarios {
-  expect_match(ordinary_apps.steps(each(1, 2, 40, 200)), "camera")
+  expect_match(ordinary_recursive_apps.steps(each(1, 2, 40, 200)), "camera")
 }
 
 test "boxes that each draw their child get their verdict" with scenarios {
-  expect_match(ordinary_apps.boxes(each(1, 2, 40, 300)), "camera")
+  expect_match(ordinary_recursive_apps.boxes(each(1, 2, 40, 300)), "camera")
 }
 
 test "screens that each open the next get their verdict" with scenarios {
-  expect_match(ordinary_apps.screens(each(1, 2, 40, 125, 130)), "camera")
+  expect_match(ordinary_recursive_apps.screens(each(1, 2, 40, 125, 130)), "camera")
 }
 
 test "a costly menu keeps two calls of a factory apart, with what they make" with scenarios {
@@ -728,7 +731,7 @@ test "a costly menu keeps two calls of a factory apart, with what they make" wit
 
     """
   with_tool(() => {
-    write_file("menu.app", ordinary_apps.menu(300, kit, first))
+    write_file("menu.app", ordinary_recursive_apps.menu(300, kit, first))
     expect run_command("menu.app") == CommandResult { exit_code: 1, stdout: report }
   })
 }
@@ -758,7 +761,7 @@ test "beside a costly tree, other code keeps its three calls and nothing is lost
 
     """
   with_tool(() => {
-    write_file("book.app", ordinary_apps.book(adds: 1, drops: 1))
+    write_file("book.app", ordinary_recursive_apps.book(adds: 1, drops: 1))
     write_file("tasks.app", code)
     expect run_command(each("book.app tasks.app", "tasks.app book.app"))
       == CommandResult { exit_code: 1, stdout: report }
@@ -1525,7 +1528,7 @@ data Bundled { path: Text, name: Text, version: Size, text: Text }
 // A drawn app's files, each in some folders, and sometimes beside other code of the same name.
 fn draw_bundle(seed: u64, edit rng: random.Rng) -> List<Bundled> {
   var bundle = List<Bundled>()
-  for file in drawn_files.write(widget_trees.write(seed), seed) {
+  for file in drawn_files.write(tied_path_apps.write(seed), seed) {
     versions: List<Text> = [
       file.text,
       "entry fn spy_{file.name}() \{ use contacts; }",

@@ -1,4 +1,4 @@
-import ./random_apps
+import ./generators/random_apps
 
 pub fn parse_text(text: Str) -> Program { parse([File { name: "app", text }]) }
 

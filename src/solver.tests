@@ -1,6 +1,6 @@
+import ./generators/ordinary_recursive_apps
+import ./generators/recursive_pass_apps
 import ./lowering { lower_text, names_of }
-import ./ordinary_apps
-import ./pipelines
 import ./recursion
 
 const library = `
@@ -190,7 +190,7 @@ test "costly recursion mixes up its own uses, and not those of cheap recursion b
 // Each new start is given twice as many steps, so finding the pieces one by one would take ages.
 test "no piece of recursion keeps the solver's first look from finding the others" (seed: u64) {
   stages = 16
-  app = lower_text(pipelines.write(seed, stages))
+  app = lower_text(recursive_pass_apps.write(seed, stages))
   edges = edges_after(Patience {}.first_look, app, Forgetful {})
 
   found = names_of(app, recursion.find(app, edges))
@@ -198,7 +198,7 @@ test "no piece of recursion keeps the solver's first look from finding the other
 }
 
 test "the solver's second look finds all of a long state machine, even one with helpers" {
-  plain = ordinary_apps.steps(150)
+  plain = ordinary_recursive_apps.steps(150)
   helpers = "fn set(step) \{ keep(step); } fn keep(step) \{ current = step; }"
   text = each(plain, plain.replace("current = ", "set(").replace("(); cur", "()); cur") + helpers)
   app = lower_text(text)

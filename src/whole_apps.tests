@@ -1,19 +1,19 @@
 // Compares the analysis of generated apps with what those apps can really do.
 import ./app { AllocationId, App, CallId, RoutineId }
-import ./drawn_files
 import ./facts { Edge, Facts, Frame }
 import ./forgetting { Patience }
-import ./interpreter { ObservedCall }
-import ./layered_apps
+import ./generators/drawn_files
+import ./generators/layered_apps
+import ./generators/random_apps
+import ./generators/retry_apps
+import ./generators/ring_apps
 import ./lowering { lower_text, names_of }
-import ./model
+import ./models/interpreter { ObservedCall }
+import ./models/plain_analysis
+import ./models/plain_keeping_apart
 import ./parser { parse_text }
-import ./plain_analysis
-import ./random_apps
 import ./recursion
-import ./retry_apps
 import ./review
-import ./ring_apps
 import ./solver
 import ./source { File, Position }
 import ./triggers { Trigger }
@@ -77,8 +77,8 @@ test "every use of a real run is listed, with its trigger and the files on its w
 }
 
 // The frames that hold more than any one of the model's uses does.
-fn mixed_up(app: App, facts: Facts, rule: model.Rule) -> List<Frame> {
-  var found = Map<Frame, model.Holdings>()
+fn mixed_up(app: App, facts: Facts, rule: plain_keeping_apart.Rule) -> List<Frame> {
+  var found = Map<Frame, plain_keeping_apart.Holdings>()
   for slot in facts.slots {
     :local(frame, variable) = slot else continue
     for object in facts.objects_in(slot) {
@@ -86,7 +86,7 @@ fn mixed_up(app: App, facts: Facts, rule: model.Rule) -> List<Frame> {
     }
   }
 
-  uses = model.holdings_by_use(app, rule)
+  uses = plain_keeping_apart.holdings_by_use(app, rule)
   found.keys().filter(frame => not uses.any(allowed => allowed.has_all(found[frame])))
 }
 

@@ -1,8 +1,8 @@
 // What the command should print for a plain analysis, as README.md and NOTES.md describe it.
-import ./feature { Feature }
+import ../feature { Feature }
+import ../source { File, Position }
+import ../syntax { Name, Program, Statement }
 import ./plain_analysis { Analysis, Call, Objects, Origin, Use }
-import ./source { File, Position }
-import ./syntax { Name, Program, Statement }
 
 pub data Review { program: Program, files: List<File>, analysis: Analysis }
 

@@ -1,8 +1,8 @@
 // The whole analysis as README.md describes it, done slowly and straight from the syntax. It shares
 // only the parser with the real one, which has to find exactly the same.
-import ./feature { Feature }
-import ./source { Position }
-import ./syntax { Branch, Expression, Function, Name, Operand, Program, Statement }
+import ../feature { Feature }
+import ../source { Position }
+import ../syntax { Branch, Expression, Function, Name, Operand, Program, Statement }
 
 // Calls and `new`s are known by their places, nearest first.
 type Places = List<Position>

@@ -1,10 +1,10 @@
 // Dresses a generated app as a reviewer would get it: with declarations and uses of features, and
 // with its items in any order, over several files.
 import random
-import ./feature { Feature }
-import ./lexer
-import ./parser { parse_text }
-import ./source { File }
+import ../feature { Feature }
+import ../lexer
+import ../parser { parse_text }
+import ../source { File }
 
 pub fn write(code: Str, seed: u64) -> List<File> {
   var rng = random.new(seed)

@@ -1,5 +1,5 @@
 // Writes random small apps in which a tree goes through many stages. Each stage is recursive, and
-// is very costly until it forgets its trails.
+// takes a great deal of work until it's found to be costly.
 import random
 
 const classes = 8

@@ -1,6 +1,6 @@
 // Writes random valid apps. They have few names, so that objects often meet.
 import random
-import ./feature { Feature }
+import ../feature { Feature }
 
 type Writer { rng: random.Rng, is_method: Bool = false }
 

@@ -1,6 +1,6 @@
 // A slow, plain analysis that keeps uses of shared code apart by just one of README.md's rules. The
 // real one follows both, so it may never find something that this doesn't.
-import ./app { Access, AllocationId, App, CallId, FieldId, GlobalId, RoutineId, Step, VariableId }
+import ../app { Access, AllocationId, App, CallId, FieldId, GlobalId, RoutineId, Step, VariableId }
 
 // The calls that led to a `recursive` routine may be forgotten, and so may a `blurred` one's
 // receivers and owners.

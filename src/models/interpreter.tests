@@ -1,9 +1,9 @@
 // Really runs an app, as README.md describes the language, and records what happened. It shares
 // only the parser with the analysis. Conditions and the order of events are chosen at random.
 import random
-import ./feature { Feature }
-import ./source { Position }
-import ./syntax { Expression, Function, Operand, Program, Statement }
+import ../feature { Feature }
+import ../source { Position }
+import ../syntax { Expression, Function, Operand, Program, Statement }
 
 // `receiver` is where the receiver of a method was made.
 pub data ObservedCall { at: Position, target: Position, receiver: Position? }
