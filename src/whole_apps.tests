@@ -1,5 +1,5 @@
 // Compares the analysis of generated apps with what those apps can really do.
-import ./app { AllocationId, App, CallId, RoutineId }
+import ./app { App }
 import ./facts { Edge, Facts, Frame }
 import ./forgetting { Patience }
 import ./generators/drawn_files
@@ -10,6 +10,7 @@ import ./generators/ring_apps
 import ./lowering { lower_text, names_of }
 import ./models/interpreter { ObservedCall }
 import ./models/plain_analysis
+import ./models/plain_forgetting { costly_routines, led_to, recursive_routines }
 import ./models/plain_keeping_apart
 import ./parser { parse_text }
 import ./recursion
@@ -76,7 +77,7 @@ test "every use of a real run is listed, with its trigger and the files on its w
   }
 }
 
-// The frames that hold more than any one of the model's uses does.
+// The frames that hold more than any one of the model's frames does.
 fn mixed_up(app: App, facts: Facts, rule: plain_keeping_apart.Rule) -> List<Frame> {
   var found = Map<Frame, plain_keeping_apart.Holdings>()
   for slot in facts.slots {
@@ -86,8 +87,8 @@ fn mixed_up(app: App, facts: Facts, rule: plain_keeping_apart.Rule) -> List<Fram
     }
   }
 
-  uses = plain_keeping_apart.holdings_by_use(app, rule)
-  found.keys().filter(frame => not uses.any(allowed => allowed.has_all(found[frame])))
+  allowed = plain_keeping_apart.holdings_by_frame(app, rule)
+  found.keys().filter(frame => not allowed.any(holdings => holdings.has_all(found[frame])))
 }
 
 test "uses and objects that differ in their three nearest calls aren't mixed up" (seed: u64) {
@@ -109,89 +110,12 @@ test "an app with no recursion forgets no trail, however many steps it takes" (s
 // Has all recursion forget its trails, and looks for it from the first step.
 fn solve_impatiently(app: App) -> Facts { solver.solve(app, Patience { chains: 0, first_look: 1 }) }
 
-// README.md's definition: the routines that their own targets lead to.
-fn recursive_routines(facts: Facts) -> Set<RoutineId> {
-  Set.of(facts.frames.map(frame => frame.routine)).filter(routine => {
-    made = facts.edges.filter(edge => edge.caller.routine == routine)
-    led_to(facts, Set.of(made.map(edge => edge.callee.routine))).has(routine)
-  })
-}
-
 test "recursive code, and no other, forgets the calls that led to it" (seed: u64) {
   app = lower_text(each(layered_apps.write_with_knot(seed), random_apps.write(seed)))
   facts = solve_impatiently(app)
   recursive = recursive_routines(facts)
   expect recursion.find(app, facts.edges) == recursive
   expect facts.forgetful.routines == recursive
-}
-
-// A call and one of its targets. A method call is listed once for each `new` of its receivers.
-data Found { caller: RoutineId, call: CallId, target: RoutineId, receiver: AllocationId? }
-
-// README.md's count of chains, with no shortcut but that it stops once it's over the limit.
-type Tally { app: App, calls: List<Found>, objects: Map<AllocationId, Int> = Map() }
-
-fn Tally.new(app: App, facts: Facts) -> Tally {
-  calls = facts.edges.map(edge => Found {
-    caller: edge.caller.routine,
-    call: edge.call,
-    target: edge.callee.routine,
-    receiver: edge.receiver,
-  })
-
-  var tally = Tally { app, calls: Set.of(calls).keys() }
-  for id: RoutineId, routine in app.routines {
-    ways = tally.ways_to(id, 3)
-    for step in routine.steps {
-      if step is :allocate(_, allocation) { tally.objects[allocation] = ways }
-    }
-  }
-
-  tally
-}
-
-// A routine has fewer nearest calls than this only from an entry point.
-fn Tally.ways_to(self, routine: RoutineId, calls: Int) -> Int {
-  if calls == 0 { return 1 }
-
-  var ways = @app.entry_points.count(entry => entry == routine)
-  for call in @calls {
-    if call.target == routine and ways <= 1000 { ways += @ways_to(call.caller, calls - 1) }
-  }
-
-  ways
-}
-
-fn Tally.chains_in(self, routine: RoutineId, length: Int) -> Int {
-  if length == 0 { return 0 }
-
-  var chains = 0
-  for step in @app.routines[routine].steps {
-    if step is :allocate(_, allocation) { chains += @objects[allocation] }
-  }
-
-  for call in @calls {
-    if call.caller == routine and chains <= 1000 { chains += @chains_from(call, length) }
-  }
-
-  chains
-}
-
-fn Tally.chains_from(self, call: Found, length: Int) -> Int {
-  (call.receiver.map(id => @objects[id]) else 1) * (1 + @chains_in(call.target, length - 1))
-}
-
-fn costly_routines(app: App, facts: Facts) -> Set<RoutineId> {
-  tally = Tally(app, facts)
-  recursive = recursive_routines(facts)
-  after = Map.of(recursive.keys(), routine => (routine, led_to(facts, Set.of([routine]))))
-  recursive.filter(routine => {
-    recursion = recursive.filter(other => after[routine].has(other) and after[other].has(routine))
-    into = tally.calls.filter(call => recursion.has(call.target) and not recursion.has(call.caller))
-    into.sum(call => tally.chains_from(call, 3))
-        + after[routine].keys().sum(start => tally.chains_in(start, 3))
-      > 1000
-  })
 }
 
 test "just the recursion that's over the limit forgets, whenever the solver looks" (seed: u64) {
@@ -222,19 +146,6 @@ test "beside recursion, the rest of the code keeps its three calls" (seed: u64) 
   app = lower_text(layered_apps.write_with_knot(seed))
   facts = solve_impatiently(app)
   expect mixed_up(app, facts, :nearest_calls(recursive_routines(facts))) == []
-}
-
-// These routines, and all that they lead to.
-fn led_to(facts: Facts, starts: Set<RoutineId>) -> Set<RoutineId> {
-  links = Set.of(facts.edges.map(edge => (edge.caller.routine, edge.callee.routine)))
-  var reached = copy starts, size = 0
-  while replace(edit size, reached.size) < reached.size {
-    for (caller, target) in links {
-      if reached.has(caller) { reached.add(target) }
-    }
-  }
-
-  reached
 }
 
 test "code that no costly recursion leads to keeps its receivers and owners" (seed: u64) {
@@ -319,7 +230,7 @@ test "the analysis finds just what a plain one finds from the source" (seed: u64
   blurred = Set.of(facts.forgetful.blurred.map(id => app.routines[id].at))
   plain = plain_analysis.analyze(program, routines, blurred)
 
-  expect facts.frames.size == plain.uses.size and facts.edges.size == plain.calls.size
+  expect facts.frames.size == plain.frames.size and facts.edges.size == plain.calls.size
   expect Set.of(facts.edges.map(edge => as_observed(app, edge)))
     == Set.of(plain.calls.map(call => ObservedCall {
       at: call.at,

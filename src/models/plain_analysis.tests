@@ -14,9 +14,9 @@ pub data Origin { class: Text, made_at: Position }
 
 pub fn Object.origin(self) -> Origin { Origin { class: @class, made_at: @made_at } }
 
-// One use of a routine. Its name has its class, if it's a method. An entry point's has no call, and
-// nor does a blurred one.
-pub data Use {
+// The invocations of a routine that aren't kept apart. The routine's name has its class, if it's a
+// method. An entry point's frame has no call, and nor does a blurred one.
+pub data Frame {
   routine: Name,
   is_entry: Bool = false,
   call: Position? = none,
@@ -27,18 +27,18 @@ pub data Use {
 
 // Of two calls in one routine, the one that's made first has the lower `turn`.
 pub data Call {
-  caller: Use,
+  caller: Frame,
   at: Position,
   turn: Size,
   is_callback: Bool = false,
-  callee: Use,
+  callee: Frame,
   receiver: Origin? = none,
 }
 
 pub type Objects = Set<Object>
 
 pub data Analysis {
-  uses: Set<Use> = Set(),
+  frames: Set<Frame> = Set(),
   calls: Set<Call> = Set(),
   made_classes: Set<Text> = Set(),
   globals: Map<Text, Objects> = Map(),
@@ -46,7 +46,7 @@ pub data Analysis {
   features: Map<(Name, Feature), Position> = Map(),  // by routine, the first `use` of a feature
 }
 
-type Slot = this(Use) | parameter(Use, Size) | result(Use) | field(Object, Text)
+type Slot = this(Frame) | parameter(Frame, Size) | result(Frame) | field(Object, Text)
 type Locals = Map<Text, Objects>
 
 type Model {
@@ -65,13 +65,13 @@ pub fn analyze(program: Program, forgetful: Set<Position>, blurred: Set<Position
   var model = Model { program, forgetful, blurred }
   for function in program.functions {
     if function.is_entry {
-      model.found.uses.add(Use { routine: function.signature.name, is_entry: true })
+      model.found.frames.add(Frame { routine: function.signature.name, is_entry: true })
     }
   }
 
   code = Map.of(routines(program), routine => (routine.signature.name, routine))
   while replace(edit model.has_grown, false) {
-    for use in model.found.uses.keys() { model.run(use, code[use.routine]) }
+    for frame in model.found.frames.keys() { model.run(frame, code[frame.routine]) }
   }
 
   model.found
@@ -93,7 +93,7 @@ pub fn routines(program: Program) -> List<Function> {
 
 fn method_name(class: Str, name: Name) -> Name { Name { ..name, text: "{class}.{name.text}" } }
 
-fn Use.owner(self) -> Places {
+fn Frame.owner(self) -> Places {
   call = @call else return []
   if @receiver is some(object) { return nearest(2, object.made_at, object.owner) }
   nearest(2, call, @callers_owner)
@@ -105,53 +105,53 @@ fn nearest(count: Size, first: Position, rest: [Position]) -> Places {
   places
 }
 
-fn Model.run(edit self, use: Use, function: Function) {
+fn Model.run(edit self, frame: Frame, function: Function) {
   var locals = Locals()
   for i, parameter in function.signature.parameters {
-    @bind(use, edit locals, parameter.text, @read(:parameter(use, i)))
+    @bind(frame, edit locals, parameter.text, @read(:parameter(frame, i)))
   }
 
-  _ = @block(use, locals, function.body)
+  _ = @block(frame, locals, function.body)
 }
 
 // Returns the locals at the end of the block, or none if it always returns.
-fn Model.block(edit self, use: Use, before: Locals, statements: [Statement]) -> Locals? {
+fn Model.block(edit self, frame: Frame, before: Locals, statements: [Statement]) -> Locals? {
   var locals = copy before
   for statement in statements {
     match statement {
-      :define(name, value) => @bind(use, edit locals, name.text, @evaluate(use, locals, value))
+      :define(name, value) => @bind(frame, edit locals, name.text, @evaluate(frame, locals, value))
       :assign(name, value) => {
-        objects = @evaluate(use, locals, value)
+        objects = @evaluate(frame, locals, value)
         if locals.has(name.text) {
-          @bind(use, edit locals, name.text, objects)
+          @bind(frame, edit locals, name.text, objects)
         } else if grow(edit @found.globals.get_or_insert(name.text, Set()), objects) {
           @has_grown = true
         }
       }
       :assign_field(object, field, value) => {
-        holders = @evaluate(use, locals, object)
-        objects = @evaluate(use, locals, value)
+        holders = @evaluate(frame, locals, object)
+        objects = @evaluate(frame, locals, value)
         for holder in holders { @write(:field(holder, field.text), objects) }
       }
-      :evaluate(value) => _ = @evaluate(use, locals, value)
+      :evaluate(value) => _ = @evaluate(frame, locals, value)
       :return_value(value) => {
-        @write(:result(use), @evaluate(use, locals, value))
+        @write(:result(frame), @evaluate(frame, locals, value))
         return none
       }
-      :use_feature(feature, at) => _ = @found.features.get_or_insert((use.routine, feature), at)
+      :use_feature(feature, at) => _ = @found.features.get_or_insert((frame.routine, feature), at)
       :register(callback, name, at) => {
-        callbacks = @evaluate(use, locals, callback)
+        callbacks = @evaluate(frame, locals, callback)
         for method in @program.interfaces.filter(known => known.name.text == name.text)[0].methods {
-          _ = @invoke(use, callbacks, Name { text: method.name.text, at }, [], is_callback: true)
+          _ = @invoke(frame, callbacks, Name { text: method.name.text, at }, [], is_callback: true)
         }
       }
       :choose(branches, otherwise) => {
-        var ends = branches.filter_map(branch => @branch(use, locals, branch))
-        if @block(use, locals, otherwise) is some(end) { ends.push(end) }
+        var ends = branches.filter_map(branch => @branch(frame, locals, branch))
+        if @block(frame, locals, otherwise) is some(end) { ends.push(end) }
         if ends.is_empty() { return none }
         locals = join(locals, ends)
       }
-      :repeat(branch) => while @branch(use, locals, branch) is some(end) {
+      :repeat(branch) => while @branch(frame, locals, branch) is some(end) {
         joined = join(locals, [locals, end])
         if joined == locals { break }
         locals = joined
@@ -162,9 +162,9 @@ fn Model.block(edit self, use: Use, before: Locals, statements: [Statement]) -> 
   locals
 }
 
-fn Model.branch(edit self, use: Use, locals: Locals, branch: Branch) -> Locals? {
-  _ = @evaluate(use, locals, branch.condition)
-  @block(use, locals, branch.body)
+fn Model.branch(edit self, frame: Frame, locals: Locals, branch: Branch) -> Locals? {
+  _ = @evaluate(frame, locals, branch.condition)
+  @block(frame, locals, branch.body)
 }
 
 // Each local that's in scope, with all that it holds at any of these ends.
@@ -172,20 +172,20 @@ fn join(scope: Locals, ends: [Locals]) -> Locals {
   Map.of(scope.keys(), name => (name, Set.of(ends.flat_map(end => end[name].keys()))))
 }
 
-fn Model.bind(edit self, use: Use, edit locals: Locals, name: Str, objects: Objects) {
+fn Model.bind(edit self, frame: Frame, edit locals: Locals, name: Str, objects: Objects) {
   locals[name] = objects
-  @found.locals.get_or_insert((use.routine, name), Set()).add_all(objects)
+  @found.locals.get_or_insert((frame.routine, name), Set()).add_all(objects)
 }
 
-fn Model.evaluate(edit self, use: Use, locals: Locals, expression: Expression) -> Objects {
-  var objects = @operand(use, locals, expression.start)
+fn Model.evaluate(edit self, frame: Frame, locals: Locals, expression: Expression) -> Objects {
+  var objects = @operand(frame, locals, expression.start)
   for member in expression.members {
     objects = match member {
       :field(name) =>
         Set.of(objects.keys().flat_map(object => @read(:field(object, name.text)).keys()))
       :call(name, arguments) => {
-        values = arguments.map(argument => @evaluate(use, locals, argument))
-        @invoke(use, objects, name, values)
+        values = arguments.map(argument => @evaluate(frame, locals, argument))
+        @invoke(frame, objects, name, values)
       }
     }
   }
@@ -193,31 +193,31 @@ fn Model.evaluate(edit self, use: Use, locals: Locals, expression: Expression) -
   objects
 }
 
-fn Model.operand(edit self, use: Use, locals: Locals, operand: Operand) -> Objects {
+fn Model.operand(edit self, frame: Frame, locals: Locals, operand: Operand) -> Objects {
   match operand {
     :literal => Set()
-    :this(_) => @read(:this(use))
+    :this(_) => @read(:this(frame))
     :variable(name) =>
       copy (locals.get(name.text) else @found.globals.get(name.text) else return Set())
     :call(name, arguments) => {
-      values = arguments.map(argument => @evaluate(use, locals, argument))
+      values = arguments.map(argument => @evaluate(frame, locals, argument))
       routine =
         @program.functions.filter(known => known.signature.name.text == name.text)[0].signature.name
       callee = if @blurred.has(routine.at) {
-        Use { routine }
+        Frame { routine }
       } else {
-        Use { routine, call: name.at, callers_owner: use.owner() }
+        Frame { routine, call: name.at, callers_owner: frame.owner() }
       }
 
-      @enter(Call { caller: use, at: name.at, turn: @turn(name), callee }, Set(), values)
+      @enter(Call { caller: frame, at: name.at, turn: @turn(name), callee }, Set(), values)
     }
     :new(class, arguments) => {
-      values = arguments.map(argument => @evaluate(use, locals, argument))
+      values = arguments.map(argument => @evaluate(frame, locals, argument))
       @found.made_classes.add(class.text)
       made = Set.of([
-        Object { class: class.text, made_at: class.at, owner: use.owner(), trail: use.trail },
+        Object { class: class.text, made_at: class.at, owner: frame.owner(), trail: frame.trail },
       ])
-      _ = @invoke(use, made, Name { text: "init", at: class.at }, values)
+      _ = @invoke(frame, made, Name { text: "init", at: class.at }, values)
       made
     }
   }
@@ -225,7 +225,7 @@ fn Model.operand(edit self, use: Use, locals: Locals, operand: Operand) -> Objec
 
 fn Model.invoke(
   edit self,
-  use: Use,
+  frame: Frame,
   receivers: Objects,
   name: Name,
   values: [Objects],
@@ -240,14 +240,22 @@ fn Model.invoke(
       class.methods.first_where(known => known.signature.name.text == name.text) else continue
     routine = method_name(receiver.class, method.signature.name)
     callee = if not @blurred.has(routine.at) {
-      Use { routine, call: name.at, receiver }
+      Frame { routine, call: name.at, receiver }
     } else if is_callback or name.text == "init" {
-      Use { routine, receiver }
+      Frame { routine, receiver }
     } else {
-      Use { routine }
+      Frame { routine }
     }
 
-    call = Call { caller: use, at: name.at, turn, is_callback, callee, receiver: receiver.origin() }
+    call = Call {
+      caller: frame,
+      at: name.at,
+      turn,
+      is_callback,
+      callee,
+      receiver: receiver.origin(),
+    }
+
     results.add_all(@enter(call, Set.of([receiver]), values))
   }
 
@@ -263,9 +271,9 @@ fn Model.turn(edit self, name: Name) -> Size {
 fn Model.enter(edit self, call: Call, this: Objects, values: [Objects]) -> Objects {
   is_forgetful = @forgetful.has(call.callee.routine.at)
   trail: Places = if is_forgetful { [] } else { nearest(3, call.at, call.caller.trail) }
-  callee = Use { ..call.callee, trail }
+  callee = Frame { ..call.callee, trail }
   @found.calls.add(Call { ..call, callee })
-  if @found.uses.add(callee) { @has_grown = true }
+  if @found.frames.add(callee) { @has_grown = true }
 
   @write(:this(callee), this)
   for i, objects in values { @write(:parameter(callee, i), objects) }

@@ -2,7 +2,7 @@
 import ../feature { Feature }
 import ../source { File, Position }
 import ../syntax { Name, Program, Statement }
-import ./plain_analysis { Analysis, Call, Objects, Origin, Use }
+import ./plain_analysis { Analysis, Call, Frame, Objects, Origin }
 
 pub data Review { program: Program, files: List<File>, analysis: Analysis }
 
@@ -36,7 +36,7 @@ pub fn Review.details(self) -> Text {
   var out = if globals.is_empty() { "" } else { "globals\n{globals}" }
   for function in plain_analysis.routines(@program) {
     routine = function.signature.name
-    if not @analysis.uses.any(use => use.routine == routine) { continue }
+    if not @analysis.frames.any(frame => frame.routine == routine) { continue }
 
     out.add("{routine.text} at {@place(routine.at)}\n")
     var locals = Map<Text, Objects>()
@@ -91,17 +91,17 @@ fn Review.declaration(self, feature: Feature) -> Position? {
     .min_by(declared => order(declared.at))?.at
 }
 
-data Path { entry: Use, calls: List<Call> = [] }
+data Path { entry: Frame, calls: List<Call> = [] }
 
-fn Path.end(self) -> Use { @calls.last()?.callee else @entry }
+fn Path.end(self) -> Frame { @calls.last()?.callee else @entry }
 
-// Tries all the paths of each length that go to no use by a longer way than they need to.
+// Tries all the paths of each length that go to no frame by a longer way than they need to.
 fn Review.path_to(self, feature: Feature) -> Path? {
   if not @analysis.features.any(((_, used), _) => used == feature) { return none }
 
   calls_by = @analysis.calls.keys().group_by(call => call.caller)
-  var paths = @analysis.uses.filter(use => use.is_entry).map(entry => Path { entry })
-  var nearer = Set<Use>()
+  var paths = @analysis.frames.filter(frame => frame.is_entry).map(entry => Path { entry })
+  var nearer = Set<Frame>()
   while not paths.is_empty() {
     arrived = paths.filter(path => @analysis.features.has((path.end().routine, feature)))
     if not arrived.is_empty() { return arrived.min_by(path_order) }
@@ -156,7 +156,7 @@ pub fn Review.use_list(self) -> Text {
     out.add("reached use: {subject}\n")
     on_way = @leading_to(Set.of([found.routine]))
     for i, file in @files {
-      if on_way.any(use => use.routine.at.file == i) { out.add("  by way of {file.name}\n") }
+      if on_way.any(frame => frame.routine.at.file == i) { out.add("  by way of {file.name}\n") }
     }
 
     by_trigger = paths[found.routine].group_by(path => @trigger(path)).values()
@@ -203,7 +203,7 @@ fn add_statements(
 
 fn Review.why_unreached(self, found: UseStatement) -> Text? {
   if found.is_after_return { return "it comes after a return" }
-  if @analysis.uses.any(use => use.routine == found.routine) { return none }
+  if @analysis.frames.any(frame => frame.routine == found.routine) { return none }
 
   name = found.routine.text
   (class, some(_)) = name.cut('.') else return "no reached code calls {name}"
@@ -211,8 +211,8 @@ fn Review.why_unreached(self, found: UseStatement) -> Text? {
   "no reached code calls or registers {name}"
 }
 
-fn Review.leading_to(self, routines: Set<Name>) -> Set<Use> {
-  var leading = @analysis.uses.filter(use => routines.has(use.routine)), size = 0
+fn Review.leading_to(self, routines: Set<Name>) -> Set<Frame> {
+  var leading = @analysis.frames.filter(frame => routines.has(frame.routine)), size = 0
   while replace(edit size, leading.size) < leading.size {
     for call in @analysis.calls {
       if leading.has(call.callee) { leading.add(call.caller) }
@@ -233,14 +233,14 @@ fn trigger_order(path: Path) -> (Int, List<Order>) {
   (1, [order(call.at), receiver_order(call), order(call.callee.routine.at)])
 }
 
-// For each routine that leads to a feature, the best path to each use of it from each trigger.
+// For each routine that leads to a feature, the best path to each of its frames from each trigger.
 // Unlike the real search, this only goes forward, and compares whole paths.
 fn Review.paths_by_trigger(self) -> Map<Name, List<Path>> {
   leading = @leading_to(Set.of(@analysis.features.keys().map(((routine, _)) => copy routine)))
   calls = @analysis.calls.keys().filter(call => leading.has(call.callee))
   calls_by = calls.group_by(call => call.caller)
-  var paths = @analysis.uses.filter(use => use.is_entry).map(entry => Path { entry })
-  var best = Map<(Use, Text), Path>()
+  var paths = @analysis.frames.filter(frame => frame.is_entry).map(entry => Path { entry })
+  var best = Map<(Frame, Text), Path>()
   while not paths.is_empty() {
     var longer = List<Path>()
     for path in paths.sorted_by(path_order) {
