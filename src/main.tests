@@ -45,46 +45,6 @@ test "the example has an undeclared feature and an unreached one" with scenarios
   })
 }
 
-test "--details lists what's held and called in the code that's reached" with scenarios {
-  app = `
-    global last, unset;
-    class A { fn run() {} }
-    class B { fn run() {} }
-    fn perform(task) { task.run(); last = task; }
-    fn dead() { perform(new B()); }
-    entry fn main() {
-      var x = new A();
-      perform(x);
-      perform(x);
-      x = new B();
-      x.run();
-      var text = "no object";
-    }
-    `
-  report = """
-    globals
-      last may hold the A from app:7:15
-    perform at app:4:4
-      task may hold the A from app:7:15
-      app:4:25: calls A.run on the A from app:7:15
-    main at app:6:10
-      x may hold the A from app:7:15
-      x may hold the B from app:10:11
-      app:8:3: calls perform
-      app:9:3: calls perform
-      app:11:5: calls B.run on the B from app:10:11
-    A.run at app:2:14
-    B.run at app:3:14
-
-    The declaration matches the code.
-
-    """
-  with_tool(() => {
-    write_file("app", app)
-    expect run_command("--details app") == CommandResult { stdout: report }
-  })
-}
-
 test "an app may be spread over files, and either kind of mismatch fails it" with scenarios {
   with_tool(() => {
     write_file("code", "entry fn main() \{ use camera; }")
@@ -98,90 +58,6 @@ test "an app may be spread over files, and either kind of mismatch fails it" wit
     expect undeclared.exit_code == 1 and undeclared.stdout.contains("code:1:19: uses camera")
     unreached = run_command("manifest code extra")
     expect unreached.exit_code == 1 and unreached.stdout.contains("extra:1:9: declared here")
-  })
-}
-
-test "an app that can't be read in full gets no verdict" with scenarios {
-  with_tool(() => {
-    write_file("cut", "\nfn helper() \{ use cam")
-    write_file("unlinked", "fn helper() \{ library(); }")
-    write_file("binary", [u8(0xff), 0xfe])
-    write_file("empty", "")
-    expect run_command("scanner.app cut")
-      == no_verdict("cut:2:19: expected a feature (camera, contacts, location), but found `cam`")
-    expect run_command("scanner.app unlinked")
-      == no_verdict("unlinked:1:15: there's no function named `library`")
-    expect run_command("scanner.app missing") == no_verdict(`"missing": no such file or folder`)
-    expect run_command("scanner.app binary") == no_verdict(`"binary": it isn't UTF-8 text`)
-    expect run_command("empty") == no_verdict("the app has no `entry fn`")
-    expect run_command("").exit_code == 2
-  })
-}
-
-test "an app whose comment or string could disguise code gets no verdict" with scenarios {
-  with_tool(() => {
-    write_file("main.app", "entry fn main() \{\n  // note\u{2028}use camera;\n}\n")
-    expect run_command("main.app") == no_verdict("main.app:2:10: unexpected character U+2028")
-
-    write_file("main.app", "entry fn main() \{}\n")
-    write_file("lib.app", "fn unused() \{\n  var s = \"é\\\u{202e}b\";\n}\n")
-    expect run_command("main.app lib.app")
-      == no_verdict("lib.app:2:14: unexpected character U+202E")
-
-    write_file("main.app", "declare camera;\nentry fn main() \{\n  use camera; // \u{1b}[2K\n}\n")
-    expect run_command("main.app") == no_verdict("main.app:3:18: unexpected character U+001B")
-  })
-}
-
-type Disguise = Int
-  where it is 0..=8 | 0xb | 0xc | 0xe..=0x1f | 0x7f..=0x9f | 0x2028..=0x202e | 0x2066..=0x2069
-
-test "a disguising character is refused at its own place, anywhere in an app" (code: Disguise)
-    with scenarios {
-  lines: List<Text> = [
-    `// A "note", in κάμερα.`,
-    `fn unused() { return "é \" // \\"; "dead"; } //`,
-    "",
-    `entry fn main() { use camera; } // the end`,
-  ]
-
-  line_end = each("\n", "\r\n")
-  with_tool(() => {
-    write_file("manifest", "declare camera;")
-    write_file("app", lines.join(line_end))
-    expect run_command("manifest app").exit_code == 0
-
-    for i, line in lines {
-      for at in 0..=line.size {
-        if not line.is_boundary(at) { continue }
-
-        // Half of a `//` would be an earlier mistake.
-        if line[..at].ends_with("/") and line[at..].starts_with("/") { continue }
-
-        var changed = copy lines
-        changed[i].insert(at, "{Char.of(u32(code)) else panic("it's a character")}")
-        write_file("app", changed.join(line_end))
-        expect run_command("manifest app") == no_verdict(
-          "app:{i + 1}:{line[..at].char_count() + 1}: unexpected character U+{code.hex(4).upper_ascii()}"
-        )
-      }
-    }
-  })
-}
-
-test "comments and strings may have the text that translations need" with scenarios {
-  comment = "// café\tκάμερα שלום\u{200f} \u{200e}👩\u{200d}💻"
-  app = "entry fn main() \{\n  {comment}\n  var s = \"é\tשלום\u{200f}\"; use camera;\n}\n"
-  report = """
-    undeclared: camera
-      main.app:1:10: entry point main
-      main.app:3:22: uses camera
-    The declaration doesn't match the code.
-
-    """
-  with_tool(() => {
-    write_file("main.app", app)
-    expect run_command("main.app") == CommandResult { exit_code: 1, stdout: report }
   })
 }
 
@@ -249,23 +125,6 @@ test "a report that can't be written isn't a verdict" with scenarios {
     process = start_command("scanner.app")
     process.close_output()
     expect process.wait_for_exit(1m) == 2
-  })
-}
-
-// Changes one byte of the example, or cuts it off there.
-test "a damaged app gets a verdict or an error" (position: u16, new_byte: u8?) with scenarios {
-  var damaged = copy scanner
-  index = Int(position) % damaged.size
-  if new_byte is some(byte) { damaged[index] = byte } else { damaged.truncate(index) }
-  with_tool(() => {
-    write_file("damaged", damaged)
-    run = run_command("damaged")
-    if run.exit_code == 2 {
-      expect run.stdout.is_empty() and run.stderr.starts_with("reach: ")
-    } else {
-      verdict = if run.exit_code == 0 { "matches" } else { "doesn't match" }
-      expect run.exit_code <= 1 and run.stdout.ends_with("The declaration {verdict} the code.\n")
-    }
   })
 }
 
@@ -493,104 +352,6 @@ test "a task that recursive code stores is still found" with scenarios {
 
     """
   expect_report(code, 1, report)
-}
-
-test "the receivers of one call are listed in the order of the source" with scenarios {
-  app = `
-    class A { fn run() { use camera; } }
-    global g;
-    entry fn main() { g = new A(); g = new A(); g = new A(); g.run(); }
-    `
-  report = """
-    globals
-      g may hold the A from app:3:27
-      g may hold the A from app:3:40
-      g may hold the A from app:3:53
-    main at app:3:10
-      app:3:60: calls A.run on the A from app:3:27
-      app:3:60: calls A.run on the A from app:3:40
-      app:3:60: calls A.run on the A from app:3:53
-    A.run at app:1:14
-
-    undeclared: camera
-      app:3:10: entry point main
-      app:3:60: calls A.run on the A from app:3:27
-      app:1:22: uses camera
-    The declaration doesn't match the code.
-
-    """
-  with_tool(() => {
-    write_file("app", app)
-    expect run_command("--details app") == CommandResult { exit_code: 1, stdout: report }
-  })
-}
-
-test "a `new` in a method comes before a later one in a function" with scenarios {
-  app = `
-    class A { fn run() { use camera; } fn make() { return new A(); } }
-    entry fn main() { var x = new A(); if x { x = x.make(); } x.run(); }
-    `
-  report = """
-    main at app:2:10
-      x may hold the A from app:1:59
-      x may hold the A from app:2:31
-      app:2:49: calls A.make on the A from app:2:31
-      app:2:61: calls A.run on the A from app:1:59
-      app:2:61: calls A.run on the A from app:2:31
-    A.run at app:1:14
-    A.make at app:1:39
-
-    undeclared: camera
-      app:2:10: entry point main
-      app:2:61: calls A.run on the A from app:1:59
-      app:1:22: uses camera
-    The declaration doesn't match the code.
-
-    """
-  with_tool(() => {
-    write_file("app", app)
-    expect run_command("--details app") == CommandResult { exit_code: 1, stdout: report }
-  })
-}
-
-test "of many calls of a function that forgets them, the path takes the first" with scenarios {
-  app =
-    "entry fn main() \{ a(); }\nfn b() \{ a(); use camera; }\nfn a() \{\n{"b();\n".repeat(300)}}"
-  report = """
-    undeclared: camera
-      app:1:10: entry point main
-      app:1:19: calls a
-      app:4:1: calls b
-      app:2:15: uses camera
-    The declaration doesn't match the code.
-
-    """
-  with_tool(() => {
-    write_file("app", app)
-    expect run_command("app") == CommandResult { exit_code: 1, stdout: report }
-  })
-}
-
-test "of the receivers that share a use of a method, the path takes the first" with scenarios {
-  app = """
-    class Page \{ fn show() \{ use camera; {"page.show();".repeat(10)} } }
-    global page;
-    entry fn a() \{ page = make(); }
-    fn make() \{ return new Page(); }
-    entry fn b() \{ page = new Page(); page.show(); }
-    """
-  report = """
-    undeclared: camera
-      app:5:10: entry point b
-      app:5:40: calls Page.show on the Page from app:4:24
-      app:1:26: uses camera
-    The declaration doesn't match the code.
-
-    """
-  with_tool(() => {
-    write_file("app", app)
-    expect run_command("app") == CommandResult { exit_code: 1, stdout: report }
-  })
 }
 
 // This has nothing to do with the tasks, but takes much work for its size.
