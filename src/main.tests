@@ -8,6 +8,7 @@ import ./generators/random_apps
 import ./generators/retry_apps
 import ./generators/ring_apps
 import ./generators/tied_path_apps
+import ./keeping_apart { tasks }
 import ./models/plain_analysis
 import ./models/plain_report
 
@@ -175,183 +176,6 @@ test "of many equally short paths, the one shown is a plain search's" (seed: u64
 test "of a trigger's equally short paths, the one shown is a plain search's" (seed: u64)
     with scenarios {
   expect_plain_output(drawn_files.write(tied_path_apps.write_with_callbacks(seed), seed))
-}
-
-const tasks = `
-  class Scan { fn run() { use camera; } }
-  class Invite { fn run() { use contacts; } }
-  `
-
-const lists = `
-  interface Click { fn on_click(); }
-  class Node { field item, next; fn init(item, next) { this.item = item; this.next = next; } }
-  class List {
-    field head;
-    fn add(x) { this.head = new Node(x, this.head); }
-    fn run() { var n = this.head; while n { n.item.run(); n = n.next; } }
-  }
-  `
-
-const buttons = `
-  class Button implements Click {
-    field tasks;
-    fn init() { this.tasks = new List(); }
-    fn listen(t) { this.tasks.add(t); }
-    fn on_click() { this.tasks.run(); }
-  }
-  fn button(t) { var b = new Button(); b.listen(t); return b; }
-  `
-
-// Reviews an app that has the two tasks, along with this code.
-fn expect_report(code: Str, exit_code: u8, report: Str, ui: Str = "") {
-  with_tool(() => {
-    write_file("tasks.app", tasks)
-    write_file("ui.app", ui)
-    write_file("main.app", code)
-    expect run_command("tasks.app ui.app main.app") == CommandResult { exit_code, stdout: report }
-  })
-}
-
-test "a task that only passes through nested helper methods isn't run" with scenarios {
-  code = `
-    declare camera;
-    fn checked(x) { return x; }
-    class Util {
-      fn same(x) { return x; }
-      fn wrap(x) { return this.same(x); }
-      fn check(x) { return checked(x); }
-    }
-    entry fn main() {
-      var u = new Util();
-      u.wrap(new Scan()).run();
-      u.wrap(new Invite());
-      u.check(new Scan()).run();
-      u.check(new Invite());
-    }
-    `
-  expect_report(code, 0, only_camera)
-}
-
-test "buttons from a factory method don't share their tasks" with scenarios {
-  code = `
-    declare camera;
-    interface Click { fn on_click(); }
-    class Button { field task; fn init(t) { this.task = t; } fn on_click() { this.task.run(); } }
-    class Ui { fn button(t) { return new Button(t); } }
-    entry fn main() {
-      var ui = new Ui();
-      register ui.button(new Scan()) as Click;
-      ui.button(new Invite());
-    }
-    `
-  expect_report(code, 0, only_camera)
-}
-
-test "buttons from a factory don't share the listeners in their lists" with scenarios {
-  code = `
-    declare camera;
-    entry fn main() {
-      register button(new Scan()) as Click;
-      button(new Invite());
-    }
-    `
-  expect_report(code, 0, only_camera, ui: "{lists}\n{buttons}")
-}
-
-test "a feature that only an unregistered button would use is unreached" with scenarios {
-  code = `
-    declare camera, contacts;
-    class Ui { fn button(t) { var b = new Button(); b.listen(t); return b; } }
-    entry fn main() {
-      var ui = new Ui();
-      register ui.button(new Scan()) as Click;
-      ui.button(new Invite());
-    }
-    `
-  report = """
-    ok: camera is declared and reached
-    unreached: contacts
-      main.app:1:17: declared here, but no entry point leads to a use
-    The declaration doesn't match the code.
-
-    """
-  expect_report(code, 1, report, ui: "{lists}\n{buttons}")
-}
-
-test "the path goes through the button that was given the task" with scenarios {
-  code = `
-    declare camera;
-    entry fn main() {
-      register button(new Scan()) as Click;
-      register button(new Invite()) as Click;
-    }
-    `
-  report = """
-    ok: camera is declared and reached
-    undeclared: contacts
-      main.app:2:10: entry point main
-      main.app:4:3: registers Button.on_click on the Button from ui.app:14:28
-      ui.app:12:30: calls List.run on the List from ui.app:10:32
-      ui.app:6:50: calls Invite.run on the Invite from main.app:4:23
-      tasks.app:2:27: uses contacts
-    The declaration doesn't match the code.
-
-    """
-  expect_report(code, 1, report, ui: "{lists}\n{buttons}")
-}
-
-test "widgets don't share the listeners in their event buses" with scenarios {
-  code = `
-    declare camera;
-    class Bus {
-      field tasks;
-      fn init() { this.tasks = new List(); }
-      fn on(t) { this.tasks.add(t); }
-      fn emit() { this.tasks.run(); }
-    }
-    class Widget implements Click {
-      field bus;
-      fn init() { this.bus = new Bus(); }
-      fn listen(t) { this.bus.on(t); }
-      fn on_click() { this.bus.emit(); }
-    }
-    entry fn main() {
-      var scan = new Widget();
-      scan.listen(new Scan());
-      register scan as Click;
-      var invite = new Widget();
-      invite.listen(new Invite());
-    }
-    `
-  expect_report(code, 0, only_camera, ui: lists)
-}
-
-test "a task that recursive code stores is still found" with scenarios {
-  code = `
-    declare camera;
-    class Ui {
-      field last;
-      fn keep(t) { this.last = t; return t; }
-      fn again(t) { if t { return this.again(t); } return this.keep(t); }
-      fn wrap(t) { return this.again(t); }
-    }
-    entry fn main() {
-      var ui = new Ui();
-      new Scan().run();
-      ui.wrap(new Invite());
-      ui.last.run();
-    }
-    `
-  report = """
-    ok: camera is declared and reached
-    undeclared: contacts
-      main.app:8:10: entry point main
-      main.app:12:11: calls Invite.run on the Invite from main.app:11:15
-      tasks.app:2:27: uses contacts
-    The declaration doesn't match the code.
-
-    """
-  expect_report(code, 1, report)
 }
 
 // This has nothing to do with the tasks, but takes much work for its size.

@@ -31,11 +31,17 @@ const library = `
   `
 
 // Which of A.run and B.run are reached from an entry point with this body, as in "AB".
-fn tasks_run(body: Str, more: Str = "") -> Text {
+pub fn tasks_run(body: Str, more: Str = "") -> Text {
   text = "{library} {more} entry fn main() \{ var a = new A(); var b = new B(); {body} }"
   app = lower_text(text)
   reached = solve(app).frames.map(frame => app.routines[frame.routine].name)
   ["A", "B"].filter(class => reached.has("{class}.run")).join("")
+}
+
+// Which of A.run and B.run are reached if costly recursion has this body.
+pub fn tasks_run_in_recursion(body: Str, more: Str = "") -> Text {
+  tangle = "fn tangle(a, b) \{ {"tangle(a, b);".repeat(12)} {body} }"
+  tasks_run("tangle(a, b);", more: "{more} {tangle}")
 }
 
 test "a callback is followed through fields, helpers and globals" {
@@ -70,26 +76,6 @@ test "a method isn't a target unless its receiver arrives" {
   expect tasks_run("var x = new List(); x.add(a); new List().add(b); x.run_all();") == "A"
 }
 
-test "two widgets don't share the listeners in their lists" {
-  widget = `
-    class Widget {
-      field listeners;
-      fn init() { this.listeners = new List(); }
-      fn listen(task) { this.listeners.add(task); }
-      fn run() { this.listeners.run_all(); }
-    }
-    `
-  body =
-    "var shown = new Widget(); shown.listen(a); new Widget().listen(b); register shown as Task;"
-  expect tasks_run(body, more: widget) == "A"
-}
-
-test "helpers are kept apart three calls deep, and beyond that nothing is lost" {
-  deeper = "fn pass_3(x) \{ return pass_twice(x); } fn pass_4(x) \{ return pass_3(x); }"
-  expect tasks_run("pass_3(a).run(); pass_3(b);", more: deeper) == "A"
-  expect tasks_run("pass_4(a).run(); pass_4(b);", more: deeper) == "AB"
-}
-
 test "a local holds only what can reach that point" {
   expect tasks_run("var x = a; x = b; x.run();") == "B"
   expect tasks_run("var x = a; x.run(); x = b;") == "A"
@@ -106,59 +92,6 @@ test "a method is called whatever its number of parameters" {
   expect tasks_run("new Swapper().set(a, b);") == "B"
   expect tasks_run("new Swapper().set(a);") == ""
   expect tasks_run("var box = new Box(); box.set(a, b); box.get().run();") == "A"
-}
-
-type Helper = function | method_of_shared_object | method_of_new_object | constructor
-
-// A helper of this kind, which takes x and gives back `result`.
-fn Helper.define(self, name: Str, result: Str) -> Text {
-  class = "class {name} \{ fn go(x) \{ return {result}; } }"
-  match self {
-    :function => "fn {name}(x) \{ return {result}; }"
-    :method_of_shared_object =>
-      "{class} global the_{name}; entry fn make_{name}() \{ the_{name} = new {name}(); }"
-    :method_of_new_object => class
-    :constructor => "class {name} \{ fn init(x) \{ this.item = {result}; } }"
-  }
-}
-
-fn Helper.call(self, name: Str, argument: Str) -> Text {
-  match self {
-    :function => "{name}({argument})"
-    :method_of_shared_object => "the_{name}.go({argument})"
-    :method_of_new_object => "new {name}().go({argument})"
-    :constructor => "new {name}({argument}).item"
-  }
-}
-
-test "three nested helpers of any kinds keep their uses apart, and the objects that they make" {
-  (outer, middle, inner) = (each(Helper.all), each(Helper.all), each(Helper.all))
-  more = [
-    outer.define("Outer", middle.call("Middle", "x")),
-    middle.define("Middle", inner.call("Inner", "x")),
-    inner.define("Inner", each("x", "new Node(x, null).item")),
-  ]
-
-  body = "{outer.call("Outer", "a")}.run(); {outer.call("Outer", "b")};"
-  expect tasks_run(body, more: more.join("\n")) == "A"
-}
-
-// Which of A.run and B.run are reached if costly recursion has this body.
-fn tasks_run_in_recursion(body: Str, more: Str = "") -> Text {
-  tangle = "fn tangle(a, b) \{ {"tangle(a, b);".repeat(12)} {body} }"
-  tasks_run("tangle(a, b);", more: "{more} {tangle}")
-}
-
-test "costly recursion keeps its uses of three nested helpers apart, and what they make" {
-  (outer, middle, inner) = (each(Helper.all), each(Helper.all), each(Helper.all))
-  more = [
-    outer.define("Outer", middle.call("Middle", "x")),
-    middle.define("Middle", inner.call("Inner", "x")),
-    inner.define("Inner", each("x", "new Node(x, null).item")),
-  ]
-
-  body = "{outer.call("Outer", "a")}.run(); {outer.call("Outer", "b")};"
-  expect tasks_run_in_recursion(body, more: more.join("\n")) == "A"
 }
 
 test "a constructor keeps its objects apart, even if it's costly recursion itself" {

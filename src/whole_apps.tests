@@ -1,17 +1,17 @@
 // Compares the analysis of generated apps with what those apps can really do.
 import ./app { App }
-import ./facts { Edge, Facts, Frame }
+import ./facts { Edge, Facts }
 import ./forgetting { Patience }
 import ./generators/drawn_files
 import ./generators/layered_apps
 import ./generators/random_apps
 import ./generators/retry_apps
 import ./generators/ring_apps
+import ./keeping_apart { mixed_up }
 import ./lowering { lower_text, names_of }
 import ./models/interpreter { ObservedCall }
 import ./models/plain_analysis
 import ./models/plain_forgetting { costly_routines, led_to, recursive_routines }
-import ./models/plain_keeping_apart
 import ./parser { parse_text }
 import ./recursion
 import ./review
@@ -75,30 +75,6 @@ test "every use of a real run is listed, with its trigger and the files on its w
       and ways.files.has_all(files)
       and ways.paths.any((trigger, _) => trigger_as_observed(app, trigger) == use.trigger)
   }
-}
-
-// The frames that hold more than any one of the model's frames does.
-fn mixed_up(app: App, facts: Facts, rule: plain_keeping_apart.Rule) -> List<Frame> {
-  var found = Map<Frame, plain_keeping_apart.Holdings>()
-  for slot in facts.slots {
-    :local(frame, variable) = slot else continue
-    for object in facts.objects_in(slot) {
-      found.get_or_insert(frame, Set()).add((variable, object.allocation))
-    }
-  }
-
-  allowed = plain_keeping_apart.holdings_by_frame(app, rule)
-  found.keys().filter(frame => not allowed.any(holdings => holdings.has_all(found[frame])))
-}
-
-test "uses and objects that differ in their three nearest calls aren't mixed up" (seed: u64) {
-  app = lower_text(layered_apps.write(seed))
-  expect mixed_up(app, solver.solve(app), :nearest_calls(Set())) == []
-}
-
-test "uses and objects that have different owners aren't mixed up" (seed: u64) {
-  app = lower_text(layered_apps.write(seed))
-  expect mixed_up(app, solver.solve(app), :owners(Set())) == []
 }
 
 test "an app with no recursion forgets no trail, however many steps it takes" (seed: u64) {
