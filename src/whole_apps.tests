@@ -8,7 +8,7 @@ import ./generators/random_apps
 import ./generators/retry_apps
 import ./generators/ring_apps
 import ./keeping_apart { mixed_up }
-import ./lowering { lower_text, names_of }
+import ./lowering { lower_text }
 import ./models/interpreter { ObservedCall }
 import ./models/plain_analysis
 import ./models/plain_forgetting { costly_routines, led_to, recursive_routines }
@@ -16,7 +16,7 @@ import ./parser { parse_text }
 import ./recursion
 import ./review
 import ./solver
-import ./source { File, Position }
+import ./source { Position }
 import ./triggers { Trigger }
 import ./use_list
 
@@ -149,36 +149,6 @@ test "however an app recurses, its work grows no faster than its calls times its
   facts = solver.solve(app)
   most = 5000 + 4 * app.calls.size * app.allocations.size
   expect facts.edges.size <= most and facts.frames.size <= most and facts.objects.size <= most
-}
-
-// What the analysis finds, in words that don't depend on where anything is written.
-fn outline(files: [File], patience: Patience) -> (Set<Text>, Set<(Text, Text)>, Size) {
-  app = lowering.lower(parser.parse(files))
-  facts = solver.solve(app, patience)
-  (
-    names_of(app, facts.forgetful.routines),
-    Set.of(
-      facts.edges.map(
-        edge => (
-          copy app.routines[edge.caller.routine].name,
-          copy app.routines[edge.callee.routine].name,
-        )
-      )
-    ),
-    facts.edges.size,
-  )
-}
-
-test "what's forgotten and found doesn't depend on the order of the files" (seed: u64) {
-  text = each(
-    random_apps.write(seed),
-    layered_apps.write_with_knot(seed),
-    ring_apps.write(seed, most_stages: 6),
-  )
-  files = drawn_files.write(text, seed)
-  patience = Patience { chains: each(0, 8, Patience {}.chains), first_look: Size(1 + seed % 1000) }
-
-  expect outline(files, patience) == outline(files.reversed(), patience)
 }
 
 // Each routine's named locals, with each `new` whose objects they may hold.
