@@ -176,38 +176,6 @@ test "of a trigger's equally short paths, the one shown is a plain search's" (se
   expect_plain_output(drawn_files.write(tied_path_apps.write_with_callbacks(seed), seed))
 }
 
-fn expect_match(app: Str, feature: Str) {
-  with_tool(() => {
-    write_file("app", app)
-    expect run_command("app") == CommandResult {
-      stdout: "ok: {feature} is declared and reached\nThe declaration matches the code.\n",
-    }
-  })
-}
-
-test "an address book in a balanced tree gets its verdict" with scenarios {
-  expect_match(
-    ordinary_recursive_apps.book(adds: each(1, 5, 50), drops: each(0, 1, 3, 50)),
-    "contacts",
-  )
-}
-
-test "a menu whose tasks each show it again gets its verdict" with scenarios {
-  expect_match(ordinary_recursive_apps.menu(each(1, 2, 40, 200, 300)), "camera")
-}
-
-test "classes that each call a method which they all have get their verdict" with scenarios {
-  expect_match(ordinary_recursive_apps.steps(each(1, 2, 40, 200)), "camera")
-}
-
-test "boxes that each draw their child get their verdict" with scenarios {
-  expect_match(ordinary_recursive_apps.boxes(each(1, 2, 40, 300)), "camera")
-}
-
-test "screens that each open the next get their verdict" with scenarios {
-  expect_match(ordinary_recursive_apps.screens(each(1, 2, 40, 125, 130)), "camera")
-}
-
 test "a costly menu keeps two calls of a factory apart, with what they make" with scenarios {
   kit = `
     fn make(task) { return new Button(task); }

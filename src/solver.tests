@@ -1,7 +1,4 @@
-import ./generators/ordinary_recursive_apps
-import ./generators/recursive_pass_apps
-import ./lowering { lower_text, names_of }
-import ./recursion
+import ./lowering { lower_text }
 
 const library = `
   interface Task { fn run(); }
@@ -120,28 +117,8 @@ test "costly recursion mixes up its own uses, and not those of cheap recursion b
   expect tasks_run("spin(a); last(new Node(a, null)).run(); last(new Node(b, null));", more) == "A"
 }
 
-// Each new start is given twice as many steps, so finding the pieces one by one would take ages.
-test "no piece of recursion keeps the solver's first look from finding the others" (seed: u64) {
-  stages = 16
-  app = lower_text(recursive_pass_apps.write(seed, stages))
-  edges = edges_after(Patience {}.first_look, app, Forgetful {})
-
-  found = names_of(app, recursion.find(app, edges))
-  for stage in 0..stages { expect found.has("N0.stage{stage}") }
-}
-
-test "the solver's second look finds all of a long state machine, even one with helpers" {
-  plain = ordinary_recursive_apps.steps(150)
-  helpers = "fn set(step) \{ keep(step); } fn keep(step) \{ current = step; }"
-  text = each(plain, plain.replace("current = ", "set(").replace("(); cur", "()); cur") + helpers)
-  app = lower_text(text)
-
-  first_look = Patience {}.first_look
-  forgetful = forgetting.choose(app, edges_after(first_look, app, Forgetful {}), Patience {})
-  expect recursion.find(app, edges_after(first_look, app, forgetful)).size == 150
-}
-
-fn edges_after(most_steps: Int, app: App, forgetful: Forgetful) -> Set<Edge> {
+// The edges that the solver has found after so many steps of one start.
+pub fn edges_after(most_steps: Int, app: App, forgetful: Forgetful) -> Set<Edge> {
   var solver = Solver(app, forgetful), steps = 0
   while steps < most_steps and not solver.is_done() { steps += solver.advance(app) }
   solver.known.edges

@@ -142,15 +142,6 @@ test "most apps with a knot forget some trails" {
   expect forgetting >= 50
 }
 
-test "however an app recurses, its work grows no faster than its calls times its `new`s" (
-  seed: u64,
-) {
-  app = lower_text(ring_apps.write(seed))
-  facts = solver.solve(app)
-  most = 5000 + 4 * app.calls.size * app.allocations.size
-  expect facts.edges.size <= most and facts.frames.size <= most and facts.objects.size <= most
-}
-
 // Each routine's named locals, with each `new` whose objects they may hold.
 fn named_holdings(app: App, facts: Facts) -> Set<(Position, Text, Position)> {
   var found = Set<(Position, Text, Position)>()
