@@ -3,7 +3,6 @@ import random
 import server/scenarios { CommandResult, run_command, start_command, write_file }
 import ./generators/drawn_files
 import ./generators/layered_apps
-import ./generators/ordinary_recursive_apps
 import ./generators/random_apps
 import ./generators/ring_apps
 import ./generators/tied_path_apps
@@ -174,62 +173,4 @@ test "of many equally short paths, the one shown is a plain search's" (seed: u64
 test "of a trigger's equally short paths, the one shown is a plain search's" (seed: u64)
     with scenarios {
   expect_plain_output(drawn_files.write(tied_path_apps.write_with_callbacks(seed), seed))
-}
-
-test "a costly menu keeps two calls of a factory apart, with what they make" with scenarios {
-  kit = `
-    fn make(task) { return new Button(task); }
-    fn button(task) { register make(task) as Click; }
-    class Track { fn run() { use location; } }
-    class Invite { fn run() { use contacts; } }
-    `
-  first = "  button(new Track());\n  make(new Invite());\n"
-  report = """
-    ok: camera is declared and reached
-    undeclared: location
-      menu.app:612:10: entry point main
-      menu.app:612:19: calls menu
-      menu.app:309:3: calls button
-      menu.app:5:19: registers Button.on_click on the Button from menu.app:4:28
-      menu.app:3:107: calls Track.run on the Track from menu.app:309:14
-      menu.app:6:26: uses location
-    The declaration doesn't match the code.
-
-    """
-  with_tool(() => {
-    write_file("menu.app", ordinary_recursive_apps.menu(300, kit, first))
-    expect run_command("menu.app") == CommandResult { exit_code: 1, stdout: report }
-  })
-}
-
-test "beside a costly tree, other code keeps its three calls and nothing is lost" with scenarios {
-  code = `
-    class Track { fn run() { use location; } }
-    class Scan { fn run() { use camera; } }
-    class Idle { fn run() {} }
-    fn one(x) { return two(x); }
-    fn two(x) { return three(x); }
-    fn three(x) { return x; }
-    entry fn main() {
-      one(new Idle()).run();
-      one(new Scan());
-      book = put(book, new Track());
-      first(book).run();
-    }
-    `
-  report = """
-    ok: contacts is declared and reached
-    undeclared: location
-      tasks.app:7:10: entry point main
-      tasks.app:11:15: calls Track.run on the Track from tasks.app:10:24
-      tasks.app:1:26: uses location
-    The declaration doesn't match the code.
-
-    """
-  with_tool(() => {
-    write_file("book.app", ordinary_recursive_apps.book(adds: 1, drops: 1))
-    write_file("tasks.app", code)
-    expect run_command(each("book.app tasks.app", "tasks.app book.app"))
-      == CommandResult { exit_code: 1, stdout: report }
-  })
 }

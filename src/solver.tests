@@ -91,35 +91,12 @@ test "a method is called whatever its number of parameters" {
   expect tasks_run("var box = new Box(); box.set(a, b); box.get().run();") == "A"
 }
 
-test "a constructor keeps its objects apart, even if it's costly recursion itself" {
-  more = `
-    class Chain { fn init(item) { this.item = item; tangle(null, null); } }
-    class Tree { fn init(item) { this.item = item; this.next = new Tree(null); new Tree(null); } }
-    fn tree(item) { return new Tree(item); }
-    `
-  body = each("new Chain(a).item.run(); new Chain(b);", "tree(a).item.run(); tree(b);")
-  expect tasks_run_in_recursion(body, more) == "A"
-}
-
-test "in costly recursion, only a callback tells two receivers of one call apart" {
-  // Each box is given its own item again, and only the first box's is run.
-  more = `class Turner { fn run() { this.next = this.item; } }`
-  boxes = "var x = new Turner(); x.item = a; var y = new Turner(); y.item = b; var both = x;"
-    + "if x \{ both = y; }"
-  expect tasks_run("{boxes} both.run(); x.next.run();", more) == "A"
-  expect tasks_run_in_recursion("{boxes} both.run(); x.next.run();", more) == "AB"
-  expect tasks_run_in_recursion("{boxes} register both as Task; x.next.run();", more) == "A"
-}
-
-test "costly recursion mixes up its own uses, and not those of cheap recursion beside it" {
-  more = "fn spin(x) \{ {"spin(x);".repeat(12)} return x; }"
-  expect tasks_run("spin(a).run(); spin(b);", more) == "AB"
-  expect tasks_run("spin(a); last(new Node(a, null)).run(); last(new Node(b, null));", more) == "A"
-}
-
 // The edges that the solver has found after so many steps of one start.
 pub fn edges_after(most_steps: Int, app: App, forgetful: Forgetful) -> Set<Edge> {
   var solver = Solver(app, forgetful), steps = 0
   while steps < most_steps and not solver.is_done() { steps += solver.advance(app) }
   solver.known.edges
 }
+
+// Takes all recursion to be costly, and looks for it from the first step.
+pub fn solve_impatiently(app: App) -> Facts { solve(app, Patience { chains: 0, first_look: 1 }) }

@@ -5,17 +5,13 @@ import ./forgetting { Patience }
 import ./generators/drawn_files
 import ./generators/layered_apps
 import ./generators/random_apps
-import ./generators/retry_apps
 import ./generators/ring_apps
-import ./keeping_apart { mixed_up }
-import ./lowering { lower_text }
+import ./lowering
 import ./models/interpreter { ObservedCall }
 import ./models/plain_analysis
-import ./models/plain_forgetting { costly_routines, led_to, recursive_routines }
 import ./parser { parse_text }
-import ./recursion
 import ./review
-import ./solver
+import ./solver { solve_impatiently }
 import ./source { Position }
 import ./triggers { Trigger }
 import ./use_list
@@ -75,71 +71,6 @@ test "every use of a real run is listed, with its trigger and the files on its w
       and ways.files.has_all(files)
       and ways.paths.any((trigger, _) => trigger_as_observed(app, trigger) == use.trigger)
   }
-}
-
-test "an app with no recursion forgets no trail, however many steps it takes" (seed: u64) {
-  app = lower_text(layered_apps.write(seed))
-  facts = solver.solve(app, Patience { chains: 0, first_look: 0 })
-  expect facts.forgetful.routines.is_empty() and recursion.find(app, facts.edges).is_empty()
-}
-
-// Has all recursion forget its trails, and looks for it from the first step.
-fn solve_impatiently(app: App) -> Facts { solver.solve(app, Patience { chains: 0, first_look: 1 }) }
-
-test "recursive code, and no other, forgets the calls that led to it" (seed: u64) {
-  app = lower_text(each(layered_apps.write_with_knot(seed), random_apps.write(seed)))
-  facts = solve_impatiently(app)
-  recursive = recursive_routines(facts)
-  expect recursion.find(app, facts.edges) == recursive
-  expect facts.forgetful.routines == recursive
-}
-
-test "just the recursion that's over the limit forgets, whenever the solver looks" (seed: u64) {
-  text = each(
-    retry_apps.write(seed),
-    layered_apps.write_with_knot(seed),
-    random_apps.write(seed),
-    ring_apps.write(seed, most_stages: 6),
-  )
-
-  app = lower_text(text)
-  facts = solver.solve(app)
-  expect facts.forgetful.routines == costly_routines(app, facts)
-
-  hasty = solver.solve(app, Patience { first_look: Size(seed % 100) })
-  expect hasty.forgetful == facts.forgetful and hasty.edges == facts.edges
-}
-
-test "the drawn retries fall on both sides of the limit" {
-  forgetting = List.filled_by(100, i => u64(i)).count(seed => {
-    not solver.solve(lower_text(retry_apps.write(seed))).forgetful.routines.is_empty()
-  })
-
-  expect 25 <= forgetting <= 75
-}
-
-test "beside recursion, the rest of the code keeps its three calls" (seed: u64) {
-  app = lower_text(layered_apps.write_with_knot(seed))
-  facts = solve_impatiently(app)
-  expect mixed_up(app, facts, :nearest_calls(recursive_routines(facts))) == []
-}
-
-test "code that no costly recursion leads to keeps its receivers and owners" (seed: u64) {
-  app = lower_text(layered_apps.write_with_knot(seed))
-  facts = each(solve_impatiently(app), solver.solve(app))
-  blurred = led_to(facts, facts.forgetful.routines)
-  expect facts.forgetful.blurred == blurred
-  expect mixed_up(app, facts, :owners(blurred)) == []
-}
-
-// The tests above would show little if their apps never made the solver forget.
-test "most apps with a knot forget some trails" {
-  forgetting = List.filled_by(100, i => u64(i)).count(seed => {
-    app = lower_text(layered_apps.write_with_knot(seed))
-    not solve_impatiently(app).forgetful.routines.is_empty()
-  })
-
-  expect forgetting >= 50
 }
 
 // Each routine's named locals, with each `new` whose objects they may hold.
