@@ -1,13 +1,7 @@
-// These tests run the real main on a simulated machine.
+// The command line and the exit codes. Other files test the rest of the command, and share the
+// helpers here, which run the real main on a simulated machine.
 import random
 import server/scenarios { CommandResult, run_command, start_command, write_file }
-import ./generators/drawn_files
-import ./generators/layered_apps
-import ./generators/random_apps
-import ./generators/ring_apps
-import ./generators/tied_path_apps
-import ./models/plain_analysis
-import ./models/plain_report
 
 pub const scanner: [u8] = embed "../examples/scanner.app"
 
@@ -124,53 +118,4 @@ test "a report that can't be written isn't a verdict" with scenarios {
     process.close_output()
     expect process.wait_for_exit(1m) == 2
   })
-}
-
-// Of the real analysis, the expected output takes only what recursive code forgets.
-fn expect_plain_output(files: List<File>) {
-  program = parser.parse(files)
-  app = lowering.lower(program)
-  forgetful = solver.solve(app).forgetful
-  routines = Set.of(forgetful.routines.map(id => app.routines[id].at))
-  blurred = Set.of(forgetful.blurred.map(id => app.routines[id].at))
-  plain = plain_report.Review {
-    program,
-    files,
-    analysis: plain_analysis.analyze(program, routines, blurred),
-  }
-
-  exit_code: u8 = if plain.is_match() { 0 } else { 1 }
-  names = files.map(file => copy file.name).join(" ")
-  with_tool(() => {
-    for file in files { write_file("./{file.name}", file.text) }
-    expect run_command(names) == CommandResult { exit_code, stdout: plain.report() }
-    expect run_command("--details {names}")
-      == CommandResult { exit_code, stdout: plain.details() + plain.report() }
-    expect run_command("--uses {names}")
-      == CommandResult { exit_code, stdout: plain.use_list() + plain.report() }
-  })
-}
-
-test "a layered app's paths, report and details are a plain analysis's" (seed: u64) with scenarios {
-  set_time_limit(300s)  // The plain analysis is slow on a few of these.
-  expect_plain_output(drawn_files.write(layered_apps.write(seed), seed))
-}
-
-test "a random app's paths, report and details are a plain analysis's" (seed: u64) with scenarios {
-  set_time_limit(300s)  // The plain analysis is slow on a few of these.
-  expect_plain_output(drawn_files.write(random_apps.write(seed, size: 2), seed))
-}
-
-test "a ring's paths, report and details are a plain analysis's" (seed: u64) with scenarios {
-  set_time_limit(300s)  // The plain analysis is slow on a few of these.
-  expect_plain_output(drawn_files.write(ring_apps.write(seed, most_stages: 6), seed))
-}
-
-test "of many equally short paths, the one shown is a plain search's" (seed: u64) with scenarios {
-  expect_plain_output(drawn_files.write(tied_path_apps.write(seed), seed))
-}
-
-test "of a trigger's equally short paths, the one shown is a plain search's" (seed: u64)
-    with scenarios {
-  expect_plain_output(drawn_files.write(tied_path_apps.write_with_callbacks(seed), seed))
 }

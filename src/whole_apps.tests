@@ -1,18 +1,23 @@
-// Compares the analysis of generated apps with what those apps can really do.
+// Compares the analysis of generated apps with real runs of them, and with a plain analysis.
+import server/scenarios { CommandResult, run_command, write_file }
 import ./app { App }
-import ./facts { Edge, Facts }
+import ./facts { Edge, Facts, Forgetful }
 import ./forgetting { Patience }
 import ./generators/drawn_files
 import ./generators/layered_apps
 import ./generators/random_apps
 import ./generators/ring_apps
+import ./generators/tied_path_apps
 import ./lowering
+import ./main { with_tool }
 import ./models/interpreter { ObservedCall }
 import ./models/plain_analysis
+import ./models/plain_report
 import ./parser { parse_text }
 import ./review
 import ./solver { solve_impatiently }
-import ./source { Position }
+import ./source { File, Position }
+import ./syntax { Program }
 import ./triggers { Trigger }
 import ./use_list
 
@@ -88,15 +93,20 @@ fn named_holdings(app: App, facts: Facts) -> Set<(Position, Text, Position)> {
   found
 }
 
+// Of the real analysis, the plain one takes only which routines forget.
+fn analyze_plainly(program: Program, app: App, forgetful: Forgetful) -> plain_analysis.Analysis {
+  routines = Set.of(forgetful.routines.map(id => app.routines[id].at))
+  blurred = Set.of(forgetful.blurred.map(id => app.routines[id].at))
+  plain_analysis.analyze(program, routines, blurred)
+}
+
 test "the analysis finds just what a plain one finds from the source" (seed: u64) {
   set_time_limit(480s)  // The plain analysis is slow on a few of these.
   text = each(random_apps.write(seed), layered_apps.write_with_knot(seed))
   program = parse_text(text)
   app = lowering.lower(program)
   facts = solve_impatiently(app)
-  routines = Set.of(facts.forgetful.routines.map(id => app.routines[id].at))
-  blurred = Set.of(facts.forgetful.blurred.map(id => app.routines[id].at))
-  plain = plain_analysis.analyze(program, routines, blurred)
+  plain = analyze_plainly(program, app, facts.forgetful)
 
   expect facts.frames.size == plain.frames.size and facts.edges.size == plain.calls.size
   expect Set.of(facts.edges.map(edge => as_observed(app, edge)))
@@ -112,4 +122,46 @@ test "the analysis finds just what a plain one finds from the source" (seed: u64
   }
 
   expect named_holdings(app, facts) == held
+}
+
+fn expect_plain_output(files: List<File>) {
+  program = parser.parse(files)
+  app = lowering.lower(program)
+  analysis = analyze_plainly(program, app, solver.solve(app).forgetful)
+  plain = plain_report.Review { program, files, analysis }
+
+  exit_code: u8 = if plain.is_match() { 0 } else { 1 }
+  names = files.map(file => copy file.name).join(" ")
+  with_tool(() => {
+    for file in files { write_file("./{file.name}", file.text) }
+    expect run_command(names) == CommandResult { exit_code, stdout: plain.report() }
+    expect run_command("--details {names}")
+      == CommandResult { exit_code, stdout: plain.details() + plain.report() }
+    expect run_command("--uses {names}")
+      == CommandResult { exit_code, stdout: plain.use_list() + plain.report() }
+  })
+}
+
+test "a layered app's paths, report and details are a plain analysis's" (seed: u64) with scenarios {
+  set_time_limit(300s)  // The plain analysis is slow on a few of these.
+  expect_plain_output(drawn_files.write(layered_apps.write(seed), seed))
+}
+
+test "a random app's paths, report and details are a plain analysis's" (seed: u64) with scenarios {
+  set_time_limit(300s)  // The plain analysis is slow on a few of these.
+  expect_plain_output(drawn_files.write(random_apps.write(seed, size: 2), seed))
+}
+
+test "a ring's paths, report and details are a plain analysis's" (seed: u64) with scenarios {
+  set_time_limit(300s)  // The plain analysis is slow on a few of these.
+  expect_plain_output(drawn_files.write(ring_apps.write(seed, most_stages: 6), seed))
+}
+
+test "of many equally short paths, the one shown is a plain search's" (seed: u64) with scenarios {
+  expect_plain_output(drawn_files.write(tied_path_apps.write(seed), seed))
+}
+
+test "of a trigger's equally short paths, the one shown is a plain search's" (seed: u64)
+    with scenarios {
+  expect_plain_output(drawn_files.write(tied_path_apps.write_with_callbacks(seed), seed))
 }
