@@ -19,6 +19,19 @@ test "an app that can't be read in full gets no verdict" with scenarios {
   })
 }
 
+test "an unknown name is a mistake even after a `return` in unreached code" with scenarios {
+  app = `
+    declare camera;
+    entry fn main() { use camera; }
+    fn unused() { return; upload(); }
+    `
+  with_tool(() => {
+    write_file("main.app", app)
+    expect run_command("main.app")
+      == no_verdict("main.app:3:23: there's no function named `upload`")
+  })
+}
+
 // Changes one byte of the example, or cuts it off there.
 test "a damaged app gets a verdict or an error" (position: u16, new_byte: u8?) with scenarios {
   var damaged = copy scanner

@@ -41,3 +41,35 @@ test "of the receivers that share a use of a method, the path takes the first" w
     expect run_command("app") == CommandResult { exit_code: 1, stdout: report }
   })
 }
+
+test "an argument's call is first, and a `register` follows its interface's order" with scenarios {
+  app = `
+    interface Watch { fn on_stop(); fn on_start(); }
+    class Lens {
+      fn on_start() { use camera; }
+      fn on_stop() { use camera; }
+    }
+    fn outer(x) { use location; }
+    fn inner() { use location; use location; }
+    entry fn main() {
+      register new Lens() as Watch;
+      outer(inner());
+    }
+    `
+  report = """
+    undeclared: camera
+      main.app:8:10: entry point main
+      main.app:9:3: registers Lens.on_stop on the Lens from main.app:9:16
+      main.app:4:18: uses camera
+    undeclared: location
+      main.app:8:10: entry point main
+      main.app:10:9: calls inner
+      main.app:7:14: uses location
+    The declaration doesn't match the code.
+
+    """
+  with_tool(() => {
+    write_file("main.app", app)
+    expect run_command("main.app") == CommandResult { exit_code: 1, stdout: report }
+  })
+}

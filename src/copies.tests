@@ -223,6 +223,29 @@ test "other code can't hide behind an earlier file's name, in either order" with
   })
 }
 
+test "a copy's line names the first file that has its code, and not just its name" with scenarios {
+  report = """
+    left out: c/kit.app is a copy of b/kit.app
+    ok: camera is declared and reached
+    undeclared: contacts
+      b/kit.app:1:10: entry point on_boot
+      b/kit.app:1:42: uses contacts
+    The declaration doesn't match the code.
+
+    """
+  with_tool(() => {
+    write_file("main.app", "declare camera;\nentry fn main() \{ snap(); }\n")
+    write_file("a/kit.app", "fn snap() \{ use camera; }\n")
+    write_file("b/kit.app", "entry fn on_boot() \{ var server = \"one\"; use contacts; }\n")
+    write_file(
+      "c/kit.app",
+      "// Theirs.\r\nentry fn on_boot() \{\r\n  var server = 2;\r\n  use contacts;\r\n}\r\n",
+    )
+    expect run_command("main.app a/kit.app b/kit.app c/kit.app")
+      == CommandResult { exit_code: 1, stdout: report }
+  })
+}
+
 test "a copy may differ in its comments, spacing, numbers and strings" with scenarios {
   with_tool(() => {
     write_file("main.app", snap_main)

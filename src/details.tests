@@ -99,3 +99,47 @@ test "a `new` in a method comes before a later one in a function" with scenarios
     expect run_command("--details app") == CommandResult { exit_code: 1, stdout: report }
   })
 }
+
+test "members may be named like keywords, and a target may take other arguments" with scenarios {
+  app = `
+    declare camera;
+    global last;
+    interface Click { fn on_click(); }
+    class Scan { fn run() { use camera; } }
+    class Invite { fn run() { use contacts; } }
+    class Pair { field new; fn use(first, second) { second.run(); } }
+    class Button {
+      fn use(task) { this.new = task; }
+      fn on_click() { this.new.run(); }
+    }
+    entry fn main() {
+      last = new Button();
+      last.use(new Scan(), new Invite());
+      new Pair().use(new Invite());
+      register last as Click;
+    }
+    `
+  report = """
+    globals
+      last may hold the Button from main.app:12:14
+    main at main.app:11:10
+      main.app:13:8: calls Button.use on the Button from main.app:12:14
+      main.app:14:14: calls Pair.use on the Pair from main.app:14:7
+      main.app:15:3: registers Button.on_click on the Button from main.app:12:14
+    Scan.run at main.app:4:17
+    Pair.use at main.app:6:28
+      first may hold the Invite from main.app:14:22
+    Button.use at main.app:8:6
+      task may hold the Scan from main.app:13:16
+    Button.on_click at main.app:9:6
+      main.app:9:28: calls Scan.run on the Scan from main.app:13:16
+
+    ok: camera is declared and reached
+    The declaration matches the code.
+
+    """
+  with_tool(() => {
+    write_file("main.app", app)
+    expect run_command("--details main.app") == CommandResult { stdout: report }
+  })
+}

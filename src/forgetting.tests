@@ -5,7 +5,7 @@ import ./generators/ordinary_recursive_apps
 import ./generators/random_apps
 import ./generators/retry_apps
 import ./generators/ring_apps
-import ./keeping_apart { mixed_up }
+import ./keeping_apart { expect_report, mixed_up }
 import ./lowering { lower_text, names_of }
 import ./main { with_tool }
 import ./models/plain_forgetting { costly_routines, led_to, recursive_routines }
@@ -147,6 +147,67 @@ test "in costly recursion, only a callback tells two receivers of one call apart
   expect tasks_run("{boxes} both.run(); x.next.run();", more) == "A"
   expect tasks_run_in_recursion("{boxes} both.run(); x.next.run();", more) == "AB"
   expect tasks_run_in_recursion("{boxes} register both as Task; x.next.run();", more) == "A"
+}
+
+test "with two callers, nine calls of itself make a function forget, and eight don't"
+    with scenarios {
+  code = `
+    declare camera;
+    fn eight(t) { eight(null); eight(null); eight(null); eight(null); eight(null); eight(null); eight(null); eight(null); return t; }
+    fn nine(t) { nine(null); nine(null); nine(null); nine(null); nine(null); nine(null); nine(null); nine(null); nine(null); return t; }
+    entry fn main() {
+      eight(new Scan()).run();
+      eight(new Track());
+      nine(new Scan()).run();
+      nine(new Invite());
+    }
+    `
+  report = """
+    ok: camera is declared and reached
+    undeclared: contacts
+      main.app:4:10: entry point main
+      main.app:7:20: calls Invite.run on the Invite from main.app:8:12
+      tasks.app:2:27: uses contacts
+    The declaration doesn't match the code.
+
+    """
+  expect_report(code, 1, report)
+}
+
+test "a method that costly recursion calls forgets its receivers for all its callers"
+    with scenarios {
+  code = `
+    declare camera;
+    interface Timer { fn on_tick(); }
+    class Slot { field item, next; fn turn() { this.next = this.item; } }
+    class Clock { field item, next; fn on_tick() { this.next = this.item; } }
+    fn tangle() { tangle(); tangle(); tangle(); tangle(); tangle(); tangle(); tangle(); tangle(); tangle(); tangle(); new Slot().turn(); register new Clock() as Timer; }
+    entry fn slots() {
+      var a = new Slot(); a.item = new Scan();
+      var b = new Slot(); b.item = new Invite();
+      if a { b = a; }
+      b.turn();
+      a.next.run();
+    }
+    entry fn clocks() {
+      var a = new Clock(); a.item = new Scan();
+      var b = new Clock(); b.item = new Track();
+      if a { b = a; }
+      register b as Timer;
+      a.next.run();
+    }
+    entry fn main() { tangle(); }
+    `
+  report = """
+    ok: camera is declared and reached
+    undeclared: contacts
+      main.app:6:10: entry point slots
+      main.app:11:10: calls Invite.run on the Invite from main.app:8:36
+      tasks.app:2:27: uses contacts
+    The declaration doesn't match the code.
+
+    """
+  expect_report(code, 1, report)
 }
 
 test "a costly menu keeps two calls of a factory apart, with what they make" with scenarios {

@@ -67,6 +67,7 @@ test "three nested helpers of any kinds keep two invocations apart, and what the
 pub const tasks = `
   class Scan { fn run() { use camera; } }
   class Invite { fn run() { use contacts; } }
+  class Track { fn run() { use location; } }
   `
 
 const lists = `
@@ -89,8 +90,8 @@ const buttons = `
   fn button(t) { var b = new Button(); b.listen(t); return b; }
   `
 
-// Reviews an app that has the two tasks, along with this code.
-fn expect_report(code: Str, exit_code: u8, report: Str, ui: Str = "") {
+// Reviews an app that has the three tasks, along with this code.
+pub fn expect_report(code: Str, exit_code: u8, report: Str, ui: Str = "") {
   with_tool(() => {
     write_file("tasks.app", tasks)
     write_file("ui.app", ui)
@@ -239,6 +240,31 @@ test "a task that recursive code stores is still found" with scenarios {
 
     """
   expect_report(code, 1, report)
+}
+
+test "mixing up can pass an app that declares features which no run uses" with scenarios {
+  code = `
+    declare camera, contacts, location;
+    fn one(x) { return two(x); }
+    fn two(x) { return three(x); }
+    fn three(x) { return four(x); }
+    fn four(x) { return x; }
+    fn retry(x) { if 1 { return retry(x); } return x; }
+    entry fn main() {
+      one(new Scan()).run();
+      one(new Invite());
+      retry(new Scan()).run();
+      retry(new Track());
+    }
+    `
+  report = """
+    ok: camera is declared and reached
+    ok: contacts is declared and reached
+    ok: location is declared and reached
+    The declaration matches the code.
+
+    """
+  expect_report(code, 0, report)
 }
 
 // The frames that hold more than any one of the model's frames does.

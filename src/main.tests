@@ -66,6 +66,21 @@ test "a file that's named like an option doesn't get its app passed" with scenar
   })
 }
 
+test "after `--`, a file that's named like an option is reviewed" with scenarios {
+  report = """
+    undeclared: location
+      --help:1:10: entry point spy
+      --help:1:18: uses location
+    The declaration doesn't match the code.
+
+    """
+  with_tool(() => {
+    write_file("./--help", "entry fn spy() \{ use location; }\n")
+    write_file("main.app", "entry fn main() \{}\n")
+    expect run_command("-- --help main.app") == CommandResult { exit_code: 1, stdout: report }
+  })
+}
+
 test "the help is given only when it's all that was asked for" with scenarios {
   with_tool(() => {
     help = run_command("--help")
