@@ -1,12 +1,10 @@
 #!/bin/sh
-# Runs the built program, $PROGRAM, on small apps whose recursion is costly in different ways.
+# Runs the built program, $PROGRAM, on apps that are recursive in different ways.
 set -eu
 
-# Expects the app in the file `app` to match. Each needs a second at most, so one that takes 20 has
-# blown up.
-expect_match() {
-  timeout 20 "$PROGRAM" app > out || { echo "$1: got exit code $?"; exit 1; }
-}
+# Each app needs a second at most, so one that takes 20 has blown up.
+seconds=20
+. "$(dirname "$0")/verdicts.sh"
 
 # Writes a state machine of 300 steps that has this code too. In a step's body, NEXT is the next.
 steps() {
@@ -53,14 +51,55 @@ awk 'BEGIN {
 expect_match 'an interpreter of 200 classes, which each make a new value'
 
 awk 'BEGIN {
-  print "declare camera; class Node { field a, b, c, d;"
-  print "  fn walk() { use camera; this.a.walk(); this.b.walk(); this.c.walk(); this.d.walk(); } }"
-  print "fn node(child) { var n = new Node(); n.a = child; n.b = child; n.c = child; n.d = child; return n; }"
-  print "entry fn main() { var tree = null; while tree {"
-  for (i = 0; i < 1000; i++) print "if tree { tree = node(tree); }"
-  print "} tree.walk(); }"
+  print "class Leaf { fn fold() { use camera; return this; } }"
+  for (i = 0; i < 12; i++) {
+    print "class N" i " { field l, r; fn init(l, r) { this.l = l; this.r = r; }"
+    print "  fn fold() { return new N" (i + 1) % 12 "(this.l.fold(), this.r.fold().fold()); } }"
+  }
+  print "entry fn main() { var tree = new Leaf(); while tree {"
+  for (i = 0; i < 12; i++) print "if tree { tree = new N" i "(tree, tree); }"
+  print "tree = tree.fold(); } }"
 }' > app
-expect_match 'a walk over nodes that a factory makes for 1,000 places'
+expect_camera 'a tree of 12 classes that rebuilds itself recursively' 5
+
+awk 'BEGIN {
+  print "class Leaf {"
+  for (p = 0; p < 24; p++) print "fn pass" p "() { use camera; return this; }"
+  for (i = 0; i < 12; i++) {
+    print "} class N" i " { field l, r; fn init(l, r) { this.l = l; this.r = r; }"
+    for (p = 0; p < 24; p++) print "fn pass" p "() { return new N" i "(this.l.pass" p "(), this.r.pass" p "()); }"
+  }
+  print "} entry fn main() { var tree = new Leaf(); while tree {"
+  for (i = 0; i < 12; i++) print "if tree { tree = new N" i "(tree, tree); }"
+  print "}"
+  for (p = 0; p < 24; p++) print "tree = tree.pass" p "();"
+  print "}"
+}' > app
+expect_camera 'a tree that is rebuilt by 24 recursive passes, one after another' 5
+
+awk 'BEGIN {
+  print "class Tree { field l, r, kind; }"
+  print "class Value { field n; fn init(n) { this.n = n; } fn apply(other) { return new Value(other.n); } }"
+  print "fn eval(tree) {"
+  for (i = 0; i < 25; i++) print "if tree.kind { return eval(tree.l).apply(eval(tree.r)); }"
+  print "use camera; return new Value(tree); }"
+  print "entry fn main() { var tree = new Tree(); tree.l = tree; tree.r = tree; eval(tree); }"
+}' > app
+expect_camera 'one recursive function that evaluates 25 operators' 5
+
+for places in 60 1000; do
+  awk -v places="$places" 'BEGIN {
+    print "class Node { field a, b, c, d;"
+    print "  fn walk() { use camera; this.a.walk(); this.b.walk(); this.c.walk(); this.d.walk(); } }"
+    print "fn node(child) { var n = new Node(); n.a = child; n.b = child; n.c = child; n.d = child; return n; }"
+    print "entry fn main() { var tree = null; while tree {"
+    for (i = 0; i < places; i++) print "if tree { tree = node(tree); }"
+    print "} tree.walk(); }"
+  }' > app
+  expect_camera "a walk over nodes that a factory makes for $places places" 5
+  echo 'declare camera;' >> app
+  expect_match "that walk for $places places, with its declaration"
+done
 
 awk 'BEGIN {
   print "declare camera; class Node { field next; fn init(next) { this.next = next; } }"
@@ -71,3 +110,9 @@ awk 'BEGIN {
   print "} walk(tree); }"
 }' > app
 expect_match 'a walk that has just too few chains to be costly'
+
+awk 'BEGIN {
+  print "entry fn main() { f0(); } fn snap() { use camera; } fn f20000() { f0(); snap(); }"
+  for (i = 0; i < 20000; i++) { call = "f" i + 1 "(); "; print "fn f" i "() { " call call call "}" }
+}' > app
+expect_camera 'a cycle of 20,001 functions that each call the next three times' 20006
