@@ -2,7 +2,7 @@
 //
 // One call in the source can be made by a great many frames. Those edges are taken in rounds, each
 // with twice as many as the last. So no recursion can keep the solver from seeing the rest of the
-// app, and one look finds many routines that should be forgetful.
+// app, and one look finds many routines that are costly.
 import ./app { CallId, RoutineId }
 import ./facts { Edge, Fact }
 

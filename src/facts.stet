@@ -1,8 +1,8 @@
 // What the analysis can know about an app.
 //
 // A run can make any number of calls and objects, so the analysis groups them. Each is known by its
-// place in the source, its trail and its owner, which keep two uses of one helper or container
-// apart.
+// place in the source, its trail and its owner, which keep two invocations of one helper, or two
+// containers, apart.
 import ./app { AllocationId, App, CallId, FieldId, GlobalId, RoutineId, VariableId }
 import ./id_set { IdSet }
 import ./source { Position }
@@ -20,7 +20,7 @@ pub data Owner { site: Site, outer: Site }
 // All the objects that one `new` makes for one owner, at the end of one trail.
 pub data Object { allocation: AllocationId, owner: Owner, trail: Trail }
 
-// All the runs of a routine in one context, at the end of one trail.
+// All the invocations of a routine in one context, at the end of one trail.
 pub data Frame { routine: RoutineId, context: Context, trail: Trail = Trail {} }
 
 // A blurred routine has no owner, and keeps its receiver only as a constructor or a callback.
@@ -42,20 +42,20 @@ pub fn Frame.owner(self) -> Owner {
   }
 }
 
-// What's forgotten, since too much would have to be kept apart. A routine is blurred whoever calls
-// it. Blurring only some of its uses would tell them apart from the rest, and so lose calls that
-// had been found, which the choice of what to forget relies on.
+// The routines that forget something, since too much would have to be kept apart. A routine is
+// blurred whoever calls it. Blurring only some of its frames would tell them apart from the rest,
+// and so lose calls that had been found, which the choice of what to forget relies on.
 pub data Forgetful {
-  routines: Set<RoutineId> = Set(),  // costly recursion, which starts a new trail
-  blurred: Set<RoutineId> = Set(),   // that, and all that it leads to
+  costly: Set<RoutineId> = Set(),   // costly recursion, which forgets the calls that led to it
+  blurred: Set<RoutineId> = Set(),  // that and all it leads to, which forget receivers and owners
 }
 
 pub fn Forgetful.has_all(self, other: Forgetful) -> Bool {
-  @routines.has_all(other.routines) and @blurred.has_all(other.blurred)
+  @costly.has_all(other.costly) and @blurred.has_all(other.blurred)
 }
 
 pub fn Forgetful.union(self, other: Forgetful) -> Forgetful {
-  Forgetful { routines: @routines.union(other.routines), blurred: @blurred.union(other.blurred) }
+  Forgetful { costly: @costly.union(other.costly), blurred: @blurred.union(other.blurred) }
 }
 
 // The frame that one of this frame's calls enters.
@@ -68,7 +68,7 @@ pub fn Frame.callee(
 ) -> Frame {
   claim result.routine == routine and result.context == context
 
-  if forgetful.routines.has(routine) { return Frame { routine, context } }
+  if forgetful.costly.has(routine) { return Frame { routine, context } }
 
   trail = Trail { nearest: call, second: @trail.nearest, third: @trail.second }
   Frame { routine, context, trail }

@@ -15,14 +15,14 @@ pub data Patience {
 }
 
 pub fn choose(app: App, edges: Set<Edge>, patience: Patience) -> Forgetful {
-  claim every routine in result.routines { is_recursive(edges, routine) }
+  claim every routine in result.costly { is_recursive(edges, routine) }
   claim every routine in result.blurred {
-    any costly in result.routines { leads_to(edges, costly, routine) }
+    any start in result.costly { leads_to(edges, start, routine) }
   }
 
   recursive = recursion.find(app, edges)
   if recursive.is_empty() { return Forgetful {} }
 
-  routines = recursive.intersection(chains.over_limit(app, edges, patience.chains))
-  Forgetful { routines, blurred: recursion.led_to(edges, routines) }
+  costly = recursive.intersection(chains.over_limit(app, edges, patience.chains))
+  Forgetful { costly, blurred: recursion.led_to(edges, costly) }
 }

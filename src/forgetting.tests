@@ -11,35 +11,35 @@ import ./main { with_tool }
 import ./models/plain_forgetting { costly_routines, led_to, recursive_routines }
 import ./solver { solve_impatiently, tasks_run, tasks_run_in_recursion }
 
-// The names of the routines that forget.
-fn forgetful(text: Str) -> Text {
+// The names of the costly routines.
+fn costly(text: Str) -> Text {
   app = lower_text(text)
   facts = solver.solve(app)
-  names_of(app, facts.forgetful.routines).keys().sorted().join(" ")
+  names_of(app, facts.forgetful.costly).keys().sorted().join(" ")
 }
 
 test "recursion is costly only if it has more than 1,000 chains" {
   // Three chains start with f's own call, and three with each call in main.
   calls = "fn f() \{ f(); } entry fn main() \{ {"f();".repeat(332)} }"
-  expect forgetful(calls) == ""
-  expect forgetful("{calls} entry fn other() \{ f(); }") == "f"
-  expect forgetful("{calls} fn dead() \{ f(); }") == ""
+  expect costly(calls) == ""
+  expect costly("{calls} entry fn other() \{ f(); }") == "f"
+  expect costly("{calls} fn dead() \{ f(); }") == ""
 
   // These have 9 + 81 + 729 and 10 + 100 + 1,000 chains.
-  expect forgetful("entry fn f() \{ {"f();".repeat(9)} }") == ""
-  expect forgetful("entry fn f() \{ {"f();".repeat(10)} }") == "f"
+  expect costly("entry fn f() \{ {"f();".repeat(9)} }") == ""
+  expect costly("entry fn f() \{ {"f();".repeat(10)} }") == "f"
 }
 
 test "the chains of the code that recursion leads to count, however far away it is" {
   // Twelve chains start before `far`, and each of its calls ends three.
   code = "entry fn f() \{ f(); a(); } fn a() \{ b(); } fn b() \{ far(); } fn leaf() \{}"
-  expect forgetful("{code} fn far() \{ {"leaf();".repeat(329)} }") == ""
-  expect forgetful("{code} fn far() \{ {"leaf();".repeat(330)} }") == "f"
+  expect costly("{code} fn far() \{ {"leaf();".repeat(329)} }") == ""
+  expect costly("{code} fn far() \{ {"leaf();".repeat(330)} }") == "f"
 }
 
 test "other code's calls of a shared helper don't make recursion costly" {
   code = "entry fn f() \{ f(); log(); } fn log() \{ write(); } fn write() \{}"
-  expect forgetful("{code} entry fn busy() \{ {"log();".repeat(2000)} }") == ""
+  expect costly("{code} entry fn busy() \{ {"log();".repeat(2000)} }") == ""
 }
 
 test "a method call counts for each of its receivers, even if a factory makes them" {
@@ -47,20 +47,20 @@ test "a method call counts for each of its receivers, even if a factory makes th
   made = each("g = new T();", "g = make();")
 
   // With n receivers, each call starts n + n * n + n * n * n chains.
-  expect forgetful("{code} entry fn main() \{ {made.repeat(7)} g.show(); }") == ""
-  expect forgetful("{code} entry fn main() \{ {made.repeat(8)} g.show(); }") == "T.show"
+  expect costly("{code} entry fn main() \{ {made.repeat(7)} g.show(); }") == ""
+  expect costly("{code} entry fn main() \{ {made.repeat(8)} g.show(); }") == "T.show"
 }
 
 test "a `new` ends a chain for each object that it stands for" {
   // These `new`s stand for 40 and 85 objects, and end 13 and 21 chains of calls.
-  expect forgetful("class A \{} entry fn f() \{ {"f();".repeat(3)} new A(); }") == ""
-  expect forgetful("class A \{} entry fn f() \{ {"f();".repeat(4)} new A(); }") == "f"
+  expect costly("class A \{} entry fn f() \{ {"f();".repeat(3)} new A(); }") == ""
+  expect costly("class A \{} entry fn f() \{ {"f();".repeat(4)} new A(); }") == "f"
 }
 
 test "an app with no recursion forgets no trail, however many steps it takes" (seed: u64) {
   app = lower_text(layered_apps.write(seed))
   facts = solver.solve(app, Patience { chains: 0, first_look: 0 })
-  expect facts.forgetful.routines.is_empty() and recursion.find(app, facts.edges).is_empty()
+  expect facts.forgetful.costly.is_empty() and recursion.find(app, facts.edges).is_empty()
 }
 
 test "recursive code, and no other, forgets the calls that led to it" (seed: u64) {
@@ -68,7 +68,7 @@ test "recursive code, and no other, forgets the calls that led to it" (seed: u64
   facts = solve_impatiently(app)
   recursive = recursive_routines(facts)
   expect recursion.find(app, facts.edges) == recursive
-  expect facts.forgetful.routines == recursive
+  expect facts.forgetful.costly == recursive
 }
 
 test "just the recursion that's over the limit forgets, whenever the solver looks" (seed: u64) {
@@ -81,7 +81,7 @@ test "just the recursion that's over the limit forgets, whenever the solver look
 
   app = lower_text(text)
   facts = solver.solve(app)
-  expect facts.forgetful.routines == costly_routines(app, facts)
+  expect facts.forgetful.costly == costly_routines(app, facts)
 
   hasty = solver.solve(app, Patience { first_look: Size(seed % 100) })
   expect hasty.forgetful == facts.forgetful and hasty.edges == facts.edges
@@ -89,7 +89,7 @@ test "just the recursion that's over the limit forgets, whenever the solver look
 
 test "the drawn retries fall on both sides of the limit" {
   costly_apps = List.filled_by(100, i => u64(i)).count(seed => {
-    not solver.solve(lower_text(retry_apps.write(seed))).forgetful.routines.is_empty()
+    not solver.solve(lower_text(retry_apps.write(seed))).forgetful.costly.is_empty()
   })
 
   expect 25 <= costly_apps <= 75
@@ -277,7 +277,7 @@ test "beside recursion, the rest of the code keeps its three calls" (seed: u64) 
 test "code that no costly recursion leads to keeps its receivers and owners" (seed: u64) {
   app = lower_text(layered_apps.write_with_knot(seed))
   facts = each(solve_impatiently(app), solver.solve(app))
-  blurred = led_to(facts, facts.forgetful.routines)
+  blurred = led_to(facts, facts.forgetful.costly)
   expect facts.forgetful.blurred == blurred
   expect mixed_up(app, facts, :owners(blurred)) == []
 }
@@ -286,7 +286,7 @@ test "code that no costly recursion leads to keeps its receivers and owners" (se
 test "most apps with a knot forget some trails" {
   costly_apps = List.filled_by(100, i => u64(i)).count(seed => {
     app = lower_text(layered_apps.write_with_knot(seed))
-    not solve_impatiently(app).forgetful.routines.is_empty()
+    not solve_impatiently(app).forgetful.costly.is_empty()
   })
 
   expect costly_apps >= 50

@@ -61,10 +61,10 @@ pub spec fn dispatches(
   }
 }
 
-// Whether each call adds itself to its caller's trail, unless its target is forgetful.
+// Whether each call adds itself to its caller's trail, unless its target is costly.
 pub spec fn has_trails(facts: Facts) -> Bool {
   every edge in facts.edges {
-    facts.forgetful.routines.has(edge.callee.routine)
+    facts.forgetful.costly.has(edge.callee.routine)
       or edge.callee.trail == Trail {
         nearest: edge.call,
         second: edge.caller.trail.nearest,
@@ -73,15 +73,15 @@ pub spec fn has_trails(facts: Facts) -> Bool {
   }
 }
 
-// Whether each forgetful routine was found to be recursive, by calls that the rules give, in a
+// Whether each costly routine was found to be recursive, by calls that the rules give, in a
 // start of the analysis that didn't yet forget it or anything but these routines.
 pub spec fn forgets_only_recursion(app: App, forgetful: Forgetful) -> Bool {
-  every routine in forgetful.routines {
+  every routine in forgetful.costly {
     any earlier: Facts {
       is_justified(app, earlier)
         and is_recursive(earlier.edges, routine)
-        and not earlier.forgetful.routines.has(routine)
-        and every other in earlier.forgetful.routines { forgetful.routines.has(other) }
+        and not earlier.forgetful.costly.has(routine)
+        and every other in earlier.forgetful.costly { forgetful.costly.has(other) }
     }
   }
 }
@@ -95,14 +95,14 @@ pub spec fn has_owners(facts: Facts) -> Bool {
   }
 }
 
-// Whether a forgetful routine was found to lead to each blurred one, by calls that the rules give,
+// Whether a costly routine was found to lead to each blurred one, by calls that the rules give,
 // in a start of the analysis that didn't yet blur it.
 pub spec fn blurs_only_after_recursion(app: App, forgetful: Forgetful) -> Bool {
   every routine in forgetful.blurred {
     any earlier: Facts {
       is_justified(app, earlier)
         and not earlier.forgetful.blurred.has(routine)
-        and any costly in forgetful.routines { leads_to(earlier.edges, costly, routine) }
+        and any costly in forgetful.costly { leads_to(earlier.edges, costly, routine) }
     }
   }
 }
@@ -188,17 +188,17 @@ pub proof fn a_callback_that_arrives_is_run(
 }
 
 // Whether these calls were found, each is made by the target of the one before, and no target is
-// forgetful.
+// costly.
 spec fn is_chain(facts: Facts, chain: [Edge]) -> Bool {
   every i, edge in chain {
     facts.edges.has(edge)
-      and not facts.forgetful.routines.has(edge.callee.routine)
+      and not facts.forgetful.costly.has(edge.callee.routine)
       and (i == 0 or edge.caller == chain[i - 1].callee)
   }
 }
 
-// Two uses that differ in any of their three nearest calls share no variable, and no object that
-// one of them makes is taken for an object that the other makes.
+// Two invocations that differ in any of their three nearest calls share no variable, and no object
+// that one of them makes is taken for an object that the other makes.
 pub proof fn three_calls_keep_uses_apart(
   facts: Facts,
   one: [Edge],

@@ -167,7 +167,7 @@ fn outline(files: [File], patience: Patience) -> (Set<Text>, Set<(Text, Text)>, 
   app = lowering.lower(parser.parse(files))
   facts = solver.solve(app, patience)
   (
-    names_of(app, facts.forgetful.routines),
+    names_of(app, facts.forgetful.costly),
     Set.of(
       facts.edges.map(
         edge => (

@@ -82,7 +82,7 @@ fn relays_on_path(route: Route, routes: [Route], is_costly: Bool) -> Int {
 fn expect_findings(routes: [Route; 3]) {
   app = lower_text(write_app(routes))
   facts = solver.solve(app)
-  is_costly = not facts.forgetful.routines.is_empty()
+  is_costly = not facts.forgetful.costly.is_empty()
   for index, (feature, finding) in review.review(app, facts) {
     match (routes[index].ending.is_run, routes[index].is_declared) {
       (true, true) => expect finding is :declared_and_reached

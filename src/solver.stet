@@ -14,10 +14,10 @@ import ./recursion
 import ./rulebook { follows, is_complete, is_initial, is_justified }
 import ./rules
 
-// Recursion can multiply trails until even a small app takes minutes. So the solver looks for
-// routines that should be forgetful each time that the number of steps doubles, and starts again if
-// there are new ones. It always looks when it's done, so that what it forgets doesn't depend on how
-// many steps it took, or on what it happened to find first.
+// Costly recursion, and the code that it leads to, can have so many frames and objects that even a
+// small app takes minutes. So the solver looks for such code each time that the number of steps
+// doubles, and starts again if it finds more. It always looks when it's done, so that what it
+// forgets doesn't depend on how many steps it took, or on what it happened to find first.
 pub fn solve(app: App, patience: Patience = Patience {}) -> Facts {
   // Nothing that the rules give is missed.
   claim is_complete(app, result)
@@ -29,11 +29,11 @@ pub fn solve(app: App, patience: Patience = Patience {}) -> Facts {
   claim runs_only_from_entry_points(app, result)
   claim has_receivers(app, result)
 
-  // Uses of shared code are kept apart by their three nearest calls, except in recursive code.
+  // Invocations are kept apart by their three nearest calls, except in costly recursion.
   claim has_trails(result)
   claim forgets_only_recursion(app, result.forgetful)
 
-  // They're kept apart by their receivers and owners too, unless such code leads to them.
+  // They're kept apart by their receivers and owners too, unless costly recursion leads to them.
   claim has_owners(result)
   claim blurs_only_after_recursion(app, result.forgetful)
 

@@ -125,9 +125,9 @@ proof fn start_is_justified(app: App, known: Facts) {
 
 proof fn restart_forgets_only_recursion(app: App, known: Facts, forgetful: Forgetful) {
   require is_justified(app, known), forgets_only_recursion(app, known.forgetful)
-  require every routine in known.forgetful.routines { forgetful.routines.has(routine) }
-  require every routine in forgetful.routines {
-    known.forgetful.routines.has(routine) or recursion.is_recursive(known.edges, routine)
+  require every routine in known.forgetful.costly { forgetful.costly.has(routine) }
+  require every routine in forgetful.costly {
+    known.forgetful.costly.has(routine) or recursion.is_recursive(known.edges, routine)
   }
 
   claim forgets_only_recursion(app, forgetful)
@@ -135,10 +135,10 @@ proof fn restart_forgets_only_recursion(app: App, known: Facts, forgetful: Forge
 
 proof fn restart_blurs_only_after_recursion(app: App, known: Facts, forgetful: Forgetful) {
   require is_justified(app, known), blurs_only_after_recursion(app, known.forgetful)
-  require every routine in known.forgetful.routines { forgetful.routines.has(routine) }
+  require every routine in known.forgetful.costly { forgetful.costly.has(routine) }
   require every routine in forgetful.blurred {
     known.forgetful.blurred.has(routine)
-      or any costly in forgetful.routines { recursion.leads_to(known.edges, costly, routine) }
+      or any costly in forgetful.costly { recursion.leads_to(known.edges, costly, routine) }
   }
 
   claim blurs_only_after_recursion(app, forgetful)

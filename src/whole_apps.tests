@@ -95,9 +95,9 @@ fn named_holdings(app: App, facts: Facts) -> Set<(Position, Text, Position)> {
 
 // Of the real analysis, the plain one takes only which routines forget.
 fn analyze_plainly(program: Program, app: App, forgetful: Forgetful) -> plain_analysis.Analysis {
-  routines = Set.of(forgetful.routines.map(id => app.routines[id].at))
+  costly = Set.of(forgetful.costly.map(id => app.routines[id].at))
   blurred = Set.of(forgetful.blurred.map(id => app.routines[id].at))
-  plain_analysis.analyze(program, routines, blurred)
+  plain_analysis.analyze(program, costly, blurred)
 }
 
 test "the analysis finds just what a plain one finds from the source" (seed: u64) {

@@ -51,7 +51,7 @@ type Locals = Map<Text, Objects>
 
 type Model {
   program: Program,
-  forgetful: Set<Position>,
+  costly: Set<Position>,
   blurred: Set<Position>,
   found: Analysis = Analysis {},
   slots: Map<Slot, Objects> = Map(),
@@ -59,10 +59,10 @@ type Model {
   has_grown: Bool = true,
 }
 
-// The routines at `forgetful` forget the calls that led to them, and those at `blurred` their
+// The routines at `costly` forget the calls that led to them, and those at `blurred` their
 // receivers and owners.
-pub fn analyze(program: Program, forgetful: Set<Position>, blurred: Set<Position>) -> Analysis {
-  var model = Model { program, forgetful, blurred }
+pub fn analyze(program: Program, costly: Set<Position>, blurred: Set<Position>) -> Analysis {
+  var model = Model { program, costly, blurred }
   for function in program.functions {
     if function.is_entry {
       model.found.frames.add(Frame { routine: function.signature.name, is_entry: true })
@@ -269,8 +269,8 @@ fn Model.turn(edit self, name: Name) -> Size {
 
 // Adds the call's trail to its callee, and returns what that may return.
 fn Model.enter(edit self, call: Call, this: Objects, values: [Objects]) -> Objects {
-  is_forgetful = @forgetful.has(call.callee.routine.at)
-  trail: Places = if is_forgetful { [] } else { nearest(3, call.at, call.caller.trail) }
+  is_costly = @costly.has(call.callee.routine.at)
+  trail: Places = if is_costly { [] } else { nearest(3, call.at, call.caller.trail) }
   callee = Frame { ..call.callee, trail }
   @found.calls.add(Call { ..call, callee })
   if @found.frames.add(callee) { @has_grown = true }

@@ -2,9 +2,9 @@
 // one follows both, so it may never find something that this doesn't.
 import ../app { Access, AllocationId, App, CallId, FieldId, GlobalId, RoutineId, Step, VariableId }
 
-// The calls that led to a `recursive` routine may be forgotten, and so may a `blurred` one's
+// The calls that led to a `costly` routine may be forgotten, and so may a `blurred` one's
 // receivers and owners.
-pub type Rule = nearest_calls(recursive: Set<RoutineId>) | owners(blurred: Set<RoutineId>)
+pub type Rule = nearest_calls(costly: Set<RoutineId>) | owners(blurred: Set<RoutineId>)
 
 // Two invocations, or two objects, are kept apart if their labels differ.
 type Label = List<Text>
