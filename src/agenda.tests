@@ -12,7 +12,7 @@ test "no piece of recursion keeps the solver's first look from finding the other
   app = lower_text(recursive_pass_apps.write(seed, stages))
   edges = edges_after(Patience {}.first_look, app, Forgetful {})
 
-  found = names_of(app, recursion.find(app, edges))
+  found = names_of(app, recursion.routines_found(app, edges))
   for stage in 0..stages { expect found.has("N0.stage{stage}") }
 }
 
@@ -24,5 +24,5 @@ test "the solver's second look finds all of a long state machine, even one with 
 
   first_look = Patience {}.first_look
   forgetful = forgetting.choose(app, edges_after(first_look, app, Forgetful {}), Patience {})
-  expect recursion.find(app, edges_after(first_look, app, forgetful)).size == 150
+  expect recursion.routines_found(app, edges_after(first_look, app, forgetful)).size == 150
 }

@@ -80,6 +80,9 @@ pub type Slot = local(Frame, VariableId) | field(Object, FieldId) | global(Globa
 // A call, and one of its targets. For a method, it has the `new` that made the receiver.
 pub data Edge { caller: Frame, call: CallId, callee: Frame, receiver: AllocationId? = none }
 
+// Whether a search goes from callers to their targets, or back.
+pub type Direction = forward | backward
+
 // Sorts edges as the source has them: by call, then by target, and then by the receiver's `new`.
 // An allocation's id wouldn't do, since all the functions are numbered before the methods.
 pub fn Edge.source_order(self, app: App) -> (CallId, RoutineId, Position) {

@@ -2,8 +2,7 @@
 import graph { Graph }
 import ./app { App, RoutineId }
 import ./call_path { CallPath, frame_after, is_call_path }
-import ./cycles { Direction }
-import ./facts { Edge, Facts, Frame }
+import ./facts { Direction, Edge, Facts, Frame }
 import ./review { uses_in }
 
 pub type FilesByRoutine = Map<RoutineId, Set<Size>>

@@ -3,10 +3,11 @@
 //
 // Finding more calls can only add to what's chosen here, and forgetting more can only add to the
 // calls. So the solver ends with the same choice in whatever order it works, and whenever it looks.
-import ./app { App }
-import ./chains
+import ./app { App, RoutineId }
+import ./chains { Chains }
 import ./facts { Edge, Forgetful }
 import ./recursion { is_recursive, leads_to }
+import ./routine_graph { RoutineGraph }
 
 // How much the analysis puts up with before it forgets anything. README.md states the limit.
 pub data Patience {
@@ -20,9 +21,15 @@ pub fn choose(app: App, edges: Set<Edge>, patience: Patience) -> Forgetful {
     any start in result.costly { leads_to(edges, start, routine) }
   }
 
-  recursive = recursion.find(app, edges)
-  if recursive.is_empty() { return Forgetful {} }
+  graph = RoutineGraph(app, edges)
+  recursions = recursion.find(edges, graph)
+  if recursions.is_empty() { return Forgetful {} }
 
-  costly = recursive.intersection(chains.over_limit(app, edges, patience.chains))
-  Forgetful { costly, blurred: recursion.led_to(edges, costly) }
+  counts = Chains(app, edges, graph, cap: patience.chains + 1)
+  var costly = Set<RoutineId>()
+  for routines in recursions {
+    if counts.count(graph, routines) > patience.chains { costly.extend(routines) }
+  }
+
+  Forgetful { costly, blurred: recursion.led_to(edges, graph, costly) }
 }

@@ -60,14 +60,14 @@ test "a `new` ends a chain for each object that it stands for" {
 test "an app with no recursion forgets no trail, however many steps it takes" (seed: u64) {
   app = lower_text(layered_apps.write(seed))
   facts = solver.solve(app, Patience { chains: 0, first_look: 0 })
-  expect facts.forgetful.costly.is_empty() and recursion.find(app, facts.edges).is_empty()
+  expect facts.forgetful.costly.is_empty() and recursion.routines_found(app, facts.edges).is_empty()
 }
 
 test "recursive code, and no other, forgets the calls that led to it" (seed: u64) {
   app = lower_text(each(layered_apps.write_with_knot(seed), random_apps.write(seed)))
   facts = solve_impatiently(app)
   recursive = recursive_routines(facts)
-  expect recursion.find(app, facts.edges) == recursive
+  expect recursion.routines_found(app, facts.edges) == recursive
   expect facts.forgetful.costly == recursive
 }
 

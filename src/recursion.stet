@@ -1,8 +1,10 @@
-// Finds the recursive routines among the calls that the analysis has found. The source alone
-// wouldn't do, since a method that hands its work to another of the same name isn't recursive.
-import ./app { App, RoutineId }
-import ./cycles { Link }
-import ./facts { Edge }
+// Finds an app's recursions, and the code that they lead to.
+import ./app { RoutineId }
+import ./facts { Direction, Edge }
+import ./routine_graph { Arc, RoutineGraph, are_found }
+
+// Routines that lead to each other, or one that calls itself.
+pub type Recursion = List<RoutineId>
 
 // A routine is recursive if its calls and registrations can lead back to it.
 pub spec fn is_recursive(edges: Set<Edge>, routine: RoutineId) -> Bool {
@@ -24,53 +26,88 @@ spec fn has_targets(edges: Set<Edge>, reached: Set<RoutineId>) -> Bool {
   }
 }
 
-pub fn find(app: App, edges: Set<Edge>) -> Set<RoutineId> {
-  claim every routine in result { is_recursive(edges, routine) }
-
-  all = links(edges)
-  on_cycles = cycles.links_on_cycles(app.routines.size, all)
-  var recursive = Set<RoutineId>()
-  for found in all {
-    if on_cycles.has(found) {
-      proof links_lead_to(edges, all, found.to, found.from)
-      recursive.add(found.to)
-    }
+pub fn find(edges: Set<Edge>, graph: RoutineGraph) -> List<Recursion> {
+  proved require are_found(edges, graph.arcs)
+  claim every recursion in result {
+    every routine in recursion { is_recursive(edges, routine) }
   }
 
-  recursive
+  recursive = Set.of(arcs_on_cycles(edges, graph).map(arc => arc.target)).keys()
+  prove every routine in recursive { is_recursive(edges, routine) }
+  recursive.group_by(routine => graph.component(routine)).values()
 }
 
 // These routines, and all that they lead to.
-pub fn led_to(edges: Set<Edge>, starts: Set<RoutineId>) -> Set<RoutineId> {
+pub fn led_to(edges: Set<Edge>, graph: RoutineGraph, starts: Set<RoutineId>) -> Set<RoutineId> {
+  proved require are_found(edges, graph.arcs)
   claim every routine in result {
     any start in starts { leads_to(edges, start, routine) }
   }
 
   if starts.is_empty() { return Set() }
 
-  all = links(edges)
-  roots = cycles.roots(all, starts.keys(), :forward)
-
-  Set.of(roots.keys())
+  Set.of(roots(edges, graph.arcs, starts.keys(), :forward).keys())
 }
 
-fn links(edges: Set<Edge>) -> List<Link> {
-  claim are_links_of(edges, result)
+// The graph's components aren't proved, so they only propose arcs. One is kept if a search finds a
+// routine that leads to its caller, and another finds that its target leads to the same routine.
+fn arcs_on_cycles(edges: Set<Edge>, graph: RoutineGraph) -> List<Arc> {
+  proved require are_found(edges, graph.arcs)
+  claim are_found(edges, result) and every arc in result { leads_to(edges, arc.target, arc.caller) }
 
-  var distinct = Set<Link>()
-  for edge in edges { distinct.add(link(edge)) }
-  distinct.keys()
+  proposed = graph.arcs.filter(arc => graph.component(arc.caller) == graph.component(arc.target))
+  starts = proposed.map(arc => arc.caller)
+  sources = roots(edges, proposed, starts, :forward)
+  sinks = roots(edges, proposed, starts, :backward)
+  proposed.filter(arc => sources.get(arc.caller) is some(root) and sinks.get(arc.target) == root)
 }
 
-spec fn are_links_of(edges: Set<Edge>, found: [Link]) -> Bool {
-  every one in found {
-    any edge in edges { link(edge) == one }
+spec fn finds(edges: Set<Edge>, direction: Direction, root: RoutineId, routine: RoutineId) -> Bool {
+  if direction is :forward {
+    leads_to(edges, root, routine)
+  } else {
+    leads_to(edges, routine, root)
   }
 }
 
-fn link(edge: Edge) -> Link { Link { from: edge.caller.routine, to: edge.callee.routine } }
+// Searches from each start that isn't found yet. Returns where each routine was found from.
+fn roots(
+  edges: Set<Edge>,
+  arcs: [Arc],
+  starts: [RoutineId],
+  direction: Direction,
+) -> Map<RoutineId, RoutineId> {
+  proved require are_found(edges, arcs)
+  claim every routine, root in result {
+    starts.has(root) and finds(edges, direction, root, routine)
+  }
 
-proof fn links_lead_to(edges: Set<Edge>, followed: [Link], start: RoutineId, end: RoutineId) {
-  require are_links_of(edges, followed), cycles.leads_to(followed, start, end)
-  claim leads_to(edges, start, end)
+  arcs_at = arcs.group_by(arc => arc.ends(direction).0)
+  var found = Map<RoutineId, RoutineId>()
+  for first in starts {
+    invariant every routine, root in found {
+      starts.has(root) and finds(edges, direction, root, routine)
+    }
+
+    var waiting: List<RoutineId> = [first]
+    while waiting.pop() is some(next) {
+      invariant every routine, root in found {
+        starts.has(root) and finds(edges, direction, root, routine)
+      }
+
+      invariant every routine in waiting { finds(edges, direction, first, routine) }
+
+      if found.has(next) { continue }
+
+      found[next] = first
+      for arc in arcs_at.get(next) else continue {
+        invariant every routine in waiting { finds(edges, direction, first, routine) }
+
+        prove arcs.has(arc) and arc.ends(direction).0 == next
+        waiting.push(arc.ends(direction).1)
+      }
+    }
+  }
+
+  found
 }

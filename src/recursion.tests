@@ -1,10 +1,16 @@
+import ./app { App }
 import ./lowering { lower_text, names_of }
 import ./solver
+
+// The routines of all the recursions that `find` gives for these edges.
+pub fn routines_found(app: App, edges: Set<Edge>) -> Set<RoutineId> {
+  Set.of(find(edges, RoutineGraph(app, edges)).flat_map(routines => copy routines))
+}
 
 // The names of the recursive routines, in an app that has this code and a `main` with this body.
 fn recursive(code: Str, body: Str) -> Text {
   app = lower_text("{code} entry fn main() \{ {body} }")
-  names_of(app, find(app, solver.solve(app).edges)).keys().sorted().join(" ")
+  names_of(app, routines_found(app, solver.solve(app).edges)).keys().sorted().join(" ")
 }
 
 test "code is recursive if its calls lead back to it" {
