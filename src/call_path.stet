@@ -1,4 +1,6 @@
 // Finds a shortest call path from an entry point.
+part call_path_proof
+
 import ./app { App, CallId, RoutineId }
 import ./facts { Edge, Facts, Frame }
 import ./guarantees { is_closed_under_calls, runs_only_from_entry_points }
@@ -28,58 +30,6 @@ pub spec fn is_call_path(app: App, facts: Facts, path: CallPath) -> Bool {
   rulebook.is_initial(app, :runs(path.entry)) and every i, edge in path.edges {
     facts.edges.has(edge)
       and edge.caller == if i == 0 { path.entry } else { path.edges[i - 1].callee }
-  }
-}
-
-// A node of the search tree. `parent` is the position of the node for the caller, and `depth` is
-// the number of calls from an entry point.
-type Node = entry(Frame) | called(edge: Edge, parent: Size, depth: Size)
-
-fn Node.depth(self) -> Size {
-  if self is :called(_, _, depth) { depth } else { 0 }
-}
-
-fn Node.frame(self) -> Frame {
-  match self {
-    :entry(frame) => frame
-    :called(edge, _, _) => edge.callee
-  }
-}
-
-spec fn is_tree(app: App, facts: Facts, nodes: [Node]) -> Bool {
-  every i, node in nodes {
-    match node {
-      :entry(frame) => rulebook.is_initial(app, :runs(frame))
-      :called(edge, parent, depth) => facts.edges.has(edge)
-        and parent < i
-        and nodes[parent].frame() == edge.caller
-        and depth == nodes[parent].depth() + 1
-    }
-  }
-}
-
-// Whether the search has seen the entry points and all that its first nodes call, and has a node
-// for each frame that it has seen.
-spec fn is_explored(app: App, facts: Facts, nodes: [Node], seen: Set<Frame>, count: Int) -> Bool {
-  (every routine in app.entry_points { seen.has(Frame { routine, context: :entry }) })
-    and (every frame in seen {
-      any node in nodes { node.frame() == frame }
-    })
-    and every i, node in nodes {
-      every edge in facts.edges {
-        if i < count and edge.caller == node.frame() { seen.has(edge.callee) }
-      }
-    }
-}
-
-// Whether the first nodes have every frame that's within so many calls of an entry point.
-spec fn has_all_within(app: App, facts: Facts, nodes: [Node], count: Int, depth: Int) -> Bool {
-  every path: CallPath {
-    if is_call_path(app, facts, path) {
-      every calls in 0..=min(depth, path.edges.size) {
-        any i, node in nodes { i < count and node.frame() == frame_after(path, calls) }
-      }
-    }
   }
 }
 
@@ -113,46 +63,59 @@ pub fn shortest(app: App, facts: Facts, is_goal: pure fn(Frame) -> Bool) -> Call
     every frame in facts.frames { not is_goal(frame) }
   }
 
-  (nodes, goal) = search(app, facts, is_goal)
-  path_to(app, facts, nodes, try goal)
+  (tree, goal) = search(app, facts, is_goal)
+  path_to(app, facts, tree.nodes, try goal)
 }
 
-// A shortest path to every frame that has one.
-pub type Tree { nodes: List<Node>, positions: Map<Frame, Size> }
+// A shortest path to every frame that has one. The nodes of one depth are a level, and each level
+// is sorted so that the choice between equally short paths follows the source.
+pub type Tree {
+  nodes: List<Node> = [],
+  frames: Set<Frame> = Set(),  // each at its node's position
+  ranks: List<Size> = [],      // by node, shared in a level by paths that differ only in receivers
+}
 
-pub spec fn Tree.is_for(self, app: App, facts: Facts) -> Bool {
-  is_tree(app, facts, @nodes) and every frame, i in @positions {
-    @nodes.get(i) is some(node)
-      and node.frame() == frame
-      and is_least(app, facts, frame, node.depth())
+// A node of the search tree. `parent` is the position of the node for the caller, and `depth` is
+// the number of calls from an entry point.
+type Node = entry(Frame) | called(edge: Edge, parent: Size, depth: Size)
+
+fn Node.depth(self) -> Size {
+  if self is :called(_, _, depth) { depth } else { 0 }
+}
+
+fn Node.frame(self) -> Frame {
+  match self {
+    :entry(frame) => frame
+    :called(edge, _, _) => edge.callee
   }
 }
 
 pub fn Tree.new(app: App, facts: Facts) -> Tree {
   claim result.is_for(app, facts)
 
-  (nodes, _) = search(app, facts, _ => false)
-  var positions = Map<Frame, Size>()
-  for i, node in nodes { positions[node.frame()] = i }
-  Tree { nodes, positions }
+  (tree, _) = search(app, facts, _ => false)
+  tree
 }
 
-pub fn Tree.length_to(self, frame: Frame) -> Size { @nodes[@positions[frame]].depth() }
+fn Tree.position(self, frame: Frame) -> Size {
+  @frames.position(frame) else panic("a frame only runs if an entry point leads to it")
+}
+
+pub fn Tree.length_to(self, frame: Frame) -> Size { @nodes[@position(frame)].depth() }
 
 pub fn Tree.path_to(self, app: App, facts: Facts, frame: Frame) -> CallPath {
   proved require @is_for(app, facts)
   claim is_call_path(app, facts, result) and result.end() == frame
   claim result.edges.size == @length_to(frame) and is_least(app, facts, frame, result.edges.size)
 
-  path_to(app, facts, @nodes, @positions[frame])
+  path_to(app, facts, @nodes, @position(frame))
 }
 
-// Stops at the first frame that passes the test. Returns the nodes so far, and that frame's.
-fn search(app: App, facts: Facts, is_goal: pure fn(Frame) -> Bool) -> (List<Node>, Size?) {
-  claim is_tree(app, facts, result.0)
-  claim every node in result.0 { is_least(app, facts, node.frame(), node.depth()) }
+// Grows a tree a level at a time, until a frame passes the test. Returns it, and that frame's node.
+fn search(app: App, facts: Facts, is_goal: pure fn(Frame) -> Bool) -> (Tree, Size?) {
+  claim result.0.is_for(app, facts)
   claim if result.1 is some(goal) {
-    result.0.get(goal) is some(node) and is_goal(node.frame()) and every other: CallPath {
+    result.0.nodes.get(goal) is some(node) and is_goal(node.frame()) and every other: CallPath {
       if is_call_path(app, facts, other) and other.edges.size < node.depth() {
         not is_goal(other.end())
       }
@@ -163,205 +126,145 @@ fn search(app: App, facts: Facts, is_goal: pure fn(Frame) -> Bool) -> (List<Node
     every frame in facts.frames { not is_goal(frame) }
   }
 
-  edges_from = edges_by_caller(facts.edges)
-  var nodes = app.entry_points.map(routine => Node.entry(Frame { routine, context: :entry }))
-  var seen = Set.of(nodes.map(node => node.frame())), next: Size = 0
-  var ranks = List.filled_by(nodes.size, i => Size(i)), depth: Size = 0
-  while next < nodes.size {
-    invariant is_tree(app, facts, nodes)  // This is why the path is a real one.
-    invariant is_explored(app, facts, nodes, seen, next)
-    invariant every i in 0..next { not is_goal(nodes[i].frame()) }
-    invariant every node in nodes {
-      if node is :called(_, parent, _) { parent < next }
+  edges_from = edges_by_caller(facts)
+  var tree = Tree.of_entry_points(app, facts), level_start: Size = 0, depth: Size = 0
+  while level_start < tree.nodes.size {
+    invariant tree.is_grown_to(app, facts, level_start, depth)
+    invariant every i in 0..level_start { not is_goal(tree.nodes[i].frame()) }
+
+    if tree.nodes[level_start..].find_where(node => is_goal(node.frame())) is some(i) {
+      proof nearer_frames_are_earlier(app, facts, tree, level_start, depth)
+      goal = level_start + i
+      return (tree, goal)
     }
 
-    // These are why no path is shorter. The nodes without a rank are those of the next level.
-    invariant next <= ranks.size <= nodes.size
-    invariant every i in next..nodes.size {
-      nodes[i].depth() == if i < ranks.size { depth } else { depth + 1 }
-    }
-
-    invariant has_all_within(app, facts, nodes, ranks.size, depth)
-    invariant every node in nodes {
-      seen.has(node.frame()) and is_least(app, facts, node.frame(), node.depth())
-    }
-
-    invariant every other: CallPath {
-      if is_call_path(app, facts, other) and other.edges.size < depth { not is_goal(other.end()) }
-    }
-
-    if next == ranks.size {
-      prove every other: CallPath {
-        if is_call_path(app, facts, other) and other.edges.size <= depth {
-          not is_goal(other.end())
-        }
-      } by {
-        prove other.end() == frame_after(other, other.edges.size)
-      }
-
-      spec before = nodes
-      order_level(app, edit nodes, edit ranks)
-      proof next_level_is_found(app, facts, before, seen, next, depth, nodes)
-      depth += 1
-    }
-
-    frame = nodes[next].frame()
-    if is_goal(frame) { return (nodes, next) }
-
-    if edges_from.get(frame) is some(edges) {
-      for done, edge in edges {
-        invariant is_explored(app, facts, nodes, seen, next)
-        invariant every i in 0..done { seen.has(edges[i].callee) }
-        invariant has_all_within(app, facts, nodes, ranks.size, depth)
-        invariant every node in nodes {
-          seen.has(node.frame()) and is_least(app, facts, node.frame(), node.depth())
-        }
-
-        proof unseen_is_further(app, facts, nodes, seen, ranks.size, depth, edge.callee)
-        if seen.add(edge.callee) { nodes.push(:called(edge, next, depth + 1)) }
-      }
-
-      spec found = nodes
-      keep_best(app, facts, edit nodes, ranks, seen, next, edges)
-      proof same_frames_are_found(app, facts, found, seen, next + 1, ranks.size, depth, nodes)
-    }
-
-    next += 1
+    spec before = tree
+    spec earlier_start = level_start
+    arrivals = tree.best_arrivals(app, facts, edges_from, level_start)
+    level_start = tree.nodes.size
+    tree.add_level(app, facts, arrivals, depth + 1)
+    proof level_is_added(app, facts, before, earlier_start, depth, arrivals, tree)
+    depth += 1
   }
 
-  prove is_closed_under_calls(app, facts, seen)
-  (nodes, none)
+  prove is_closed_under_calls(app, facts, tree.frames)
+  (tree, none)
 }
 
-proof fn unseen_is_further(
-  app: App,
-  facts: Facts,
-  nodes: [Node],
-  seen: Set<Frame>,
-  count: Int,
-  depth: Int,
-  frame: Frame,
-) {
-  require has_all_within(app, facts, nodes, count, depth),
-    every node in nodes { seen.has(node.frame()) }
-  claim seen.has(frame) or is_least(app, facts, frame, depth + 1)
+fn Tree.of_entry_points(app: App, facts: Facts) -> Tree {
+  claim result.is_grown_to(app, facts, 0, 0)
+
+  var tree = Tree {}
+  for done, routine in app.entry_points {
+    invariant tree.is_indexed() and every node in tree.nodes {
+      node is :entry(frame) and rulebook.is_initial(app, :runs(frame))
+    }
+
+    invariant every i in 0..done {
+      tree.frames.has(Frame { routine: app.entry_points[i], context: :entry })
+    }
+
+    tree.add(:entry(Frame { routine, context: :entry }), rank: done)
+  }
+
+  tree
 }
 
-proof fn next_level_is_found(
+// A way into the next level, by the positions of an edge in the facts and of its caller's node.
+data Arrival { edge: Size, parent: Size }
+
+// The best way to each frame that the last level calls and the tree lacks. There can be many, from
+// several calls or from one call on several receivers.
+fn Tree.best_arrivals(
+  self,
   app: App,
   facts: Facts,
-  nodes: [Node],
-  seen: Set<Frame>,
-  count: Int,
-  depth: Int,
-  sorted: [Node],
-) {
-  require is_explored(app, facts, nodes, seen, count),
-    has_all_within(app, facts, nodes, count, depth)
-  require every node in nodes { sorted.has(node) }
-  claim has_all_within(app, facts, sorted, sorted.size, depth + 1)
+  edges_from: EdgesByCaller,
+  level_start: Size,
+) -> List<Arrival> {
+  proved require are_by_caller(facts, edges_from)
+  claim @is_next_level(facts, level_start, result)
 
-  prove every path: CallPath {
-    if is_call_path(app, facts, path) {
-      every calls in 0..=min(depth + 1, path.edges.size) {
-        any node in nodes { node.frame() == frame_after(path, calls) }
+  var best = Map<Frame, Arrival>()
+  for parent in level_start..@nodes.size {
+    invariant every frame, arrival in best { @arrives(facts, level_start, arrival, frame) }
+    invariant every i in level_start..parent {
+      every edge in facts.edges {
+        if edge.caller == @nodes[i].frame() { @frames.has(edge.callee) or best.has(edge.callee) }
       }
     }
-  } by {
-    prove every calls in 0..=min(depth + 1, path.edges.size) { seen.has(frame_after(path, calls)) }
+
+    edges = edges_from.get(@nodes[parent].frame()) else continue
+    spec before = best
+    for done, edge in edges {
+      invariant every frame, arrival in best { @arrives(facts, level_start, arrival, frame) }
+      invariant every frame, _ in before { best.has(frame) }
+      invariant every i in 0..done {
+        @frames.has(facts.edges.key_at(edges[i]).callee)
+          or best.has(facts.edges.key_at(edges[i]).callee)
+      }
+
+      target = facts.edges.key_at(edge).callee
+      if @frames.has(target) { continue }
+
+      arrival = Arrival { edge, parent }
+      edit kept = best.get_or_insert(target, arrival)
+      if @order(app, facts, arrival) < @order(app, facts, kept) { kept = arrival }
+    }
+  }
+
+  best.values()
+}
+
+// Gives the arrivals their nodes, in order, and ranks them.
+fn Tree.add_level(edit self, app: App, facts: Facts, arrivals: [Arrival], depth: Size) {
+  proved require @is_indexed()
+  claim @is_indexed() and @adds(facts, old self, arrivals, depth)
+
+  sorted = arrivals.sorted_by(arrival => @order(app, facts, arrival))
+  var rank: Size = 0
+  for i, arrival in sorted {
+    invariant @is_indexed() and @adds(facts, old self, sorted[..i], depth)
+
+    is_tied = i > 0 and @order(app, facts, arrival).0 == @order(app, facts, sorted[i - 1]).0
+    if not is_tied { rank = i }
+    @add(:called(facts.edges.key_at(arrival.edge), arrival.parent, depth), rank)
   }
 }
 
-// Whether only the calls that led to the nodes differ.
-spec fn are_alike(nodes: [Node], others: [Node]) -> Bool {
-  nodes.size == others.size and every i in 0..nodes.size {
-    nodes[i].frame() == others[i].frame() and nodes[i].depth() == others[i].depth()
+// A frame keeps its first node.
+fn Tree.add(edit self, node: Node, rank: Size) {
+  proved require @is_indexed()
+  claim @is_indexed() and (@nodes == old @nodes or @nodes == old @nodes + [node])
+  claim every frame: Frame {
+    @frames.has(frame) == ((old @frames).has(frame) or frame == node.frame())
   }
+
+  if not @frames.add(node.frame()) { return }
+
+  @nodes.push(node)
+  @ranks.push(rank)
 }
 
-// Several calls, or one call on several receivers, can lead to the same frame. So each of a node's
-// edges replaces any worse one in the next level, whose nodes are still in the order of `seen`.
-fn keep_best(
+// Orders the paths of one length by their calls, first to last, and then by their receivers, last
+// to first.
+fn Tree.order(
+  self,
   app: App,
   facts: Facts,
-  edit nodes: List<Node>,
-  ranks: [Size],
-  seen: Set<Frame>,
-  parent: Size,
-  edges: [Edge],
-) {
-  proved require is_tree(app, facts, nodes), parent < ranks.size <= nodes.size
-  proved require every edge in edges {
-    facts.edges.has(edge) and edge.caller == nodes[parent].frame()
-  }
-
-  proved require every i in ranks.size..nodes.size { nodes[i].depth() == nodes[parent].depth() + 1 }
-  claim is_tree(app, facts, nodes) and are_alike(nodes, old nodes)
-  claim every i, node in nodes {
-    node == (old nodes)[i] or (node is :called(_, caller, _) and caller == parent)
-  }
-
-  for edge in edges {
-    invariant is_tree(app, facts, nodes) and are_alike(nodes, old nodes)
-
-    at = seen.position(edge.callee) else panic("each target has been seen")
-    if at < ranks.size { continue }
-    if nodes[at].frame() != edge.callee { panic("the next level is in the order of `seen`") }
-
-    other: Node = :called(edge, parent, nodes[at].depth())
-    if other.order(app, ranks) < nodes[at].order(app, ranks) { nodes[at] = other }
-  }
+  arrival: Arrival,
+) -> ((Size, CallId, RoutineId), Position, Size) {
+  (call, target, receiver) = facts.edges.key_at(arrival.edge).source_order(app)
+  ((@ranks[arrival.parent], call, target), receiver, arrival.parent)
 }
 
-proof fn same_frames_are_found(
-  app: App,
-  facts: Facts,
-  nodes: [Node],
-  seen: Set<Frame>,
-  explored: Int,
-  ranked: Int,
-  depth: Int,
-  alike: [Node],
-) {
-  require are_alike(alike, nodes), is_explored(app, facts, nodes, seen, explored)
-  require has_all_within(app, facts, nodes, ranked, depth)
-  claim is_explored(app, facts, alike, seen, explored)
-  claim has_all_within(app, facts, alike, ranked, depth)
-}
+// The edges' positions in the facts.
+type EdgesByCaller = Map<Frame, List<Size>>
 
-// Sorts and ranks the nodes that have no rank yet, so that the choice between equally short paths
-// follows the source. Nodes share a rank if their paths differ only in their receivers.
-fn order_level(app: App, edit nodes: List<Node>, edit ranks: List<Size>) {
-  claim nodes.size == old nodes.size and ranks.size == nodes.size
-  claim every i in 0..old ranks.size { nodes[i] == (old nodes)[i] }
-  claim every i in old ranks.size..nodes.size {
-    any j in old ranks.size..nodes.size { nodes[i] == (old nodes)[j] }
-  }
+fn edges_by_caller(facts: Facts) -> EdgesByCaller {
+  claim are_by_caller(facts, result)
 
-  claim every node in old nodes { nodes.has(node) }
-
-  start = ranks.size
-  nodes[start..].sort_by(node => node.order(app, ranks))
-  for i in start..nodes.size {
-    is_tied = i > start and nodes[i].order(app, ranks).0 == nodes[i - 1].order(app, ranks).0
-    ranks.push(if is_tied { ranks[i - 1] } else { i })
-  }
-}
-
-fn Node.order(self, app: App, ranks: [Size]) -> ((Size, CallId, RoutineId), Position, Size) {
-  :called(edge, parent, _) = self else panic("the entry points are ranked from the start")
-  (call, target, receiver) = edge.source_order(app)
-  ((ranks[parent], call, target), receiver, parent)
-}
-
-fn edges_by_caller(edges: Set<Edge>) -> Map<Frame, List<Edge>> {
-  claim every caller, group in result {
-    every edge in group { edges.has(edge) and edge.caller == caller }
-  }
-
-  claim every edge in edges { result.get(edge.caller) is some(group) and group.has(edge) }
-
-  edges.keys().group_by(edge => edge.caller)
+  List.filled_by(facts.edges.size, id => Size(id)).group_by(id => facts.edges.key_at(id).caller)
 }
 
 fn path_to(app: App, facts: Facts, nodes: [Node], goal: Size) -> CallPath {
