@@ -234,8 +234,33 @@ pub fn Facts.add_held(edit self, slot: Size, ids: IdSet) {
   @cells[slot].held.add_all(ids)
 }
 
-pub fn Facts.frame_id(self, frame: Frame) -> Size {
+pub type FrameId = Size
+
+pub fn Facts.frame_id(self, frame: Frame) -> FrameId {
   @frames.position(frame) else panic("each frame in a known fact runs")
+}
+
+pub fn Facts.frame_ids(self) -> List<FrameId> { List.filled_by(@frames.size, id => FrameId(id)) }
+
+// Its keys are the routines that run.
+pub type FramesByRoutine = Map<RoutineId, List<FrameId>>
+
+pub spec fn Facts.are_frames_of(self, routine: RoutineId, ids: [FrameId]) -> Bool {
+  every id: FrameId {
+    ids.has(id) == (id < @frames.size and @frames.key_at(id).routine == routine)
+  }
+}
+
+pub spec fn Facts.are_by_routine(self, running: FramesByRoutine) -> Bool {
+  (every routine, ids in running { @are_frames_of(routine, ids) }) and every routine: RoutineId {
+    running.has(routine) == any frame in @frames { frame.routine == routine }
+  }
+}
+
+pub fn Facts.frames_by_routine(self) -> FramesByRoutine {
+  claim @are_by_routine(result)
+
+  @frame_ids().group_by(id => @frames.key_at(id).routine)
 }
 
 pub fn Facts.slot_id(self, slot: Slot) -> Size {

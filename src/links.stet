@@ -1,18 +1,18 @@
 // The calls that the analysis found, by their targets. Frames and edges are large, so the searches
 // that run for each use work on their ids.
 import ./app { App, CallId, CallKind, RoutineId }
-import ./facts { Edge, Facts }
+import ./facts { Edge, Facts, FrameId }
 import ./source { Position }
 
 // An edge's position in the facts, its frames' ids, and its place in the order of the source.
 pub data Link {
   edge: Size,
-  caller: Size,
-  callee: Size,
+  caller: FrameId,
+  callee: FrameId,
   source_order: (CallId, RoutineId, Position),
 }
 
-pub type LinksByCallee = Map<Size, List<Link>>
+pub type LinksByCallee = Map<FrameId, List<Link>>
 
 pub spec fn is_of_kind(app: App, edge: Edge, kind: CallKind) -> Bool {
   app.calls.get(Int(edge.call)) is some(call) and call.kind == kind

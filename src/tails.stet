@@ -2,7 +2,7 @@
 // takes no longer for one button among thousands than for a button alone.
 import ./app { App, CallId, RoutineId }
 import ./call_path { CallPath, frame_after, is_call_path }
-import ./facts { Facts }
+import ./facts { Facts, FrameId }
 import ./links { Link, LinksByCallee, is_of_kind }
 import ./source { Position }
 
@@ -17,7 +17,7 @@ pub data Tail {
 }
 
 // By the id of the frame that each starts from.
-pub type Tails = Map<Size, Tail>
+pub type Tails = Map<FrameId, Tail>
 
 // Whether each tail leads to the routine, by calls that the analysis found and no registration.
 pub spec fn lead_to(app: App, facts: Facts, routine: RoutineId, tails: Tails) -> Bool {
@@ -45,7 +45,7 @@ pub spec fn covers(facts: Facts, tails: Tails, path: CallPath, calls: Int) -> Bo
     and has_within(tails, id, path.edges.size - calls)
 }
 
-spec fn has_within(tails: Tails, id: Size, length: Int) -> Bool {
+spec fn has_within(tails: Tails, id: FrameId, length: Int) -> Bool {
   tails.get(id) is some(tail) and tail.length <= length
 }
 
@@ -55,12 +55,6 @@ spec fn has_callers(calls: LinksByCallee, tails: Tails, length: Int) -> Bool {
     if tail.length < length and calls.get(id) is some(group) {
       every link in group { has_within(tails, link.caller, tail.length + 1) }
     }
-  }
-}
-
-pub spec fn are_frames_of(facts: Facts, routine: RoutineId, ids: [Size]) -> Bool {
-  every id: Size {
-    ids.has(id) == (id < facts.frames.size and facts.frames.key_at(id).routine == routine)
   }
 }
 
@@ -82,9 +76,9 @@ pub fn search(
   facts: Facts,
   calls: LinksByCallee,
   routine: RoutineId,
-  goals: [Size],
+  goals: [FrameId],
 ) -> Tails {
-  proved require links.are_all(app, facts, :direct, calls), are_frames_of(facts, routine, goals)
+  proved require links.are_all(app, facts, :direct, calls), facts.are_frames_of(routine, goals)
   claim lead_to(app, facts, routine, result) and miss_nothing(app, facts, routine, result)
 
   var tails = Map.of(goals, goal => (goal, Tail {}))
@@ -147,14 +141,14 @@ proof fn covers_backward(
 }
 
 // For each caller of these frames that has no tail yet, the best link to start one with.
-fn first_links(calls: LinksByCallee, tails: Tails, level: [Size]) -> Map<Size, Link> {
+fn first_links(calls: LinksByCallee, tails: Tails, level: [FrameId]) -> Map<FrameId, Link> {
   claim every caller, link in result {
     link.caller == caller and is_new_link(calls, tails, level, link)
   }
 
   claim every callee in level { has_all_callers(calls, tails, result, callee) }
 
-  var firsts = Map<Size, Link>()
+  var firsts = Map<FrameId, Link>()
   for done, callee in level {
     group = calls.get(callee) else continue
     for tried, link in group {
@@ -173,7 +167,7 @@ fn first_links(calls: LinksByCallee, tails: Tails, level: [Size]) -> Map<Size, L
   firsts
 }
 
-spec fn is_new_link(calls: LinksByCallee, tails: Tails, level: [Size], link: Link) -> Bool {
+spec fn is_new_link(calls: LinksByCallee, tails: Tails, level: [FrameId], link: Link) -> Bool {
   not tails.has(link.caller)
     and any callee in level { calls.get(callee) is some(group) and group.has(link) }
 }
@@ -181,15 +175,15 @@ spec fn is_new_link(calls: LinksByCallee, tails: Tails, level: [Size], link: Lin
 spec fn has_all_callers(
   calls: LinksByCallee,
   tails: Tails,
-  firsts: Map<Size, Link>,
-  callee: Size,
+  firsts: Map<FrameId, Link>,
+  callee: FrameId,
 ) -> Bool {
   group = calls.get(callee) else return true
   every link in group { tails.has(link.caller) or firsts.has(link.caller) }
 }
 
-fn add_level(edit tails: Tails, firsts: Map<Size, Link>, length: Size) {
-  claim every id: Size {
+fn add_level(edit tails: Tails, firsts: Map<FrameId, Link>, length: Size) {
+  claim every id: FrameId {
     if firsts.get(id) is some(link) {
       tails.get(id) is some(tail) and tail.first == link and tail.length == length
     } else {

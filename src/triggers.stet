@@ -3,7 +3,7 @@ part triggers_proof
 
 import ./app { AllocationId, App, CallId, RoutineId }
 import ./call_path { CallPath, Tree, is_call_path }
-import ./facts { Edge, Facts, Frame }
+import ./facts { Edge, Facts, Frame, FrameId }
 import ./links { Link, LinksByCallee }
 import ./rulebook
 import ./source { Position }
@@ -71,8 +71,7 @@ type Groups = Map<Trigger, List<Link>>
 
 // What the searches for all the routines share.
 pub type Finder {
-  frames: Map<RoutineId, List<Size>>,
-  entries: Set<Size>,
+  entries: Set<FrameId>,
   calls: LinksByCallee,
   registrations: LinksByCallee,
   heads: Tree,
@@ -81,9 +80,7 @@ pub type Finder {
 pub fn Finder.new(app: App, facts: Facts) -> Finder {
   claim result.is_for(app, facts)
 
-  ids = List.filled_by(facts.frames.size, id => Size(id))
   Finder {
-    frames: ids.group_by(id => facts.frames.key_at(id).routine),
     entries: Set.of(app.entry_points.map(routine => facts.frame_id(Frame {
       routine,
       context: :entry,
@@ -94,9 +91,8 @@ pub fn Finder.new(app: App, facts: Facts) -> Finder {
   }
 }
 
-// The routine has to be one that runs.
-pub fn Finder.find(self, app: App, facts: Facts, routine: RoutineId) -> Paths {
-  proved require @is_for(app, facts)
+pub fn Finder.find(self, app: App, facts: Facts, routine: RoutineId, frames: [FrameId]) -> Paths {
+  proved require @is_for(app, facts), facts.are_frames_of(routine, frames)
   claim are_paths(app, facts, routine, result)
 
   // No trigger is left out, and none has a shorter path.
@@ -108,7 +104,7 @@ pub fn Finder.find(self, app: App, facts: Facts, routine: RoutineId) -> Paths {
     }
   }
 
-  ends = tails.search(app, facts, @calls, routine, @frames[routine])
+  ends = tails.search(app, facts, @calls, routine, frames)
   var paths = @from_entry_points(app, facts, routine, ends)
   spec from_entries = paths
   groups = @registrations_by_trigger(app, facts, ends)

@@ -2,10 +2,9 @@
 part of triggers
 
 pub spec fn Finder.is_for(self, app: App, facts: Facts) -> Bool {
-  (every routine, ids in @frames { tails.are_frames_of(facts, routine, ids) })
-    and (every id in @entries {
-      id < facts.frames.size and rulebook.is_initial(app, :runs(facts.frames.key_at(id)))
-    })
+  (every id in @entries {
+    id < facts.frames.size and rulebook.is_initial(app, :runs(facts.frames.key_at(id)))
+  })
     and (every routine in app.entry_points {
       facts.frames.position(Frame { routine, context: :entry }) is some(id) and @entries.has(id)
     })

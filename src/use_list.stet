@@ -121,8 +121,8 @@ fn routine_statuses(app: App, facts: Facts) -> Map<RoutineId, Status> {
     if is_call_path(app, facts, path) { facts.frames.has(path.end()) }
   }
 
-  running = Set.of(facts.frames.map(frame => frame.routine))
-  files = files_on_way.find(app, facts)
+  running = facts.frames_by_routine()
+  files = files_on_way.find(app, facts, running)
   finder = Finder(app, facts)
   made = Set.of(facts.objects.map(object => app.allocations[object.allocation].class))
   classes = classes_by_method(app)
@@ -141,8 +141,8 @@ fn routine_statuses(app: App, facts: Facts) -> Map<RoutineId, Status> {
 
     if routine.uses.is_empty() { continue }
 
-    statuses[id] = if running.has(id) {
-      :reached(Frozen.of(Ways { files: files[id], paths: finder.find(app, facts, id) }))
+    statuses[id] = if running.get(id) is some(frames) {
+      :reached(Frozen.of(Ways { files: files[id], paths: finder.find(app, facts, id, frames) }))
     } else {
       :unreached(why_not_run(classes.get(id), made))
     }
