@@ -1,26 +1,19 @@
 // The facts whose consequences have yet to be drawn, and the order to take them in.
 //
-// One call in the source can be made by a great many frames. Those edges are taken in rounds, each
-// with twice as many as the last. So no recursion can keep the solver from seeing the rest of the
-// app, and one look finds many routines that are costly.
-import ./app { CallId, RoutineId }
-import ./facts { Edge, Fact }
+// Only edges ever wait, since one call in the source can be made by a great many frames. Each gets
+// a turn in the cheap lane or the dear one, and pacing.stet says how and why. A lane lets its edges
+// in by rounds, each of which goes up to twice as late a turn as the last. A round starts only when
+// nothing is due, and a dear one only when no cheap edge is waiting.
+import ./app { RoutineId }
+import ./facts { Fact }
+import ./pacing { Pacing }
 
-// Cheap edges have rounds of their own, which go first. Otherwise each use of a blurred helper
-// would let in more of the recursion that has yet to be found.
 pub type Agenda {
   due: List<Fact> = [],
   cheap: Rounds = Rounds {},
   dear: Rounds = Rounds {},
-  edge_counts: Map<(CallId, RoutineId), EdgeCount> = Map(),  // by call and target
-  call_counts: Map<RoutineId, Int> = Map(),                  // by target
-  target_counts: Map<CallId, Int> = Map(),                   // by call
+  pacing: Pacing,
 }
-
-// If many classes each call a method that they all have, even one frame for each call and target is
-// too many. So each pair has a rank, which multiplies its turns. That's the call's place among the
-// target's calls, or the target's among the call's targets, whichever is earlier.
-data EdgeCount { edges: Int = 0, rank: Int = 0 }
 
 data Rounds {
   waiting: List<Waiting> = [],
@@ -47,10 +40,10 @@ pub spec fn Agenda.has(self, fact: Fact) -> Bool {
   @due.has(fact) or @cheap.has(fact) or @dear.has(fact)
 }
 
-pub fn Agenda.new() -> Agenda {
+pub fn Agenda.new(costly: Set<RoutineId>) -> Agenda {
   claim every fact: Fact { not result.has(fact) }
 
-  Agenda {}
+  Agenda { pacing: Pacing(costly) }
 }
 
 pub fn Agenda.is_empty(self) -> Bool {
@@ -67,42 +60,15 @@ pub fn Agenda.push(edit self, fact: Fact) {
   claim every other: Fact { @has(other) == (other == fact or (old self).has(other)) }
 
   if fact is :calls(edge) {
-    count = @count(edge)
-    turn = count.edges * count.rank
-
-    // A blurred method of a higher rank may be recursion too, unless it's known to be, and so has
-    // no trail.
-    is_cheap =
-      edge.callee.context is :blurred(_) and (count.rank == 1 or edge.callee.trail.nearest is none)
-    edit rounds = if is_cheap { @cheap } else { @dear }
-    if turn > rounds.last_turn {
-      rounds.waiting.push(Waiting { fact, turn })
+    turn = @pacing.next_turn(edge)
+    edit rounds = if turn.lane is :cheap { @cheap } else { @dear }
+    if turn.number > rounds.last_turn {
+      rounds.waiting.push(Waiting { fact, turn: turn.number })
       return
     }
   }
 
   @due.push(fact)
-}
-
-fn Agenda.count(edit self, edge: Edge) -> EdgeCount {
-  claim identical(self, Agenda {
-    ..old self,
-    edge_counts: @edge_counts,
-    call_counts: @call_counts,
-    target_counts: @target_counts,
-  })
-
-  edit count = @edge_counts.get_or_insert((edge.call, edge.callee.routine), EdgeCount {})
-  if count.edges == 0 {
-    edit calls = @call_counts.get_or_insert(edge.callee.routine, 0)
-    calls += 1
-    edit targets = @target_counts.get_or_insert(edge.call, 0)
-    targets += 1
-    count.rank = min(calls, targets)
-  }
-
-  count.edges += 1
-  count
 }
 
 pub fn Agenda.push_all(edit self, facts: [Fact]) {

@@ -91,7 +91,7 @@ type Solver {
   known: Facts,
   unsent: Map<Size, IdSet> = Map(),  // by the slot's id, the objects that have yet to move on
   turn: Size = 0,                    // the position in `unsent` of the slot that was sent last
-  pending: Agenda = Agenda(),        // other facts whose consequences have yet to be drawn
+  pending: Agenda,                   // other facts whose consequences have yet to be drawn
 }
 
 fn Solver.new(app: App, take forgetful: Forgetful) -> Solver {
@@ -99,7 +99,8 @@ fn Solver.new(app: App, take forgetful: Forgetful) -> Solver {
   claim every fact: Fact { result.known.has(fact) == is_initial(app, fact) }
   claim identical(result.known.forgetful, forgetful)
 
-  var solver = Solver { known: Facts(forgetful) }
+  pending = Agenda(forgetful.costly)
+  var solver = Solver { known: Facts(forgetful), pending }
   solver.learn(app, rules.initial_facts(app))
   solver
 }
