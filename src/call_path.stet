@@ -129,6 +129,7 @@ fn search(app: App, facts: Facts, is_goal: pure fn(Frame) -> Bool) -> (Tree, Siz
   edges_from = edges_by_caller(facts)
   var tree = Tree.of_entry_points(app, facts), level_start: Size = 0, depth: Size = 0
   while level_start < tree.nodes.size {
+    // This is why the paths are real ones, and none is shorter.
     invariant tree.is_grown_to(app, facts, level_start, depth)
     invariant every i in 0..level_start { not is_goal(tree.nodes[i].frame()) }
 

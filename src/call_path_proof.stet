@@ -147,7 +147,6 @@ proof fn level_is_added(
     }
   } by {
     prove before.frames.has(frame_after(path, depth))
-    prove frame_after(path, depth) == path.edges[depth].caller
   }
 }
 
@@ -164,7 +163,5 @@ proof fn nearer_frames_are_earlier(
     if is_call_path(app, facts, path) and path.edges.size < depth {
       tree.frames.position(path.end()) is some(i) and i < level_start
     }
-  } by {
-    prove path.end() == frame_after(path, path.edges.size)
   }
 }

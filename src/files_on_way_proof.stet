@@ -58,16 +58,6 @@ proof fn file_is_done(
   claim every routine: RoutineId { is_listed(app, facts, found, routine, file) }
 
   paths_are_followed(app, facts, reached, :forward)
-  prove every path: CallPath {
-    if is_call_path(app, facts, path) and facts.frames.has(path.end()) {
-      every calls in 0..=path.edges.size { facts.frames.has(frame_after(path, calls)) }
-    }
-  } by {
-    prove every calls in 0..=path.edges.size {
-      frame_after(path, calls)
-        == if calls < path.edges.size { path.edges[calls].caller } else { path.end() }
-    }
-  }
 }
 
 // No path goes through a file that has no frame.
