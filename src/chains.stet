@@ -9,7 +9,7 @@ import ./routine_graph { RoutineGraph }
 // so they're only worked out for an app that has recursion.
 data CallStep { caller: RoutineId, call: CallId, target: RoutineId, receiver: AllocationId? }
 
-// Every count is exact only if it's below the cap.
+// A count is exact if it's below the cap. Otherwise the real one is at least the cap too.
 pub type Chains {
   cap: Int,
   starting: List<Int>,  // by routine, those that start in it
@@ -34,20 +34,8 @@ pub fn Chains.new(app: App, edges: Set<Edge>, graph: RoutineGraph, cap: Int) -> 
 
 // The chains that start with a call of a recursion, in it, or in any code that it leads to.
 pub fn Chains.count(self, graph: RoutineGraph, recursion: Recursion) -> Int {
-  var total = recursion.sum(routine => @entering[Int(routine)])
-
-  // Thousands of recursions may lead to the same code, so the search stops at the cap.
-  var seen = Set.of(recursion), next = 0
-  while next < seen.size {
-    routine = seen.key_at(next)
-    total += @starting[Int(routine)]
-    if total >= @cap { break }
-
-    graph.add_targets(routine, edit seen)
-    next += 1
-  }
-
-  total
+  from_outside = recursion.sum(routine => @entering[Int(routine)])
+  from_outside + graph.sum_from(recursion, @starting, cap: @cap - from_outside)
 }
 
 fn call_steps(edges: Set<Edge>) -> List<CallStep> {

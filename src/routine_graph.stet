@@ -39,6 +39,18 @@ pub fn RoutineGraph.new(app: App, edges: Set<Edge>) -> RoutineGraph {
 // Two routines have the same component if they lead to each other.
 pub fn RoutineGraph.component(self, routine: RoutineId) -> u32 { @components.labels[Int(routine)] }
 
-pub fn RoutineGraph.add_targets(self, caller: RoutineId, edit found: Set<RoutineId>) {
-  for target in @targets.successors(Size(Int(caller))) { found.add(RoutineId(Int(target))) }
+// Adds up the weights of these routines and all that they lead to. Thousands of searches may cover
+// the same code, so each stops as soon as its sum gets to the cap.
+pub fn RoutineGraph.sum_from(self, starts: [RoutineId], weights: [Int], cap: Int) -> Int {
+  var seen = Set.of(starts.map(routine => u32(Int(routine)))), next = 0, sum = 0
+  while next < seen.size {
+    routine = seen.key_at(next)
+    sum += weights[routine]
+    if sum >= cap { break }
+
+    seen.extend(@targets.successors(routine))
+    next += 1
+  }
+
+  sum
 }
